@@ -1,0 +1,51 @@
+// An office's custom characters: which shape and readings each of its private codes stands for.
+import unicode
+import ./codes { Code, Range }
+import ./shapes { Shape }
+
+// A reading has no private code in it, since a merge would change what that code means.
+pub type Reading = Text where is_word(it)
+
+// The name of a set of characters, which is usually its office's. It's also used for a folder.
+pub type Name = Text where is_word(it) and not (it.starts_with(".") or it.has('/') or it.has('\\'))
+
+fn is_word(text: Str) -> Bool {
+  not text.is_empty() and text.char_list().all(c => unicode.is_printable(c) and not c.is_space())
+}
+
+pub data Character { shape: Shape, readings: List<Reading> }
+
+pub type CharacterSet {
+  pub readonly name: Name,
+  pub readonly ranges: List<Range> = [],
+  pub readonly characters: Map<Code, Character> = Map(),
+}
+
+pub CharacterSet is Equal
+
+pub type Conflict = overlapping_range(Range) | outside_ranges(Code) | repeated_code(Code)
+
+pub Conflict is Shown {
+  fn text(self) -> Text {
+    match self {
+      :overlapping_range(range) => "the range {range} overlaps another"
+      :outside_ranges(code) => "the code {codes.hex(code)} isn't in any range"
+      :repeated_code(code) => "the code {codes.hex(code)} is defined twice"
+    }
+  }
+}
+
+pub fn CharacterSet.new(take name: Name) -> CharacterSet { CharacterSet { name } }
+
+pub fn CharacterSet.shape_of(self, code: Code) -> read Shape? { @characters.get(code)?.shape }
+
+pub fn CharacterSet.add_range(edit self, range: Range) {
+  if @ranges.any(other => other.overlaps(range)) { fail Conflict.overlapping_range(range) }
+  @ranges.push(range)
+}
+
+pub fn CharacterSet.add(edit self, code: Code, take character: Character) {
+  if not @ranges.any(range => range.has(code)) { fail Conflict.outside_ranges(code) }
+  if @characters.has(code) { fail Conflict.repeated_code(code) }
+  @characters[code] = character
+}

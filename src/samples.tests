@@ -1,0 +1,46 @@
+// Small sets of characters for the tests.
+import ./characters { Character, CharacterSet, Name, Reading }
+import ./codes { Code, Range }
+import ./shapes { Shape }
+
+// There are only a few codes and shapes, so that offices often use the same ones.
+pub table SampleCode | code: Code {
+  first              | '\u{E000}'
+  second             | '\u{E001}'
+  third              | '\u{E002}'
+  far                | '\u{F0000}'
+}
+
+pub table SampleShape | picture: Str {
+  cross               | ".#./###/.#."
+  dotted_cross        | ".##/###/.#."
+  flat_cross          | ".#.###.#."
+  box                 | "###/#.#/###"
+  blank               | "."
+}
+
+pub table SampleReading | text: Str {
+  taka                  | "たか"
+  yoshi                 | "よし"
+}
+
+pub data Drawing { code: SampleCode, shape: SampleShape, readings: List<SampleReading> }
+
+// Makes a shape from rows with slashes between them.
+pub fn shape(picture: Str) -> Shape {
+  Shape.from_rows(picture.split('/').list()) else panic("the picture is a rectangle")
+}
+
+// Only the first drawing for each code is used. There's room for every sample shape besides.
+pub fn set_of(name: Name, drawings: [Drawing]) -> CharacterSet {
+  var set = CharacterSet.new(name)
+  set.add_range(Range { first: '\u{F0000}', last: '\u{F0005}' })
+  set.add_range(Range { first: '\u{E000}', last: '\u{E002}' })
+  for drawing in drawings {
+    if set.characters.has(drawing.code.code) { continue }
+    readings = drawing.readings.map(reading => Reading(reading.text))
+    set.add(drawing.code.code, Character { shape: shape(drawing.shape.picture), readings })
+  }
+
+  set
+}
