@@ -51,7 +51,7 @@ fn Entry.mistake(self, message: Str) -> Mistake { Mistake { line_number: @line_n
 
 fn Entry.name(self) -> Name {
   ["characters", name] = @words else fail @mistake("expected `characters NAME`")
-  Name.of(name) else fail @mistake("a name is one word with no slash, and can't start with a dot")
+  Name.of(name) else fail @mistake(characters.name_rule)
 }
 
 fn Entry.range(self) -> Range {

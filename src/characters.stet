@@ -9,6 +9,8 @@ pub type Reading = Text where is_word(it)
 // The name of a set of characters, which is usually its office's. It's also used for a folder.
 pub type Name = Text where is_word(it) and not (it.starts_with(".") or it.has('/') or it.has('\\'))
 
+pub const name_rule = "a name is one word with no slash, and can't start with a dot"
+
 fn is_word(text: Str) -> Bool {
   not text.is_empty() and text.char_list().all(c => unicode.is_printable(c) and not c.is_space())
 }

@@ -1,0 +1,26 @@
+// A document, and its binary file. README.md has the layout.
+import cursor
+import ./characters { Name }
+import ./framing { Damage }
+
+// `set_name` names the set of characters that gives this document's private codes their shapes.
+pub data Document { set_name: Name, records: List<Text> }
+
+pub fn encode(document: Document) -> List<u8> {
+  var body = List<u8>()
+  framing.put_text(edit body, document.set_name)
+  framing.put_texts(edit body, document.records)
+  framing.wrap(:document, body)
+}
+
+pub fn decode(file: [u8]) -> Document {
+  var input = cursor.new(framing.unwrap(:document, file))
+  document = read_document(edit input) catch cursor.Error(_) { fail Damage.length }
+  if not input.is_at_end() { fail Damage.length }
+  document
+}
+
+fn read_document(edit input: cursor.Cursor) -> Document {
+  set_name = Name.of(framing.read_text(edit input)) else fail Damage.name
+  Document { set_name, records: framing.read_texts(edit input) }
+}
