@@ -10,6 +10,7 @@ pub table Kind | tag: u32 {
 }
 
 pub table Damage | message: Str {
+  not_ours       | "it's neither a character file nor a document"
   not_characters | "it isn't a character file"
   not_document   | "it isn't a document"
   checksum       | "it's damaged: its checksum is wrong"
