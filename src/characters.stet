@@ -51,3 +51,16 @@ pub fn CharacterSet.add(edit self, code: Code, take character: Character) {
   if @characters.has(code) { fail Conflict.repeated_code(code) }
   @characters[code] = character
 }
+
+pub fn CharacterSet.add_readings(edit self, code: Code, readings: [Reading]) {
+  require @characters.has(code)
+
+  for reading in readings { @characters[code].readings.push_unique(reading) }
+}
+
+pub fn CharacterSet.rename(edit self, take name: Name) { @name = name }
+
+// Returns the codes in the set's ranges that have no shape yet, lowest first.
+pub fn CharacterSet.free_codes(self) -> List<Code> {
+  @ranges.flat_map(range => range.codes()).filter(code => not @characters.has(code)).sorted()
+}
