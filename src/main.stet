@@ -6,21 +6,31 @@ import ./character_text
 import ./document_text
 import ./documents
 import ./framing
+import ./merging
+import ./offices
 import ./refusal { Refusal }
+import ./report
 
+const exit_held_back: u8 = 1
 const exit_refused: u8 = 2
 
 // Merges offices' custom Japanese characters, and rewrites their documents to match.
 type Command =
   | build(source: cli.File, Build)  // make a character file or a document from its text
-  | show(file: cli.File)            // print a character file or a document as text
+  | show(file: cli.File)  // print a character file or a document as text
+  | merge(head: cli.File, branches: List<cli.File>, Merge)  // merge offices' folders into a new one
 
 data Build {
   out: cli.File,  // the file to write
 }
 
+data Merge {
+  out: cli.File,  // the folder to create
+}
+
 Command is cli.Cli
 Build is cli.Cli { out as "-o --out FILE" }
+Merge is cli.Cli { out as "-o --out FOLDER" }
 
 fn build(source: Path, out: Path) {
   if io.is_same_file(source, out) {
@@ -48,6 +58,18 @@ fn text_from(file: [u8]) -> Text {
   }
 }
 
+// The first folder is the head office's.
+fn merge(folders: [Path], out: Path) -> u8 {
+  all = folders.map(folder => offices.open(folder))
+  merged = merging.merge(all[0].set, all[1..].map(office => office.set)) catch no_room {
+    fail Refusal { message: "{no_room}" }
+  }
+
+  outcomes = offices.save_merged(out, all, merged)
+  io.with_stdout(print => print(report.summary(merged.set, outcomes)))
+  if outcomes.all(outcome => outcome.held.is_empty()) { 0 } else { exit_held_back }
+}
+
 fn run(command: Command) -> u8 {
   match command {
     :build(source, options) => {
@@ -59,6 +81,9 @@ fn run(command: Command) -> u8 {
       contents = io.read(file.path())
       text = text_from(contents) catch e { fail refusal.about(file.text(), "{e}") }
       io.write_stdout(text)
+    }
+    :merge(head, branches, options) => {
+      return merge([head.path()] + branches.map(branch => branch.path()), options.out.path())
     }
   }
 
