@@ -10,7 +10,10 @@ import ./merging
 import ./offices
 import ./refusal { Refusal }
 import ./report
+import ./review
+import ./similarity { Percent }
 
+const default_within: Percent = 20
 const exit_held_back: u8 = 1
 const exit_refused: u8 = 2
 
@@ -19,18 +22,25 @@ type Command =
   | build(source: cli.File, Build)  // make a character file or a document from its text
   | show(file: cli.File)  // print a character file or a document as text
   | merge(head: cli.File, branches: List<cli.File>, Merge)  // merge offices' folders into a new one
+  | review(file: cli.File, Review)  // print a character file's similar shapes side by side
 
 data Build {
   out: cli.File,  // the file to write
 }
 
 data Merge {
-  out: cli.File,  // the folder to create
+  out: cli.File,                     // the folder to create
+  within: Percent = default_within,  // how much of two similar shapes' ink may differ
+}
+
+data Review {
+  within: Percent = default_within,  // how much of two similar shapes' ink may differ
 }
 
 Command is cli.Cli
 Build is cli.Cli { out as "-o --out FILE" }
-Merge is cli.Cli { out as "-o --out FOLDER" }
+Merge is cli.Cli { out as "-o --out FOLDER", within as "--within PERCENT" }
+Review is cli.Cli { within as "--within PERCENT" }
 
 fn build(source: Path, out: Path) {
   if io.is_same_file(source, out) {
@@ -59,14 +69,17 @@ fn text_from(file: [u8]) -> Text {
 }
 
 // The first folder is the head office's.
-fn merge(folders: [Path], out: Path) -> u8 {
+fn merge(folders: [Path], out: Path, within: Percent) -> u8 {
   all = folders.map(folder => offices.open(folder))
   merged = merging.merge(all[0].set, all[1..].map(office => office.set)) catch no_room {
     fail Refusal { message: "{no_room}" }
   }
 
   outcomes = offices.save_merged(out, all, merged)
-  io.with_stdout(print => print(report.summary(merged.set, outcomes)))
+  io.write_stdout(report.summary(merged.set, outcomes) + "\n")
+
+  // The head office's characters come first, and it has already chosen to keep those apart.
+  io.with_stdout(add => review.print(merged.set, all[0].set.characters.size, within, outcomes, add))
   if outcomes.all(outcome => outcome.held.is_empty()) { 0 } else { exit_held_back }
 }
 
@@ -83,7 +96,12 @@ fn run(command: Command) -> u8 {
       io.write_stdout(text)
     }
     :merge(head, branches, options) => {
-      return merge([head.path()] + branches.map(branch => branch.path()), options.out.path())
+      folders = [head.path()] + branches.map(branch => branch.path())
+      return merge(folders, options.out.path(), options.within)
+    }
+    :review(file, options) => {
+      set = offices.read_characters(file.path())
+      io.with_stdout(add => review.print(set, 0, options.within, [], add))
     }
   }
 

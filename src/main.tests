@@ -61,6 +61,7 @@ test "show says why it can't read a file" with scenarios {
 
 const tokyo = "characters tokyo\nrange E000-E003\ncode E000 たか\n##\n##"
 const osaka = "characters osaka\nrange E000-E0FF\ncode E000 よし\n#.\n..\ncode E001 こう\n##\n##"
+const nothing_to_review = "\n0 pairs of similar shapes to review\n"
 
 // Each office has one document that can be rewritten, and one that uses a code with no shape.
 fn with_offices(scene: fn()) {
@@ -94,7 +95,7 @@ test "a merge rewrites what it can, and holds back the rest unchanged" with scen
 
       """
     expect run_command("merge tokyo osaka -o out")
-      == CommandResult { exit_code: 1, stdout: summary }
+      == CommandResult { exit_code: 1, stdout: summary + nothing_to_review }
     expect files_below("out") == [
       "characters.gjc", "codes.tsv", "documents/a", "documents/osaka/2026/a",
       "held/osaka/characters.gjc", "held/osaka/documents/b",
@@ -126,8 +127,10 @@ test "the head office's unknown code never takes the shape that a merge gave it"
   with_offices(() => {
     _ = run_command("merge tokyo osaka -o first")
     write_file("first/documents/b", file_from("document tokyo\n\{E001}藤"))
-    expect run_command("merge first -o second").stdout
-      .ends_with("1 held back\n  held back b: it was written with the characters of tokyo\n")
+    expect run_command("merge first -o second").stdout.ends_with(
+      "1 held back\n  held back b: it was written with the characters of tokyo\n"
+        + nothing_to_review
+    )
     expect read_file_bytes("second/documents/b") is none
   })
 }
@@ -136,12 +139,15 @@ test "a file that's damaged, or isn't a document, is held back" with scenarios {
   with_offices(() => {
     write_file("osaka/documents/b", file_from("document osaka\n\{E000}田")[..15])
     write_file("osaka/documents/c\n", "")
-    expect run_command("merge tokyo osaka -o out").stdout.ends_with("""
-      1 document rewritten, 2 held back
-        held back b: it's damaged: its checksum is wrong
-        held back c\u{FFFD}: it isn't a document
+    expect run_command("merge tokyo osaka -o out").stdout.ends_with(
+      """
+        1 document rewritten, 2 held back
+          held back b: it's damaged: its checksum is wrong
+          held back c\u{FFFD}: it isn't a document
 
-      """)
+        """
+        + nothing_to_review
+    )
     expect read_file("out/held/osaka/documents/c\n") == ""
   })
 }
@@ -187,5 +193,28 @@ test "whatever fails, the merged folder is whole or missing" with scenarios {
 test "two merges into one folder don't mix" with scenarios {
   with_offices(() => {
     check_concurrent("merge tokyo osaka -o out", "merge osaka tokyo -o out", busy: ["busy"])
+  })
+}
+
+// ## Reviewing
+
+test "a merge prints the new similar pairs, and review prints them all" with scenarios {
+  with_offices(() => {
+    write_file("tokyo/characters.gjc", file_from(tokyo + "\ncode E003\n##\n#."))
+    merged = run_command("merge tokyo osaka -o out --within 50").stdout
+    expect merged.contains("\n1 pair of similar shapes to review\n")
+    expect merged.ends_with("""
+      2 dots differ
+        left:  E003, tokyo's E003
+        right: E001 よし, osaka's E000
+        ##  #.  +L
+        #.  ..  L.
+
+      """)
+    expect run_command("review out/characters.gjc --within 50").stdout.starts_with("2 pairs")
+    expect run_command("review out/characters.gjc").stdout.starts_with("1 pair")
+    expect run_command("review out/characters.gjc --within 101").exit_code == 2
+    expect run_command("review out/documents/a")
+      == refused("out/documents/a: it isn't a character file")
   })
 }
