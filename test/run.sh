@@ -23,6 +23,30 @@ expect_exit 0 "$PROGRAM" build source.txt -o built
 expect_exit 0 "$PROGRAM" show built
 diff source.txt out
 
+# This is the example in README.md.
+example=$(dirname "$0")/../example
+mkdir -p tokyo/documents osaka/documents
+"$PROGRAM" build "$example/tokyo.txt" -o tokyo/characters.gjc
+"$PROGRAM" build "$example/osaka.txt" -o osaka/characters.gjc
+"$PROGRAM" build "$example/account.txt" -o osaka/documents/account.gjd
+"$PROGRAM" build "$example/letter.txt" -o osaka/documents/letter.gjd
+expect_exit 1 "$PROGRAM" merge tokyo osaka -o merged
+expect_text out 'held back letter.gjd: no shape is known for E0A0'
+expect_text out '6 dots differ'
+expect_exit 0 "$PROGRAM" show merged/documents/osaka/account.gjd
+expect_text out '{E000}橋 太郎'
+expect_text out '{E002}田 花子'
+cmp osaka/documents/letter.gjd merged/held/osaka/documents/letter.gjd
+
+# A link or a pipe among the documents is neither read nor passed over.
+for make in 'ln -s account.gjd' mkfifo; do
+  $make osaka/documents/odd
+  expect_exit 2 "$PROGRAM" merge tokyo osaka -o refused
+  expect_text err 'osaka/documents/odd: '
+  test ! -e refused
+  rm osaka/documents/odd
+done
+
 expect_exit 2 "$PROGRAM" show missing
 expect_text err 'no such file or folder'
 
