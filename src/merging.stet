@@ -6,6 +6,11 @@ import ./codes { Code }
 import ./shapes { Shape }
 
 pub type Merged { pub readonly set: CharacterSet, code_by_shape: Map<Shape, Code> }
+  claim every shape, code in @code_by_shape { @set.shape_of(code) == shape }
+  claim every _, character in @set.characters { @code_by_shape.has(character.shape) }
+
+// Whether some code in the merged set has this shape.
+pub spec fn Merged.has_shape(self, shape: Shape) -> Bool { @code_by_shape.has(shape) }
 
 // The head office's ranges have fewer free codes than the branches have new shapes.
 pub data NoRoom { needed: Int, free: Int }
@@ -19,9 +24,24 @@ pub NoRoom is Shown {
 
 // Each new shape gets the lowest free code, in the order of the branches and of their files.
 pub fn merge(head: CharacterSet, branches: [CharacterSet]) -> Merged {
+  claim if succeeds { keeps_codes(head, result.set) }
+  claim if succeeds {
+    every branch in branches { includes(result, branch) }
+  }
+
+  claim if succeeds { adds_no_duplicate(head, result.set) }
+
   var merged = Merged.of_head(head), free_codes = head.free_codes().reversed()
-  for branch in branches {
+  for at, branch in branches {
+    invariant keeps_codes(head, merged.set) and adds_no_duplicate(head, merged.set)
+    invariant every done in branches[..at] { includes(merged, done) }
+
     for _, character in branch.characters {
+      invariant every done in branches[..at] { includes(merged, done) }
+      invariant every code, done in branch.characters {
+        _rest.has(code) or merged.has_shape(done.shape)
+      }
+
       if not merged.include(character, edit free_codes) { fail shortage(head, branches) }
     }
   }
@@ -30,7 +50,27 @@ pub fn merge(head: CharacterSet, branches: [CharacterSet]) -> Merged {
   merged
 }
 
+// Every code that `before` has stands for the same shape in `after`.
+spec fn keeps_codes(before: CharacterSet, after: CharacterSet) -> Bool {
+  every code, character in before.characters { after.shape_of(code) == character.shape }
+}
+
+pub spec fn includes(merged: Merged, office: CharacterSet) -> Bool {
+  every _, character in office.characters { merged.has_shape(character.shape) }
+}
+
+// Two codes have the same shape only if the head office already had both.
+spec fn adds_no_duplicate(head: CharacterSet, set: CharacterSet) -> Bool {
+  every code, character in set.characters {
+    every other_code, other in set.characters {
+      code == other_code or character.shape != other.shape or head.characters.has(code)
+    }
+  }
+}
+
 fn Merged.of_head(head: CharacterSet) -> Merged {
+  claim identical(result.set, head)
+
   var code_by_shape = Map<Shape, Code>()
   for code, character in head.characters {
     if not code_by_shape.has(character.shape) { code_by_shape[character.shape] = code }
@@ -41,6 +81,14 @@ fn Merged.of_head(head: CharacterSet) -> Merged {
 
 // Returns false if the character needs a code of its own, and there's none left.
 fn Merged.include(edit self, character: Character, edit free_codes: List<Code>) -> Bool {
+  claim if result { @has_shape(character.shape) }
+  claim every shape, _ in old @code_by_shape { @has_shape(shape) }
+  claim keeps_codes(old @set, @set)
+  claim every code, added in @set.characters {
+    (old @set).characters.has(code)
+      or not (old self).has_shape(added.shape) and @code_by_shape.get(added.shape) == code
+  }
+
   if @code_by_shape.get(character.shape) is some(code) {
     @set.add_readings(code, character.readings)
     return true
@@ -78,5 +126,9 @@ fn name_for(set: CharacterSet) -> Name {
 // Returns the merged code for a shape that an office had at `old_code`. The code stays as it was if
 // it can, which matters where the head office has one shape at two codes.
 pub fn Merged.code_for(self, shape: Shape, old_code: Code) -> Code? {
+  claim (result is not none) == @has_shape(shape)
+  claim if result is some(code) { @set.shape_of(code) == shape }
+  claim if @set.shape_of(old_code) == shape { result == old_code }
+
   if @set.shape_of(old_code) == shape { old_code } else { @code_by_shape.get(shape) }
 }

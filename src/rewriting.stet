@@ -11,6 +11,31 @@ pub type Renumbering {
   pub readonly merged: read CharacterSet,
   pub readonly new_codes: Map<Code, Code>,
 }
+  claim every code, character in @office.characters {
+    @new_codes.get(code) is some(new_code) and @merged.shape_of(new_code) == character.shape
+  }
+
+  claim every code, _ in @new_codes { @office.characters.has(code) }
+
+// Whether `after`, drawn with the merged characters, looks just as `before` does with the office's.
+spec fn looks_same(office: CharacterSet, before: Char, merged: CharacterSet, after: Char) -> Bool {
+  code = Code.of(before) else return after == before
+  Code.of(after) is some(new_code)
+    and office.shape_of(code) is some(shape)
+    and merged.shape_of(new_code) == shape
+}
+
+spec fn reads_same(office: CharacterSet, before: Str, merged: CharacterSet, after: Str) -> Bool {
+  (old_chars, new_chars) = (before.char_list(), after.char_list())
+  old_chars.size == new_chars.size
+    and every at in 0..old_chars.size { looks_same(office, old_chars[at], merged, new_chars[at]) }
+}
+
+spec fn can_draw(office: CharacterSet, record: Str) -> Bool {
+  every c in record.char_list() {
+    if Code.of(c) is some(code) { office.characters.has(code) }
+  }
+}
 
 // Why a document is held back.
 pub type Hold = unknown_codes(List<Code>) | other_set(Name) | unreadable(framing.Damage)
@@ -27,6 +52,11 @@ pub Hold is Shown {
 
 // `office` has to be one of those that were merged.
 pub fn Renumbering.new(office: CharacterSet, merged: Merged) -> Renumbering {
+  claim identical(result.office, office) and identical(result.merged, merged.set)
+  claim every code, character in office.characters {
+    if merged.set.shape_of(code) == character.shape { result.new_codes.get(code) == code }
+  }
+
   var new_codes = Map<Code, Code>()
   for code, character in office.characters {
     new_codes[code] = merged.code_for(character.shape, code) else panic("a merge keeps every shape")
@@ -41,6 +71,17 @@ pub fn Renumbering.rewrite_file(self, file: [u8]) -> List<u8> {
 }
 
 pub fn Renumbering.rewrite(self, document: Document) -> Document {
+  claim succeeds
+    == (document.set_name == @office.name
+      and every record in document.records { can_draw(@office, record) })
+  claim if succeeds {
+    result.set_name == @merged.name
+      and result.records.size == document.records.size
+      and every at in 0..document.records.size {
+        reads_same(@office, document.records[at], @merged, result.records[at])
+      }
+  }
+
   // Another set's codes mean other shapes. This also stops a document from being rewritten twice.
   if document.set_name != @office.name { fail Hold.other_set(document.set_name) }
 
@@ -53,12 +94,29 @@ pub fn Renumbering.rewrite(self, document: Document) -> Document {
 }
 
 fn Renumbering.rewrite_record(self, record: Str) -> Text? {
+  claim (result is not none) == can_draw(@office, record)
+  claim if result is some(text) { reads_same(@office, record, @merged, text) }
+
   var rewritten = ""
-  for c in record.chars { rewritten.push_char(try @rewrite_char(c)) }
+  chars = record.char_list()
+  spec var written = List<Char>()
+  for at, c in chars {
+    invariant written.size == at and utf8_chars(rewritten) == written.map(each => Int(u32(each)))
+    invariant every done in 0..at { looks_same(@office, chars[done], @merged, written[done]) }
+
+    after = try @rewrite_char(c)
+    proof utf8_push(rewritten, Int(after))
+    rewritten.push_char(after)
+    spec written = written + [after]
+  }
+
   rewritten
 }
 
 fn Renumbering.rewrite_char(self, c: Char) -> Char? {
+  claim (result is none) == (Code.of(c) is some(code) and not @office.characters.has(code))
+  claim if result is some(after) { looks_same(@office, c, @merged, after) }
+
   code = Code.of(c) else return c
   Char(try @new_codes.get(code))
 }
