@@ -6,7 +6,15 @@ import ./framing { Damage }
 // `set_name` names the set of characters that gives this document's private codes their shapes.
 pub data Document { set_name: Name, records: List<Text> }
 
+pub proof fn reads_back(document: Document) { claim decode(encode(document)) == document }
+
+spec fn body_bytes(document: Document) -> List<u8> {
+  framing.text_bytes(document.set_name) + framing.texts_bytes(document.records)
+}
+
 pub fn encode(document: Document) -> List<u8> {
+  claim result == framing.wrapped(:document, body_bytes(document))
+
   var body = List<u8>()
   framing.put_text(edit body, document.set_name)
   framing.put_texts(edit body, document.records)
@@ -14,6 +22,10 @@ pub fn encode(document: Document) -> List<u8> {
 }
 
 pub fn decode(file: [u8]) -> Document {
+  claim every saved: Document {
+    if file == framing.wrapped(:document, body_bytes(saved)) { succeeds and result == saved }
+  }
+
   var input = cursor.new(framing.unwrap(:document, file))
   document = read_document(edit input) catch cursor.Error(_) { fail Damage.length }
   if not input.is_at_end() { fail Damage.length }
@@ -21,6 +33,10 @@ pub fn decode(file: [u8]) -> Document {
 }
 
 fn read_document(edit input: cursor.Cursor) -> Document {
+  claim every saved: Document {
+    if old input.rest == body_bytes(saved) { succeeds and result == saved and input.rest.size == 0 }
+  }
+
   set_name = Name.of(framing.read_text(edit input)) else fail Damage.name
   Document { set_name, records: framing.read_texts(edit input) }
 }

@@ -66,6 +66,8 @@ pub fn Renumbering.new(office: CharacterSet, merged: Merged) -> Renumbering {
 }
 
 pub fn Renumbering.rewrite_file(self, file: [u8]) -> List<u8> {
+  claim if succeeds { result == documents.encode(@rewrite(documents.decode(file))) }
+
   document = documents.decode(file) catch damage { fail Hold.unreadable(damage) }
   documents.encode(@rewrite(document))
 }
