@@ -22,6 +22,10 @@ pub type CharacterSet {
   pub readonly ranges: List<Range> = [],
   pub readonly characters: Map<Code, Character> = Map(),
 }
+  claim every at in 0..@ranges.size {
+    every before in 0..at { not @ranges[before].overlaps(@ranges[at]) }
+  }
+  claim every code, _ in @characters { @ranges.any(range => range.has(code)) }
 
 pub CharacterSet is Equal
 
@@ -38,6 +42,40 @@ pub Conflict is Shown {
 }
 
 pub fn CharacterSet.new(take name: Name) -> CharacterSet { CharacterSet { name } }
+
+pub fn CharacterSet.of(
+  name: Name,
+  ranges: [Range],
+  entries: [MapEntry<Code, Character>],
+) -> CharacterSet {
+  claim every whole: CharacterSet {
+    if whole.has_parts(name, ranges, entries) { succeeds and result == whole }
+  }
+
+  var set = CharacterSet.new(name)
+  for at, range in ranges {
+    invariant set.has_parts(name, ranges[..at], [])
+
+    set.add_range(range)
+  }
+
+  for at, entry in entries {
+    invariant set.has_parts(name, ranges, entries[..at])
+
+    set.add(entry.key, entry.value)
+  }
+
+  set
+}
+
+spec fn CharacterSet.has_parts(
+  self,
+  name: Str,
+  ranges: [Range],
+  entries: [MapEntry<Code, Character>],
+) -> Bool {
+  @name == name and @ranges == ranges and @characters.entry_list() == entries
+}
 
 pub fn CharacterSet.shape_of(self, code: Code) -> read Shape? { @characters.get(code)?.shape }
 
