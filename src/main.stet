@@ -16,6 +16,7 @@ import ./similarity { Percent }
 const default_within: Percent = 20
 const exit_held_back: u8 = 1
 const exit_refused: u8 = 2
+const exit_output_lost: u8 = 3
 
 // Merges offices' custom Japanese characters, and rewrites their documents to match.
 type Command =
@@ -76,10 +77,17 @@ fn merge(folders: [Path], out: Path, within: Percent) -> u8 {
   }
 
   outcomes = offices.save_merged(out, all, merged)
-  io.write_stdout(report.summary(merged.set, outcomes) + "\n")
+  {
+    // The summary goes out first, since a large review takes a while.
+    io.with_stdout(add => add(report.summary(merged.set, outcomes) + "\n"))
 
-  // The head office's characters come first, and it has already chosen to keep those apart.
-  io.with_stdout(add => review.print(merged.set, all[0].set.characters.size, within, outcomes, add))
+    // The head office's characters come first, and it has already chosen to keep those apart.
+    first_new = all[0].set.characters.size
+    io.with_stdout(add => review.print(merged.set, first_new, within, outcomes, add))
+  } catch e {
+    return io.report(exit_output_lost, "gaiji: the merge was saved, but its output was lost: {e}")
+  }
+
   if outcomes.all(outcome => outcome.held.is_empty()) { 0 } else { exit_held_back }
 }
 
@@ -93,7 +101,7 @@ fn run(command: Command) -> u8 {
     :show(file) => {
       contents = io.read(file.path())
       text = text_from(contents) catch e { fail refusal.about(file.text(), "{e}") }
-      io.write_stdout(text)
+      io.with_stdout(add => add(text))
     }
     :merge(head, branches, options) => {
       folders = [head.path()] + branches.map(branch => branch.path())

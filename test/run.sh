@@ -38,6 +38,12 @@ expect_text out '{E000}橋 太郎'
 expect_text out '{E002}田 花子'
 cmp osaka/documents/letter.gjd merged/held/osaka/documents/letter.gjd
 
+# Losing the output doesn't pass for a merge that was refused.
+if [ -w /dev/full ]; then
+  expect_exit 3 sh -c '"$PROGRAM" merge tokyo osaka -o unprinted > /dev/full'
+  cmp merged/report.txt unprinted/report.txt
+fi
+
 # A link or a pipe among the documents is neither read nor passed over.
 for make in 'ln -s account.gjd' mkfifo; do
   $make osaka/documents/odd
