@@ -7,7 +7,7 @@
   Nothing shows that the branch meant the head office's shape, so the document is held back.
 - **What is the company's standard set?** Here it's all of Unicode but its private use areas.
 - **Should a reviewer be able to merge two shapes that differ?** The spec only asks to print them,
-  so there's no such option.
+  so there's no such option. README.md says how to do it by redrawing one.
 
 ## What must always hold
 1. Every name in a rewritten document looks just as it did in the office that wrote it.
@@ -17,3 +17,27 @@
 5. No character and no document is lost: each document is either rewritten or held back unchanged.
 6. A damaged file is never taken for a good one.
 7. A merge leaves the offices' files alone, and its result appears whole or not at all.
+
+## Other rules
+- A new shape gets the lowest free code in the head office's ranges, in the order of the branches on
+  the command line, and then of their files. The branches' ranges aren't carried over.
+- If the free codes run out, the whole merge is refused.
+- Characters that merge keep all their readings. Readings never decide whether they merge.
+- Bitmaps of different sizes are never identical. The review stretches the smaller to compare them.
+- A blank bitmap is a known shape like any other.
+- If the head office has one shape at two codes, both stay. A branch's duplicates become one code.
+- The head office's documents are checked, and held back, just as a branch's are.
+- The merged characters are named by a fingerprint of their codes and shapes, and every rewritten
+  document takes that name. A document that names other characters than its office's is held back.
+  So none is rewritten twice, and no unknown code picks up a shape in a later merge.
+- A file among the documents that's damaged, or isn't a document, is held back too.
+- The whole merge is refused if a character file is damaged, two offices have one name, a documents
+  folder is missing or has a link, a pipe or an unreadable file in it, or two documents would be
+  saved at one path.
+- The merged folder has to be new, and outside every office's. Only its owner can read it, since it
+  has customers' names.
+- A merge leaves pairs of the head office's own characters out of its review, and `review` prints
+  them all. Pairs that differ in the fewest dots come first.
+- `build` replaces its output, unless that's its source.
+- A name or a reading is one word of standard, printable characters. A name has no slash or
+  backslash, and doesn't start with a dot.
