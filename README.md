@@ -117,7 +117,7 @@ Proved, for every input on which the work finishes:
 - Merging leaves each of the head office's codes with its shape, and includes every branch's shapes.
   It adds no second code for a shape that's already there.
 - Each office's code is replaced by one whose bitmap is identical, so different bitmaps never share
-  a code. A code that has the same shape in the merged file, as the head office's do, isn't changed.
+  a code. The table of new codes leaves each of the head office's as it is.
 - A rewritten document has as many records as before. Each has the same standard characters and the
   same custom shapes, in the same order.
 - A document that could be read is rewritten exactly when it names its office's characters, and that
@@ -134,7 +134,8 @@ Only tested:
 - The text forms, the reports, and finding and printing similar shapes.
 - That the files have the layouts above. A separate Python script makes and checks a large merge.
 
-Checked at run time: the program can write only to the path after `-o`.
+Checked at run time: the program can change only the path after `-o`, by way of a temporary file
+or folder beside it.
 
 On four cores, merging 7,000 shapes of 24 by 24 dots takes under a second. Using all 137,468 private
 codes takes about 90 seconds, since the review compares every pair. Each document is held in memory

@@ -27,6 +27,7 @@ pub fn encode(set: CharacterSet) -> List<u8> {
 }
 
 pub fn decode(file: [u8]) -> CharacterSet {
+  claim if succeeds { framing.is_intact(file) }
   claim every saved: CharacterSet {
     if file == framing.wrapped(:characters, set_bytes(saved)) { succeeds and result == saved }
   }

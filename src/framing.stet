@@ -63,7 +63,7 @@ pub fn unwrap(kind: Kind, file: [u8]) -> [u8] {
   file[4..file.size - 4]
 }
 
-fn is_intact(file: [u8]) -> Bool {
+pub fn is_intact(file: [u8]) -> Bool {
   end = file.size - 4
   end >= 4 and file.be32(end) == crc.crc32(0, file[..end])
 }

@@ -31,6 +31,10 @@ spec fn reads_same(office: CharacterSet, before: Str, merged: CharacterSet, afte
     and every at in 0..old_chars.size { looks_same(office, old_chars[at], merged, new_chars[at]) }
 }
 
+spec fn can_rewrite(office: CharacterSet, document: Document) -> Bool {
+  document.set_name == office.name and every record in document.records { can_draw(office, record) }
+}
+
 spec fn can_draw(office: CharacterSet, record: Str) -> Bool {
   every c in record.char_list() {
     if Code.of(c) is some(code) { office.characters.has(code) }
@@ -67,15 +71,14 @@ pub fn Renumbering.new(office: CharacterSet, merged: Merged) -> Renumbering {
 
 pub fn Renumbering.rewrite_file(self, file: [u8]) -> List<u8> {
   claim if succeeds { result == documents.encode(@rewrite(documents.decode(file))) }
+  claim if documents.decode(file) returns document { succeeds == can_rewrite(@office, document) }
 
   document = documents.decode(file) catch damage { fail Hold.unreadable(damage) }
   documents.encode(@rewrite(document))
 }
 
 pub fn Renumbering.rewrite(self, document: Document) -> Document {
-  claim succeeds
-    == (document.set_name == @office.name
-      and every record in document.records { can_draw(@office, record) })
+  claim succeeds == can_rewrite(@office, document)
   claim if succeeds {
     result.set_name == @merged.name
       and result.records.size == document.records.size
