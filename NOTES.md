@@ -25,7 +25,8 @@
 - Characters that merge keep all their readings. Readings never decide whether they merge.
 - Bitmaps of different sizes are never identical. The review stretches the smaller to compare them.
 - A blank bitmap is a known shape like any other.
-- If the head office has one shape at two codes, both stay. A branch's duplicates become one code.
+- If the head office has one shape at two codes, both stay. A branch that has that shape at one of
+  those codes keeps the code, and its readings go there. Its other duplicates become one code.
 - The head office's documents are checked, and held back, just as a branch's are.
 - The merged characters are named by a fingerprint of their codes and shapes, and every rewritten
   document takes that name. A document that names other characters than its office's is held back.

@@ -36,13 +36,13 @@ pub fn merge(head: CharacterSet, branches: [CharacterSet]) -> Merged {
     invariant keeps_codes(head, merged.set) and adds_no_duplicate(head, merged.set)
     invariant every done in branches[..at] { includes(merged, done) }
 
-    for _, character in branch.characters {
+    for old_code, character in branch.characters {
       invariant every done in branches[..at] { includes(merged, done) }
       invariant every code, done in branch.characters {
         _rest.has(code) or merged.has_shape(done.shape)
       }
 
-      if not merged.include(character, edit free_codes) { fail shortage(head, branches) }
+      if not merged.include(old_code, character, edit free_codes) { fail shortage(head, branches) }
     }
   }
 
@@ -80,7 +80,12 @@ fn Merged.of_head(head: CharacterSet) -> Merged {
 }
 
 // Returns false if the character needs a code of its own, and there's none left.
-fn Merged.include(edit self, character: Character, edit free_codes: List<Code>) -> Bool {
+fn Merged.include(
+  edit self,
+  old_code: Code,
+  character: Character,
+  edit free_codes: List<Code>,
+) -> Bool {
   claim if result { @has_shape(character.shape) }
   claim every shape, _ in old @code_by_shape { @has_shape(shape) }
   claim keeps_codes(old @set, @set)
@@ -89,7 +94,7 @@ fn Merged.include(edit self, character: Character, edit free_codes: List<Code>) 
       or not (old self).has_shape(added.shape) and @code_by_shape.get(added.shape) == code
   }
 
-  if @code_by_shape.get(character.shape) is some(code) {
+  if @code_for(character.shape, old_code) is some(code) {
     @set.add_readings(code, character.readings)
     return true
   }

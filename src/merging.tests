@@ -26,6 +26,12 @@ test "the head office's duplicates both keep their codes" {
   expect merged.code_for(samples.shape("#"), '\u{E007}') == '\u{E005}'
 }
 
+test "a branch's readings go to the code that its character gets" {
+  twins = "code E005 たか\n#\ncode E006 よし\n#"
+  expect contents(merge(branch(twins), [branch("code E006 こう\n#\ncode E007 きち\n#")]))
+    == "range E000-E0FF\n\ncode E005 たか きち\n#\n\ncode E006 よし こう\n#\n"
+}
+
 test "the last free code is used, and then the merge is refused" {
   three = branch("code E000\n#.\ncode E001\n.#\ncode E002\n..\ncode E003\n##")
   expect merge(head(), [three, three]).set.characters.size == 4
@@ -53,8 +59,10 @@ test "merging the same branches again changes nothing" (
 test "matches a plain model" (top: List<Drawing>, others: List<List<Drawing>>) {
   (head_set, branches) = (set_of("head", top), others.map(drawings => set_of("branch", drawings)))
   var model = head_set.characters.map((code, character) => (Int(code), character))
-  for character in branches.flat_map(set => set.characters.values()) {
-    if model.find_where(entry => entry.1.shape.rows() == character.shape.rows()) is some(at) {
+  for (code, character) in branches.flat_map(set => set.characters.map((k, v) => (Int(k), v))) {
+    rows = character.shape.rows()
+    at_own_code = model.find_where(entry => entry.0 == code and entry.1.shape.rows() == rows)
+    if (at_own_code else model.find_where(entry => entry.1.shape.rows() == rows)) is some(at) {
       for reading in character.readings {
         if not model[at].1.readings.has(reading) { model[at].1.readings.push(reading) }
       }
