@@ -93,6 +93,17 @@ pub fn CharacterSet.add(edit self, code: Code, take character: Character) {
 pub fn CharacterSet.add_readings(edit self, code: Code, readings: [Reading]) {
   require @characters.has(code)
 
+  claim @ranges == old @ranges and @characters.size == old @characters.size
+  claim every other: Code {
+    other == code or @characters.get(other) == (old @characters).get(other)
+  }
+
+  claim @shape_of(code) == (old self).shape_of(code)
+  claim every reading: Reading {
+    @characters[code].readings.has(reading)
+      == ((old @characters)[code].readings.has(reading) or readings.has(reading))
+  }
+
   for reading in readings { @characters[code].readings.push_unique(reading) }
 }
 

@@ -24,22 +24,31 @@ pub NoRoom is Shown {
 
 // Each new shape gets the lowest free code, in the order of the branches and of their files.
 pub fn merge(head: CharacterSet, branches: [CharacterSet]) -> Merged {
-  claim if succeeds { keeps_codes(head, result.set) }
+  claim if succeeds { keeps_head(head, result.set) }
   claim if succeeds {
-    every branch in branches { includes(result, branch) }
+    every branch in branches { includes(result, branch) and keeps_readings(result, branch) }
   }
 
   claim if succeeds { adds_no_duplicate(head, result.set) }
+  claim if succeeds { adds_only_from(head, branches, result.set) }
 
   var merged = Merged.of_head(head), free_codes = head.free_codes().reversed()
   for at, branch in branches {
-    invariant keeps_codes(head, merged.set) and adds_no_duplicate(head, merged.set)
-    invariant every done in branches[..at] { includes(merged, done) }
+    invariant keeps_head(head, merged.set) and adds_no_duplicate(head, merged.set)
+    invariant adds_only_from(head, branches, merged.set)
+    invariant every done in branches[..at] {
+      includes(merged, done) and keeps_readings(merged, done)
+    }
 
     for old_code, character in branch.characters {
-      invariant every done in branches[..at] { includes(merged, done) }
+      invariant keeps_head(head, merged.set) and adds_no_duplicate(head, merged.set)
+      invariant adds_only_from(head, branches, merged.set)
+      invariant every done in branches[..at] {
+        includes(merged, done) and keeps_readings(merged, done)
+      }
+
       invariant every code, done in branch.characters {
-        _rest.has(code) or merged.has_shape(done.shape)
+        _rest.has(code) or merged.has_shape(done.shape) and merged.has_readings(code, done)
       }
 
       if not merged.include(old_code, character, edit free_codes) { fail shortage(head, branches) }
@@ -50,9 +59,36 @@ pub fn merge(head: CharacterSet, branches: [CharacterSet]) -> Merged {
   merged
 }
 
-// Every code that `before` has stands for the same shape in `after`.
-spec fn keeps_codes(before: CharacterSet, after: CharacterSet) -> Bool {
-  every code, character in before.characters { after.shape_of(code) == character.shape }
+// `after` has the same ranges as `before`, and each of its codes, with that code's shape and
+// readings.
+spec fn keeps_head(before: CharacterSet, after: CharacterSet) -> Bool {
+  after.ranges == before.ranges and every code, character in before.characters {
+    after.characters.get(code) is some(kept)
+      and kept.shape == character.shape
+      and every reading in character.readings { kept.readings.has(reading) }
+  }
+}
+
+spec fn keeps_readings(merged: Merged, office: CharacterSet) -> Bool {
+  every code, character in office.characters { merged.has_readings(code, character) }
+}
+
+// Whether the code that an office's character is given has all of that character's readings.
+spec fn Merged.has_readings(self, old_code: Code, character: Character) -> Bool {
+  @code_for(character.shape, old_code) is some(code)
+    and @set.characters.get(code) is some(kept)
+    and every reading in character.readings { kept.readings.has(reading) }
+}
+
+// Each code is the head office's, or has a shape that a branch drew.
+spec fn adds_only_from(head: CharacterSet, branches: [CharacterSet], set: CharacterSet) -> Bool {
+  every code, character in set.characters {
+    head.characters.has(code) or any branch in branches { has_drawn(branch, character.shape) }
+  }
+}
+
+spec fn has_drawn(office: CharacterSet, shape: Shape) -> Bool {
+  any _, character in office.characters { character.shape == shape }
 }
 
 pub spec fn includes(merged: Merged, office: CharacterSet) -> Bool {
@@ -86,12 +122,23 @@ fn Merged.include(
   character: Character,
   edit free_codes: List<Code>,
 ) -> Bool {
-  claim if result { @has_shape(character.shape) }
+  claim if result {
+    @has_shape(character.shape) and @has_readings(old_code, character)
+  }
+
+  claim every code: Code {
+    every other: Character {
+      if (old self).has_readings(code, other) { @has_readings(code, other) }
+    }
+  }
+
   claim every shape, _ in old @code_by_shape { @has_shape(shape) }
-  claim keeps_codes(old @set, @set)
+  claim keeps_head(old @set, @set)
   claim every code, added in @set.characters {
     (old @set).characters.has(code)
-      or not (old self).has_shape(added.shape) and @code_by_shape.get(added.shape) == code
+      or added.shape == character.shape
+        and not (old self).has_shape(added.shape)
+        and @code_by_shape.get(added.shape) == code
   }
 
   if @code_for(character.shape, old_code) is some(code) {
