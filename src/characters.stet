@@ -109,7 +109,27 @@ pub fn CharacterSet.add_readings(edit self, code: Code, readings: [Reading]) {
 
 pub fn CharacterSet.rename(edit self, take name: Name) { @name = name }
 
+pub spec fn CharacterSet.is_free(self, code: Code) -> Bool {
+  not @characters.has(code) and any range in @ranges { range.first <= code <= range.last }
+}
+
 // Returns the codes in the set's ranges that have no shape yet, lowest first.
 pub fn CharacterSet.free_codes(self) -> List<Code> {
-  @ranges.flat_map(range => range.codes()).filter(code => not @characters.has(code)).sorted()
+  claim never panics
+  claim terminates
+  claim every code: Code { result.has(code) == @is_free(code) }
+  claim result.all_distinct(code => code) and result.is_sorted()
+
+  var free = List<Code>()
+  for at, range in @ranges {
+    invariant free.all_distinct(code => code)
+    invariant every code: Code {
+      free.has(code) == (not @characters.has(code) and any done in @ranges[..at] { done.has(code) })
+    }
+
+    free.append(range.codes().filter(code => not @characters.has(code)))
+  }
+
+  proof permutation_distinct(free.sorted(), free, code => code)
+  free.sorted()
 }

@@ -45,9 +45,19 @@ pub fn Range.has(self, code: Code) -> Bool { @first <= code <= @last }
 pub fn Range.overlaps(self, other: Range) -> Bool { @first <= other.last and other.first <= @last }
 
 pub fn Range.codes(self) -> List<Code> {
+  claim never panics
+  claim every code: Code { result.has(code) == (@first <= code <= @last) }
+  claim result.all_distinct(code => code)
+
   var found = List<Code>()
   for number in Int(@first)..=Int(@last) {
     found.push(code_of(number) else panic("every code in a range is private"))
+  }
+
+  prove found.size == Int(@last) - Int(@first) + 1
+  prove every at, code in found { Int(code) == Int(@first) + at }
+  prove every code: Code {
+    if @has(code) { found[Int(code) - Int(@first)] == code }
   }
 
   found

@@ -24,6 +24,9 @@ pub NoRoom is Shown {
 
 // Each new shape gets the lowest free code, in the order of the branches and of their files.
 pub fn merge(head: CharacterSet, branches: [CharacterSet]) -> Merged {
+  claim never panics except [name_for]
+  claim terminates
+  claim succeeds == (new_shapes(head, branches).size <= head.free_codes().size)
   claim if succeeds { keeps_head(head, result.set) }
   claim if succeeds {
     every branch in branches { includes(result, branch) and keeps_readings(result, branch) }
@@ -31,33 +34,143 @@ pub fn merge(head: CharacterSet, branches: [CharacterSet]) -> Merged {
 
   claim if succeeds { adds_no_duplicate(head, result.set) }
   claim if succeeds { adds_only_from(head, branches, result.set) }
-
-  var merged = Merged.of_head(head), free_codes = head.free_codes().reversed()
-  for at, branch in branches {
-    invariant keeps_head(head, merged.set) and adds_no_duplicate(head, merged.set)
-    invariant adds_only_from(head, branches, merged.set)
-    invariant every done in branches[..at] {
-      includes(merged, done) and keeps_readings(merged, done)
-    }
-
-    for old_code, character in branch.characters {
-      invariant keeps_head(head, merged.set) and adds_no_duplicate(head, merged.set)
-      invariant adds_only_from(head, branches, merged.set)
-      invariant every done in branches[..at] {
-        includes(merged, done) and keeps_readings(merged, done)
-      }
-
-      invariant every code, done in branch.characters {
-        _rest.has(code) or merged.has_shape(done.shape) and merged.has_readings(code, done)
-      }
-
-      if not merged.include(old_code, character, edit free_codes) { fail shortage(head, branches) }
+  claim if succeeds {
+    every at, code in head.free_codes() {
+      result.set.characters.has(code) == (at < new_shapes(head, branches).size)
     }
   }
 
+  var draft = Draft.new(head, branches)
+  for at, branch in branches {
+    invariant identical(draft.head, head) and identical(draft.branches, branches)
+    invariant draft.free_codes == head.free_codes()
+    invariant every done in branches[..at] { keeps_readings(draft.merged, done) }
+
+    for old_code, character in branch.characters {
+      invariant identical(draft.head, head) and identical(draft.branches, branches)
+      invariant draft.free_codes == head.free_codes()
+      invariant every done in branches[..at] { keeps_readings(draft.merged, done) }
+      invariant every code, done in branch.characters {
+        _rest.has(code) or draft.merged.has_readings(code, done)
+      }
+
+      draft.include(old_code, character)
+    }
+  }
+
+  // `added` has just the new shapes, so there are as many of each.
+  proof pigeonhole(draft.added, shape => shape, new_shapes(head, branches))
+  proof pigeonhole(new_shapes(head, branches), shape => shape, draft.added)
+  var merged = take draft.merged
   merged.set.rename(name_for(merged.set))
   merged
 }
+
+fn Merged.of_head(head: CharacterSet) -> Merged {
+  claim identical(result.set, head)
+
+  var code_by_shape = Map<Shape, Code>()
+  for code, character in head.characters {
+    if not code_by_shape.has(character.shape) { code_by_shape[character.shape] = code }
+  }
+
+  Merged { set: head, code_by_shape }
+}
+
+// A merge that's under way. `added` has the new shapes so far, and each has taken the next of the
+// head office's free codes.
+type Draft {
+  head: read CharacterSet,
+  branches: [CharacterSet],
+  merged: Merged,
+  free_codes: List<Code>,
+  used_count: Size = 0,
+  added: ProofOnly<List<Shape>> = proof_only([]),
+}
+  claim keeps_head(@head, @merged.set)
+  claim adds_no_duplicate(@head, @merged.set)
+  claim adds_only_from(@head, @branches, @merged.set)
+  claim @free_codes.all_distinct(code => code)
+  claim every at, code in @free_codes {
+    @head.is_free(code) and @merged.set.characters.has(code) == (at < @used_count)
+  }
+  claim @added.all_distinct(shape => shape)
+  claim @added.size == @used_count <= @free_codes.size
+  claim every shape in @added { is_new(@head, @branches, shape) }
+  claim every shape: Shape {
+    @merged.has_shape(shape) == (has_drawn(@head, shape) or @added.has(shape))
+  }
+
+fn Draft.new(head: CharacterSet, branches: [CharacterSet]) -> Draft {
+  claim identical(result.head, head) and identical(result.branches, branches)
+  claim result.free_codes == head.free_codes()
+
+  Draft { head, branches, merged: Merged.of_head(head), free_codes: head.free_codes() }
+}
+
+fn Draft.include(edit self, old_code: Code, character: Character) {
+  proved require any branch in @branches { has_drawn(branch, character.shape) }
+
+  claim never panics
+  claim identical(@head, old @head) and identical(@branches, old @branches)
+  claim @free_codes == old @free_codes
+  claim if fails { new_shapes(@head, @branches).size > @free_codes.size }
+  claim if succeeds { @merged.has_readings(old_code, character) }
+  claim every code: Code {
+    every other: Character {
+      if (old @merged).has_readings(code, other) { @merged.has_readings(code, other) }
+    }
+  }
+
+  if @merged.code_for(character.shape, old_code) is some(code) {
+    @merged.set.add_readings(code, character.readings)
+    return
+  }
+
+  // This shape is new too, so there are more new shapes than have been added.
+  proof pigeonhole(@added, shape => shape, new_shapes(@head, @branches))
+  code = @free_codes.get(@used_count) else fail shortage(@head, @branches)
+  @merged.set.add(code, character) catch _ { panic("a free code is in a range, and has no shape") }
+  @merged.code_by_shape[character.shape] = code
+  @used_count += 1
+  @added = proof_only(@added + [character.shape])
+}
+
+fn shortage(head: CharacterSet, branches: [CharacterSet]) -> NoRoom {
+  var needed = Set<Shape>()
+  for branch in branches {
+    for _, character in branch.characters { needed.add(character.shape) }
+  }
+
+  for _, character in head.characters { _ = needed.swap_remove(character.shape) }
+  NoRoom { needed: needed.size, free: head.free_codes().size }
+}
+
+// The name is a fingerprint of which code has which shape. If the merged set kept the head office's
+// name, a held-back document of that office could later be read with it, and its unknown code would
+// take the shape of whichever branch's character had been given that code.
+fn name_for(set: CharacterSet) -> Name {
+  var hash = sha256.Sha256.new()
+  for code in set.characters.keys().sorted() {
+    shape = set.characters[code].shape
+    hash.add(concat([u32(code).be_bytes(), [u8(shape.width), u8(shape.height)], shape.bits]))
+  }
+
+  Name("merged-{codec.hex(hash.digest()[..6])}")
+}
+
+// Returns the merged code for a shape that an office had at `old_code`. The code stays as it was if
+// it can, which matters where the head office has one shape at two codes.
+pub fn Merged.code_for(self, shape: Shape, old_code: Code) -> Code? {
+  claim never panics
+  claim (result is not none) == @has_shape(shape)
+  claim if result is some(code) { @set.shape_of(code) == shape }
+  claim if @set.shape_of(old_code) == shape { result == old_code }
+
+  if @set.shape_of(old_code) == shape { old_code } else { @code_by_shape.get(shape) }
+}
+
+// ## What the claims mean
 
 // `after` has the same ranges as `before`, and each of its codes, with that code's shape and
 // readings.
@@ -104,83 +217,27 @@ spec fn adds_no_duplicate(head: CharacterSet, set: CharacterSet) -> Bool {
   }
 }
 
-fn Merged.of_head(head: CharacterSet) -> Merged {
-  claim identical(result.set, head)
+// Lists each shape that a branch has drawn, and the head office hasn't, once.
+spec fn new_shapes(head: CharacterSet, branches: [CharacterSet]) -> List<Shape> {
+  opaque
 
-  var code_by_shape = Map<Shape, Code>()
-  for code, character in head.characters {
-    if not code_by_shape.has(character.shape) { code_by_shape[character.shape] = code }
-  }
+  claim result.all_distinct(shape => shape)
+  claim every shape: Shape { result.has(shape) == is_new(head, branches, shape) }
 
-  Merged { set: head, code_by_shape }
+  drawn =
+    branches.flat_map(branch => branch.characters.entry_list().map(entry => entry.value.shape))
+  without_repeats(drawn.filter(shape => not has_drawn(head, shape)))
 }
 
-// Returns false if the character needs a code of its own, and there's none left.
-fn Merged.include(
-  edit self,
-  old_code: Code,
-  character: Character,
-  edit free_codes: List<Code>,
-) -> Bool {
-  claim if result {
-    @has_shape(character.shape) and @has_readings(old_code, character)
-  }
+spec fn without_repeats(all: [Shape]) -> List<Shape> {
+  claim result.all_distinct(shape => shape)
+  claim every shape: Shape { result.has(shape) == all.has(shape) }
 
-  claim every code: Code {
-    every other: Character {
-      if (old self).has_readings(code, other) { @has_readings(code, other) }
-    }
-  }
-
-  claim every shape, _ in old @code_by_shape { @has_shape(shape) }
-  claim keeps_head(old @set, @set)
-  claim every code, added in @set.characters {
-    (old @set).characters.has(code)
-      or added.shape == character.shape
-        and not (old self).has_shape(added.shape)
-        and @code_by_shape.get(added.shape) == code
-  }
-
-  if @code_for(character.shape, old_code) is some(code) {
-    @set.add_readings(code, character.readings)
-    return true
-  }
-
-  code = free_codes.pop() else return false
-  @set.add(code, character) catch _ { panic("a free code is in a range, and has no shape") }
-  @code_by_shape[character.shape] = code
-  true
+  last = all.last() else return []
+  earlier = without_repeats(all[..all.size - 1])
+  if earlier.has(last) { earlier } else { earlier + [last] }
 }
 
-fn shortage(head: CharacterSet, branches: [CharacterSet]) -> NoRoom {
-  var new_shapes = Set<Shape>()
-  for branch in branches {
-    for _, character in branch.characters { new_shapes.add(character.shape) }
-  }
-
-  for _, character in head.characters { _ = new_shapes.swap_remove(character.shape) }
-  NoRoom { needed: new_shapes.size, free: head.free_codes().size }
-}
-
-// The name is a fingerprint of which code has which shape. If the merged set kept the head office's
-// name, a held-back document of that office could later be read with it, and its unknown code would
-// take the shape of whichever branch's character had been given that code.
-fn name_for(set: CharacterSet) -> Name {
-  var hash = sha256.Sha256.new()
-  for code in set.characters.keys().sorted() {
-    shape = set.characters[code].shape
-    hash.add(concat([u32(code).be_bytes(), [u8(shape.width), u8(shape.height)], shape.bits]))
-  }
-
-  Name("merged-{codec.hex(hash.digest()[..6])}")
-}
-
-// Returns the merged code for a shape that an office had at `old_code`. The code stays as it was if
-// it can, which matters where the head office has one shape at two codes.
-pub fn Merged.code_for(self, shape: Shape, old_code: Code) -> Code? {
-  claim (result is not none) == @has_shape(shape)
-  claim if result is some(code) { @set.shape_of(code) == shape }
-  claim if @set.shape_of(old_code) == shape { result == old_code }
-
-  if @set.shape_of(old_code) == shape { old_code } else { @code_by_shape.get(shape) }
+spec fn is_new(head: CharacterSet, branches: [CharacterSet], shape: Shape) -> Bool {
+  not has_drawn(head, shape) and any branch in branches { has_drawn(branch, shape) }
 }
