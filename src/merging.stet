@@ -174,7 +174,7 @@ pub fn Merged.code_for(self, shape: Shape, old_code: Code) -> Code? {
 
 // `after` has the same ranges as `before`, and each of its codes, with that code's shape and
 // readings.
-spec fn keeps_head(before: CharacterSet, after: CharacterSet) -> Bool {
+pub spec fn keeps_head(before: CharacterSet, after: CharacterSet) -> Bool {
   after.ranges == before.ranges and every code, character in before.characters {
     after.characters.get(code) is some(kept)
       and kept.shape == character.shape

@@ -26,6 +26,8 @@ pub fn read_characters(path: Path) -> CharacterSet {
 // Saves a new folder, which is laid out as an office's is, so it can head a later merge. The first
 // office is the head office.
 pub fn save_merged(out: Path, offices: [Office], merged: Merged) -> List<Outcome> {
+  proved require every office in offices { merging.includes(merged, office.set) }
+
   check_names(offices)
   check_destination(out, offices)
 
@@ -81,6 +83,8 @@ fn add_documents(
   merged: Merged,
   destination: Str,
 ) -> Outcome {
+  proved require merging.includes(merged, office.set)
+
   renumbering = Renumbering.new(office.set, merged)
   var outcome = Outcome { office: office.set.name, new_codes: renumbering.new_codes }
   held_folder = "held/{office.set.name}"

@@ -1,4 +1,5 @@
 // Rewrites an office's documents with the merged codes, or says why one has to be held back.
+import unicode
 import ./characters { CharacterSet, Name }
 import ./codes { Code }
 import ./documents { Document }
@@ -16,6 +17,9 @@ pub type Renumbering {
   }
 
   claim every code, _ in @new_codes { @office.characters.has(code) }
+  claim every code, character in @office.characters {
+    if @merged.shape_of(code) == character.shape { @new_codes.get(code) == code }
+  }
 
 // Whether `after`, drawn with the merged characters, looks just as `before` does with the office's.
 spec fn looks_same(office: CharacterSet, before: Char, merged: CharacterSet, after: Char) -> Bool {
@@ -31,7 +35,22 @@ spec fn reads_same(office: CharacterSet, before: Str, merged: CharacterSet, afte
     and every at in 0..old_chars.size { looks_same(office, old_chars[at], merged, new_chars[at]) }
 }
 
-spec fn can_rewrite(office: CharacterSet, document: Document) -> Bool {
+// Whether `after` is written for the merged characters, and each of its records looks just as it
+// does in `before`.
+pub spec fn shows_same(
+  office: CharacterSet,
+  before: Document,
+  merged: CharacterSet,
+  after: Document,
+) -> Bool {
+  after.set_name == merged.name
+    and after.records.size == before.records.size
+    and every at in 0..before.records.size {
+      reads_same(office, before.records[at], merged, after.records[at])
+    }
+}
+
+pub spec fn can_rewrite(office: CharacterSet, document: Document) -> Bool {
   document.set_name == office.name and every record in document.records { can_draw(office, record) }
 }
 
@@ -54,12 +73,11 @@ pub Hold is Shown {
   }
 }
 
-// `office` has to be one of those that were merged.
 pub fn Renumbering.new(office: CharacterSet, merged: Merged) -> Renumbering {
+  proved require merging.includes(merged, office)
+
+  claim never panics
   claim identical(result.office, office) and identical(result.merged, merged.set)
-  claim every code, character in office.characters {
-    if merged.set.shape_of(code) == character.shape { result.new_codes.get(code) == code }
-  }
 
   var new_codes = Map<Code, Code>()
   for code, character in office.characters {
@@ -79,13 +97,8 @@ pub fn Renumbering.rewrite_file(self, file: [u8]) -> List<u8> {
 
 pub fn Renumbering.rewrite(self, document: Document) -> Document {
   claim succeeds == can_rewrite(@office, document)
-  claim if succeeds {
-    result.set_name == @merged.name
-      and result.records.size == document.records.size
-      and every at in 0..document.records.size {
-        reads_same(@office, document.records[at], @merged, result.records[at])
-      }
-  }
+  claim if succeeds { shows_same(@office, document, @merged, result) }
+  claim if succeeds and merging.keeps_head(@office, @merged) { result.records == document.records }
 
   // Another set's codes mean other shapes. This also stops a document from being rewritten twice.
   if document.set_name != @office.name { fail Hold.other_set(document.set_name) }
@@ -101,6 +114,7 @@ pub fn Renumbering.rewrite(self, document: Document) -> Document {
 fn Renumbering.rewrite_record(self, record: Str) -> Text? {
   claim (result is not none) == can_draw(@office, record)
   claim if result is some(text) { reads_same(@office, record, @merged, text) }
+  claim if result is some(text) and merging.keeps_head(@office, @merged) { text == record }
 
   var rewritten = ""
   chars = record.char_list()
@@ -108,6 +122,7 @@ fn Renumbering.rewrite_record(self, record: Str) -> Text? {
   for at, c in chars {
     invariant written.size == at and utf8_chars(rewritten) == written.map(each => Int(u32(each)))
     invariant every done in 0..at { looks_same(@office, chars[done], @merged, written[done]) }
+    invariant if merging.keeps_head(@office, @merged) { written == chars[..at] }
 
     after = try @rewrite_char(c)
     proof utf8_push(rewritten, Int(after))
@@ -115,12 +130,15 @@ fn Renumbering.rewrite_record(self, record: Str) -> Text? {
     spec written = written + [after]
   }
 
+  proof unicode.utf8_round_trips_text(record)
+  proof unicode.utf8_round_trips_text(rewritten)
   rewritten
 }
 
 fn Renumbering.rewrite_char(self, c: Char) -> Char? {
   claim (result is none) == (Code.of(c) is some(code) and not @office.characters.has(code))
   claim if result is some(after) { looks_same(@office, c, @merged, after) }
+  claim if result is some(after) and merging.keeps_head(@office, @merged) { after == c }
 
   code = Code.of(c) else return c
   Char(try @new_codes.get(code))
