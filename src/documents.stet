@@ -22,6 +22,8 @@ pub fn encode(document: Document) -> List<u8> {
 }
 
 pub fn decode(file: [u8]) -> Document {
+  claim never panics
+  claim terminates
   claim if succeeds { framing.is_intact(file) }
   claim every saved: Document {
     if file == framing.wrapped(:document, body_bytes(saved)) { succeeds and result == saved }

@@ -125,6 +125,7 @@ pub fn read_texts(edit input: cursor.Cursor) -> List<Text> {
   count = input.varint_size()
   var found = List<Text>()
   for at in 0..count {
+    invariant found.size + input.rest.size <= old input.rest.size
     invariant every texts: List<Text> {
       if (old input.rest).starts_with(texts_bytes(texts)) {
         count == texts.size

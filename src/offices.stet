@@ -5,6 +5,7 @@ import io
 import system
 import ./character_file
 import ./characters { CharacterSet }
+import ./documents
 import ./merging { Merged }
 import ./refusal { Refusal }
 import ./report { Outcome }
@@ -19,6 +20,10 @@ pub fn open(folder: Path) -> Office {
 }
 
 pub fn read_characters(path: Path) -> CharacterSet {
+  claim if succeeds {
+    last io.read(path, _) returned file and identical(result, character_file.decode(file))
+  }
+
   file = io.read(path)
   character_file.decode(file) catch e { fail refusal.about("{path}", "{e}") }
 }
@@ -27,6 +32,38 @@ pub fn read_characters(path: Path) -> CharacterSet {
 // office is the head office.
 pub fn save_merged(out: Path, offices: [Office], merged: Merged) -> List<Outcome> {
   proved require every office in offices { merging.includes(merged, office.set) }
+  proved require offices.size > 0 and merging.keeps_head(offices[0].set, merged.set)
+
+  // This follows each document from its office's file to the bytes that are saved. Drawn with the
+  // merged characters, they look as that file does with its office's. Or else they're the same
+  // bytes.
+  claim before add_document(_, _, saved) {
+    last open_documents(office) returned _
+      and last io.Folder.read(_, _) returned file
+      and if documents.decode(file) returns original
+          and rewriting.can_rewrite(office.set, original) {
+            documents.decode(saved) returns rewritten
+              and rewriting.shows_same(office.set, original, merged.set, rewritten)
+              and if identical(office.set, offices[0].set) { rewritten.records == original.records }
+          } else {
+            saved == file
+          }
+  }
+
+  claim if succeeds {
+    any add(_, name, saved) returned _ {
+      name == characters_name and saved == character_file.encode(merged.set)
+    }
+  }
+
+  // Each office has one turn.
+  claim if succeeds { add_documents.calls.size == offices.size }
+  claim before add_documents(_, office, _, destination) {
+    offices.get(add_documents.calls.size) is some(next)
+      and identical(office, next)
+      and destination
+        == if add_documents.calls.size == 0 { "documents" } else { "documents/{office.set.name}" }
+  }
 
   check_names(offices)
   check_destination(out, offices)
@@ -85,19 +122,39 @@ fn add_documents(
 ) -> Outcome {
   proved require merging.includes(merged, office.set)
 
+  // Each file that's listed is saved once, under its own name.
+  claim before open_documents(opened) { identical(opened, office) }
+  claim if succeeds {
+    last list_files returned names and add_document.calls.size == names.size
+  }
+
+  claim before add_document(_, path, _) {
+    last list_files returned names
+      and names.get(add_document.calls.size) is some(name)
+      and last io.Folder.read(_, name) returned file
+      and if documents.decode(file) returns original
+          and rewriting.can_rewrite(office.set, original) {
+            path == "{destination}/{name}"
+          } else {
+            path == "held/{office.set.name}/documents/{name}"
+          }
+  }
+
   renumbering = Renumbering.new(office.set, merged)
   var outcome = Outcome { office: office.set.name, new_codes: renumbering.new_codes }
   held_folder = "held/{office.set.name}"
-  each_document(office, (name, file) => {
+  folder = open_documents(office)
+  for name in list_files(folder) {
+    file = folder.read(name)
     rewritten = renumbering.rewrite_file(file) catch hold {
-      add(edit tree, "{held_folder}/documents/{name}", file)
+      add_document(edit tree, "{held_folder}/documents/{name}", file)
       outcome.held.push((name, hold))
-      return
+      continue
     }
 
-    add(edit tree, "{destination}/{name}", rewritten)
+    add_document(edit tree, "{destination}/{name}", rewritten)
     outcome.rewritten += 1
-  })
+  }
 
   if not outcome.held.is_empty() {
     add(edit tree, "{held_folder}/{characters_name}", character_file.encode(office.set))
@@ -106,19 +163,29 @@ fn add_documents(
   outcome
 }
 
-fn each_document<E>(office: Office, visit: fn(Str, [u8]) fails E) {
-  folder = io.Folder.open_to_read("{office.folder}/documents")
+fn open_documents(office: Office) -> io.Folder {
+  io.Folder.open_to_read("{office.folder}/documents")
+}
+
+fn list_files(folder: io.Folder) -> List<Text> {
+  var names = List<Text>()
   for entry in folder.walk("", _ => true) {
     match entry.stat.kind {
       :folder => {}
-      :file => visit(entry.name, folder.read(entry.name))
+      :file => names.push(entry.name)
       else => fail folder.error(entry.name, :not_file)
     }
+  }
+
+  names
+}
+
+fn add_document(edit tree: TreeWriter, name: Str, contents: [u8]) {
+  add(edit tree, name, contents) catch error.Error { code: "exists", .. } {
+    fail Refusal { message: "two documents would be saved as {name}" }
   }
 }
 
 fn add(edit tree: TreeWriter, name: Str, contents: [u8]) {
-  tree.add_file(name, fill: write => write(contents)) catch error.Error { code: "exists", .. } {
-    fail Refusal { message: "two documents would be saved as {name}" }
-  }
+  tree.add_file(name, fill: write => write(contents))
 }

@@ -90,6 +90,12 @@ pub fn Renumbering.new(office: CharacterSet, merged: Merged) -> Renumbering {
 pub fn Renumbering.rewrite_file(self, file: [u8]) -> List<u8> {
   claim if succeeds { result == documents.encode(@rewrite(documents.decode(file))) }
   claim if documents.decode(file) returns document { succeeds == can_rewrite(@office, document) }
+  claim if succeeds {
+    documents.decode(file) returns original
+      and documents.decode(result) returns rewritten
+      and shows_same(@office, original, @merged, rewritten)
+      and if merging.keeps_head(@office, @merged) { rewritten.records == original.records }
+  }
 
   document = documents.decode(file) catch damage { fail Hold.unreadable(damage) }
   documents.encode(@rewrite(document))
