@@ -3,6 +3,7 @@ import unicode
 import ./characters { Character, CharacterSet, Name, Reading }
 import ./codes { Code, Range }
 import ./shapes { Shape }
+import ./words
 
 pub data Mistake { line_number: Int, message: Text }
 
@@ -11,13 +12,28 @@ pub Mistake is Shown {
 }
 
 // A line of words, and the rows of dots that come below it.
-type Entry { line_number: Int, words: List<Str>, rows: List<Str> = [] }
+type Entry { line_number: Int, words: List<Str>, rows: List<Str> }
 
 pub fn parse(text: Str) -> CharacterSet {
-  entries = split_entries(text)
+  // Whatever else the text has, a code gets just the bitmap that's drawn for it.
+  claim every code: Code {
+    every shape: Shape {
+      if succeeds and draws(text, code, shape) { result.shape_of(code) == shape }
+    }
+  }
+
+  entries = split_entries(text.lines())
   heading = entries.first() else fail Mistake { line_number: 1, message: "the text is empty" }
   var set = CharacterSet.new(heading.name())
-  for entry in entries[1..] {
+  for at, entry in entries[1..] {
+    invariant every done in entries[..at + 1] {
+      every code: Code {
+        every shape: Shape {
+          if done.draws(code, shape) { set.shape_of(code) == shape }
+        }
+      }
+    }
+
     match entry.words[0] {
       "range" => set.add_range(entry.range())
       "code" => set.add(entry.code(), entry.character())
@@ -30,21 +46,83 @@ pub fn parse(text: Str) -> CharacterSet {
   set
 }
 
-fn split_entries(text: Str) -> List<Entry> {
+fn split_entries(lines: [Str]) -> List<Entry> {
+  claim if succeeds {
+    every at in 0..lines.size { has_entry_for(result, lines[at..]) }
+  }
+
   var entries = List<Entry>()
-  for index, whole_line in text.lines() {
-    line = unicode.trim(whole_line)
-    if line.is_empty() or line.starts_with("//") { continue }
-    if line[0] is not '#' | '.' {
-      entries.push(Entry { line_number: index + 1, words: unicode.words(line) })
-    } else if edit entries.last() is some(entry) and entry.words[0] == "code" {
-      entry.rows.push(line)
-    } else {
-      fail Mistake { line_number: index + 1, message: "dots have to come below a `code` line" }
+  for index, line in lines {
+    invariant every at in 0..index { has_entry_for(entries, lines[at..]) }
+
+    match kind_of(line) {
+      :skipped => {}
+      :words => entries.push(Entry.at(lines, index))
+      :dots => if entries.last()?.words[0] != "code" {
+        fail Mistake { line_number: index + 1, message: "dots have to come below a `code` line" }
+      }
     }
   }
 
   entries
+}
+
+type LineKind = skipped | words | dots
+
+fn kind_of(whole_line: Str) -> LineKind {
+  claim if is_skipped(whole_line) { result == :skipped }
+  claim if is_keyword_line(whole_line) { result == :words }
+  claim if whole_line.size > 0 and whole_line[0] is '#' | '.' { result == :dots }
+
+  line = words.skip_spaces(whole_line)
+  if line.is_empty() or line.starts_with("//") { return :skipped }
+  if line[0] is '#' | '.' { :dots } else { :words }
+}
+
+fn Entry.at(lines: [Str], index: Size) -> Entry {
+  require index < lines.size
+
+  claim every code: Code {
+    every shape: Shape {
+      if starts_with_entry(lines[index..], code, shape) { result.draws(code, shape) }
+    }
+  }
+
+  prove if lines[index].starts_with("code ") {
+    words.first_part(lines[index]) == "code"
+      and words.after_first(lines[index]) == lines[index].bytes[5..]
+  }
+
+  Entry {
+    line_number: index + 1,
+    words: words.split(lines[index]),
+    rows: leading_rows(lines[index + 1..]),
+  }
+}
+
+// Returns the rows of dots that come before the next line of words.
+fn leading_rows(lines: [Str]) -> List<Str> {
+  claim every shape: Shape {
+    if starts_with_bitmap(lines, shape) { result == lines[..shape.height] }
+  }
+
+  var rows = List<Str>()
+  for at, line in lines {
+    invariant every shape: Shape {
+      if starts_with_bitmap(lines, shape) {
+        rows == lines[..min(at, shape.height)]
+          and (at <= shape.height or has_no_dots_first(lines[at..]))
+      }
+    }
+
+    match kind_of(line) {
+      :skipped => {}
+      :words => break
+      :dots => rows.push(unicode.trim(line))
+    }
+  }
+
+  rows
 }
 
 fn Entry.mistake(self, message: Str) -> Mistake { Mistake { line_number: @line_number, message } }
@@ -85,4 +163,54 @@ pub fn print(set: CharacterSet) -> Text {
   }
 
   text
+}
+
+// ## What the claims mean
+
+// Whether some line of `text` is a `code` line for `code`, with just the rows of `shape` below it.
+pub spec fn draws(text: [u8], code: Code, shape: Shape) -> Bool {
+  lines = text.line_list()
+  any at in 0..lines.size { starts_with_entry(lines[at..], code, shape) }
+}
+
+spec fn starts_with_entry(lines: [[u8]], code: Code, shape: Shape) -> Bool {
+  lines.size > 0 and is_code_line(lines[0], code) and starts_with_bitmap(lines[1..], shape)
+}
+
+spec fn is_code_line(line: [u8], code: Code) -> Bool {
+  line.starts_with("code ") and words.first_part(line[5..]).parse_digits(16) == Int(code)
+}
+
+spec fn starts_with_bitmap(lines: [[u8]], shape: Shape) -> Bool {
+  lines.size >= shape.height
+    and shape.is_drawn_by(lines[..shape.height])
+    and has_no_dots_first(lines[shape.height..])
+}
+
+// Whether, after any blank lines and comments, the lines end or go on with a word such as `code`.
+pub spec fn has_no_dots_first(lines: [[u8]]) -> Bool {
+  first = lines.first() else return true
+  is_keyword_line(first) or is_skipped(first) and has_no_dots_first(lines[1..])
+}
+
+spec fn is_skipped(line: [u8]) -> Bool { line.size == 0 or line.starts_with("//") }
+
+spec fn is_keyword_line(line: [u8]) -> Bool { line.size > 0 and line[0] is 'a'..='z' }
+
+spec fn Entry.draws(self, code: Code, shape: Shape) -> Bool {
+  @words.size >= 2
+    and @words[0] == "code"
+    and @words[1].bytes.parse_digits(16) == Int(code)
+    and shape.is_drawn_by(@rows)
+}
+
+// If `lines` start with a code's entry, `entries` has it.
+spec fn has_entry_for(entries: [Entry], lines: [[u8]]) -> Bool {
+  every code: Code {
+    every shape: Shape {
+      if starts_with_entry(lines, code, shape) {
+        any entry in entries { entry.draws(code, shape) }
+      }
+    }
+  }
 }

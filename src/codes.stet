@@ -13,7 +13,11 @@ pub fn code_of(number: Int) -> Code? { Code.of(try char_of(number)) }
 fn char_of(number: Int) -> Char? { Char.of(try u32.of(number)) }
 
 // Writes a character's number as Unicode's charts do, such as E000.
-pub fn hex(c: Char) -> Text { Int(c).hex(4).upper_ascii() }
+pub fn hex(c: Char) -> Text {
+  claim result.bytes.parse_digits(16) == Int(c)
+
+  Int(c).hex(4).upper_ascii()
+}
 
 pub fn char_from_hex(digits: Str) -> Char? { char_of(try digits.bytes.parse_digits(16)) }
 
