@@ -27,7 +27,10 @@ pub fn encode(set: CharacterSet) -> List<u8> {
 }
 
 pub fn decode(file: [u8]) -> CharacterSet {
-  claim if succeeds { framing.is_intact(file) }
+  claim if succeeds {
+    framing.is_intact(file) and framing.Kind.characters.is_kind_of(file)
+  }
+
   claim every saved: CharacterSet {
     if file == framing.wrapped(:characters, set_bytes(saved)) { succeeds and result == saved }
   }

@@ -1,4 +1,6 @@
 // A set of characters as text that a person can edit. README.md describes the lines.
+part proofs/character_text
+
 import unicode
 import ./characters { Character, CharacterSet, Name, Reading }
 import ./codes { Code, Range }
@@ -153,16 +155,71 @@ fn Entry.character(self) -> Character {
 }
 
 pub fn print(set: CharacterSet) -> Text {
+  claim ends_line(result)
+  claim every code, character in set.characters { draws(result, code, character.shape) }
+
   var text = "characters {set.name}\n"
-  for range in set.ranges { text.add("range {range}\n") }
+  for range in set.ranges {
+    invariant ends_line(text)
+
+    text.add("range {range}\n")
+  }
+
   for code, character in set.characters {
-    text.add("\ncode {codes.hex(code)}")
-    for reading in character.readings { text.add(" {reading}") }
-    text.add("\n")
-    for row in character.shape.rows() { text.add("{row}\n") }
+    invariant ends_line(text)
+    invariant every done_code, done in set.characters {
+      _rest.has(done_code) or draws(text, done_code, done.shape)
+    }
+
+    entry = print_entry(code, character)
+    proof joining_keeps_bitmaps(text, entry)
+    text.add(entry)
   }
 
   text
+}
+
+fn print_entry(code: Code, character: Character) -> Text {
+  claim ends_line(result) and has_no_dots_first(result.bytes.line_list())
+  claim draws(result, code, character.shape)
+
+  var text = ""
+  add_line(edit text, "")
+  heading = code_line(code, character.readings)
+  add_line(edit text, heading)
+  rows = character.shape.rows()
+  for at, row in rows {
+    invariant ends_line(text) and text.bytes.line_list() == ["", heading] + rows[..at]
+
+    add_line(edit text, row)
+  }
+
+  prove starts_with_entry(text.bytes.line_list()[1..], code, character.shape)
+  text
+}
+
+fn code_line(code: Code, readings: [Reading]) -> Text {
+  claim is_code_line(result, code) and is_one_line(result)
+
+  var line = "code {codes.hex(code)}"
+  for reading in readings {
+    invariant is_code_line(line, code) and is_one_line(line)
+
+    proof characters.reading_is_one_line(reading)
+    line.add(" {reading}")
+  }
+
+  line
+}
+
+fn add_line(edit text: Text, line: Str) {
+  proved require ends_line(text) and is_one_line(line)
+
+  claim ends_line(text) and text.bytes.line_list() == (old text).bytes.line_list() + [line]
+
+  proof lines_join(text, line.bytes + "\n")
+  text.add(line)
+  text.add("\n")
 }
 
 // ## What the claims mean
@@ -214,3 +271,7 @@ spec fn has_entry_for(entries: [Entry], lines: [[u8]]) -> Bool {
     }
   }
 }
+
+pub spec fn ends_line(text: [u8]) -> Bool { text.size == 0 or text[text.size - 1] == '\n' }
+
+spec fn is_one_line(text: [u8]) -> Bool { not text.has('\n') and not text.has('\r') }

@@ -1,4 +1,6 @@
+import random
 import ./samples
+import ./shapes { Side }
 
 const top = "characters osaka\nrange E000-E0FF\n"
 
@@ -17,6 +19,35 @@ test "a set is read, whatever its comments, spaces and line endings" {
 test "what's printed reads back" (drawings: List<samples.Drawing>) {
   set = samples.set_of("大阪", drawings)
   expect parse(print(set)) == set
+}
+
+// The claims say nothing of a text that's refused, so these tests show that it isn't.
+fn expect_to_read_back(name: Name, code: Code, character: Character) {
+  var set = CharacterSet.new(name)
+  set.add_range(Range { first: code, last: code })
+  set.add(code, character)
+  expect parse(print(set)) == set
+}
+
+fn random_character(width: Side, height: Side, seed: u64) -> Character {
+  var rng = random.new(seed)
+  rows = List.filled_by(height, _ => List.filled_by(width, _ => ["#", "."][rng.below(2)]).join(""))
+  Character { shape: samples.shape(rows.join("/")), readings: [] }
+}
+
+test "a bitmap of any size reads back" (width: Side, height: Side, seed: u64) {
+  expect_to_read_back("o", '\u{E000}', random_character(width, height, seed))
+}
+
+test "the smallest and largest bitmaps read back, at the first and last codes" {
+  character = random_character(each(1, 255), each(1, 255), 1)
+  expect_to_read_back("o", each('\u{E000}', '\u{10FFFD}'), character)
+}
+
+test "a name or a reading that looks like another part of the text reads back" {
+  word = each("code", "range", "document", "characters", "#", "#.", "E001", "𠮷")
+  readings = [Reading(word), Reading("//"), Reading("."), Reading(word)]
+  expect_to_read_back(Name(word), '\u{E000}', Character { shape: samples.shape("#."), readings })
 }
 
 test "a name can't lead out of a folder" {

@@ -133,3 +133,16 @@ pub fn CharacterSet.free_codes(self) -> List<Code> {
   proof permutation_distinct(free.sorted(), free, code => code)
   free.sorted()
 }
+
+pub proof fn reading_is_one_line(reading: Reading) {
+  claim not reading.has('\n') and not reading.has('\r')
+
+  prove every at in 0..reading.size { reading[at] != '\n' and reading[at] != '\r' } by {
+    if reading[at] < 128 {
+      utf8_chars_cut(reading, at)
+      prove utf8_chars(reading.bytes[at..])[0] == reading[at]
+      prove utf8_chars(reading)[utf8_chars(reading.bytes[..at]).size] == reading[at]
+      prove Int(reading.char_list()[utf8_chars(reading.bytes[..at]).size]) == reading[at]
+    }
+  }
+}

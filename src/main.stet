@@ -3,6 +3,7 @@ import io
 import system
 import ./character_file
 import ./character_text
+import ./codes { Code }
 import ./document_text
 import ./documents
 import ./framing
@@ -11,6 +12,7 @@ import ./offices
 import ./refusal { Refusal }
 import ./report
 import ./review
+import ./shapes { Shape }
 import ./similarity { Percent }
 
 const default_within: Percent = 20
@@ -52,6 +54,14 @@ fn build(source: Path, out: Path) {
 }
 
 fn file_from(text: Str) -> List<u8> {
+  claim if succeeds and character_file.decode(result) returns set {
+    every code: Code {
+      every shape: Shape {
+        if character_text.draws(text, code, shape) { set.shape_of(code) == shape }
+      }
+    }
+  }
+
   if document_text.is_document(text) {
     documents.encode(document_text.parse(text))
   } else {
@@ -60,12 +70,36 @@ fn file_from(text: Str) -> List<u8> {
 }
 
 fn text_from(file: [u8]) -> Text {
+  claim if character_file.decode(file) returns set {
+    succeeds and character_text.ends_line(result) and every code, character in set.characters {
+      character_text.draws(result, code, character.shape)
+    }
+  }
+
   if framing.Kind.document.is_kind_of(file) {
     document_text.print(documents.decode(file))
   } else if framing.Kind.characters.is_kind_of(file) {
     character_text.print(character_file.decode(file))
   } else {
     fail framing.Damage.not_ours
+  }
+}
+
+// Showing a character file, adding to its text and building that leaves every bitmap as it was.
+// - That the edited text builds at all is only tested.
+pub proof fn adding_keeps_bitmaps(file: [u8], added: Str, edited: Str) {
+  require character_text.has_no_dots_first(added.bytes.line_list())
+
+  claim if character_file.decode(file) returns original
+      and text_from(file) returns shown
+      and edited.bytes == shown.bytes + added.bytes
+      and file_from(edited) returns built
+      and character_file.decode(built) returns rebuilt {
+    every code, character in original.characters { rebuilt.shape_of(code) == character.shape }
+  }
+
+  if character_file.decode(file) returns _ and text_from(file) returns shown {
+    character_text.joining_keeps_bitmaps(shown, added)
   }
 }
 
