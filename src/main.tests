@@ -3,6 +3,9 @@ import server/scenarios {
   CommandResult, check_all_or_nothing, check_concurrent, main_host, read_file, read_file_bytes,
   run_command, write_file,
 }
+import ./characters { CharacterSet, Name }
+import ./documents { Document }
+import ./samples { Drawing, SampleCode, SampleShape }
 
 const characters_source = "characters osaka\nrange E000-E0FF\n\ncode E000 たか\n#.\n.#\n"
 const document_source = "document osaka\n\{E000}橋 太郎\n\n口座 1234\n"
@@ -193,6 +196,220 @@ test "whatever fails, the merged folder is whole or missing" with scenarios {
 test "two merges into one folder don't mix" with scenarios {
   with_offices(() => {
     check_concurrent("merge tokyo osaka -o out", "merge osaka tokyo -o out", busy: ["busy"])
+  })
+}
+
+// ## Offices that are drawn at random
+
+type PaperKind = own | own_in_subfolder | another_offices | damaged
+
+// A document's codes. None stands for a standard character.
+data Paper { kind: PaperKind, used: [SampleCode?; 2] }
+type Papers = List<Paper> where it.size <= 4
+type Drawings = List<Drawing> where it.size <= 6
+data SampleOffice { drawings: Drawings, papers: Papers }
+
+const office_names: List<Name> = ["tokyo", "osaka", "札幌"]
+
+// Every office uses the same file names. Each document's first record is its path, so that it can
+// be told from all the others.
+fn write_offices(drawn: [SampleOffice]) {
+  for index, office in drawn {
+    name = office_names[index]
+    write_file(
+      "{name}/characters.gjc",
+      character_file.encode(samples.set_of(name, office.drawings)),
+    )
+    main_host().edit_disk(disk => disk.folders["{name}/documents"] = true)
+    for number, paper in office.papers {
+      path = "{name}/documents/{if paper.kind is :own_in_subfolder { "2026/" } else { "" }}{number}"
+      writer = office_names[if paper.kind is :another_offices { (index + 1) % 3 } else { index }]
+      line = paper.used.map(used => "{used?.code else '橋'}").join("")
+      var file = documents.encode(Document { set_name: writer, records: [path, line] })
+      if paper.kind is :damaged { file[file.size - 5] ^= 1 }
+      write_file(path, file)
+    }
+  }
+}
+
+fn bytes_at(path: Str) -> List<u8> { read_file_bytes(path) else panic("{path} is missing") }
+
+fn set_in(folder: Str) -> CharacterSet {
+  character_file.decode(bytes_at("{folder}/characters.gjc"))
+}
+
+// What a reader with these characters sees in a file, with a picture for each private code. It's
+// none if the file can't be shown with them.
+fn seen(path: Str, set: CharacterSet) -> List<Text>? {
+  document = documents.decode(bytes_at(path)) catch _ { return none }
+  if document.set_name != set.name { return none }
+
+  var records = List<Text>()
+  for record in document.records { records.push(try samples.drawn(record, set)) }
+  records
+}
+
+// Runs a merge, and expects each of the folders' documents to be in exactly one place, where it
+// looks as it did or is held back unchanged. Returns the folders of those that were held back.
+fn expect_merge(folders: [Text], out: Str) -> List<Text> {
+  before = main_host().edit_disk(disk => copy disk.files)
+  result = run_command("merge {folders.join(" ")} -o {out}")
+  expect result.stderr == ""
+
+  merged = set_in(out)
+  var expected: List<Text> = ["characters.gjc", "codes.tsv", "report.txt"]
+  var held_folders = List<Text>()
+  for index, folder in folders {
+    set = set_in(folder)
+    var rewritten_count = 0, held_count = 0
+    for name in files_below("{folder}/documents") {
+      original = "{folder}/documents/{name}"
+      if seen(original, set) is some(records) {
+        path = if index == 0 { "documents/{name}" } else { "documents/{set.name}/{name}" }
+        expect seen("{out}/{path}", merged) == records
+        if index == 0 { expect shown("{out}/{path}") == shown(original) }
+        expected.push(path)
+        rewritten_count += 1
+      } else {
+        path = "held/{set.name}/documents/{name}"
+        expect bytes_at("{out}/{path}") == bytes_at(original)
+        expect result.stdout.contains("\n  held back {name}: ")
+        expected.push(path)
+        held_count += 1
+      }
+    }
+
+    summary = result.stdout.lines()
+      .first_where(line => line.starts_with("{set.name}: ") and line.contains(";"))
+    expect summary?.cut(';').1
+      == " {rewritten_count.with_noun("document", "documents")} rewritten, {held_count} held back"
+    if held_count > 0 {
+      expect set_in("{out}/held/{set.name}") == set
+      expected.push("held/{set.name}/characters.gjc")
+      held_folders.push("{out}/held/{set.name}")
+    }
+  }
+
+  expect files_below(out) == expected.sorted()
+  expect result.exit_code == if held_folders.is_empty() { 0 } else { 1 }
+  expect_code_table(folders, out)
+
+  var after = main_host().edit_disk(disk => copy disk.files)
+  after.retain((path, _) => not path.starts_with("{out}/"))
+  expect after == before
+  held_folders
+}
+
+// Expects codes.tsv to give each of the offices' codes one that has the same shape.
+fn expect_code_table(folders: [Text], out: Str) {
+  merged = set_in(out)
+  rows = bytes_at("{out}/codes.tsv").utf8_lossy().lines().map(line => Text(line))
+  var count = 1
+  for set in folders.map(folder => set_in(folder)) {
+    for code, character in set.characters {
+      (old_part, new_code) = (rows[count].cut_last('\t').0, rows[count].cut_last('\t').1 else "")
+      expect old_part == "{set.name}\t{codes.hex(code)}"
+      expect codes.code_from_hex(new_code) is some(found)
+        and merged.shape_of(found) == character.shape
+      count += 1
+    }
+  }
+
+  expect rows.size == count
+}
+
+// Changes a folder's characters as README.md advises, by `show`, an edit and `build`.
+fn edit_characters(folder: Str, change: fn(Str) -> Text) {
+  write_file("edited.txt", change(run_command("show {folder}/characters.gjc").stdout))
+  expect run_command("build edited.txt -o {folder}/characters.gjc") == CommandResult {}
+}
+
+fn entry_text(code: Code, shape: Shape) -> Text {
+  "\ncode {codes.hex(code)}\n{shape.rows().join("\n")}\n"
+}
+
+test "every document comes through a merge, the drawing of missing shapes and a second merge" (
+  drawn: [SampleOffice; 3],
+  missing_shapes: [[SampleShape; 4]; 3],
+  left_undrawn: SampleCode?,
+) with scenarios {
+  with_tool(() => {
+    write_offices(drawn)
+    held = expect_merge(office_names.map(name => Text(name)), "first")
+
+    // These are the characters that each office meant, with those that it hadn't drawn.
+    var meant = office_names.map(name => set_in(name))
+    for index, edit set in meant {
+      folder = "first/held/{set.name}"
+      if not held.has(folder) { continue }
+
+      var added = ""
+      for sample in SampleCode.all {
+        if set.characters.has(sample.code) or sample == left_undrawn { continue }
+        shape = samples.shape(missing_shapes[index][Int(sample)].picture)
+        set.add(sample.code, characters.Character { shape, readings: [] })
+        added.add(entry_text(sample.code, shape))
+      }
+
+      edit_characters(folder, text => text + added)
+      expect set_in(folder) == set
+    }
+
+    _ = expect_merge(["first"] + held, "second")
+
+    var wanted = List<List<Text>?>(), still_held = List<List<u8>>()
+    for set in meant {
+      for name in files_below("{set.name}/documents") {
+        path = "{set.name}/documents/{name}"
+        if seen(path, set) is some(records) {
+          wanted.push(records)
+        } else {
+          still_held.push(bytes_at(path))
+        }
+      }
+    }
+
+    found =
+      files_below("second/documents").map(name => seen("second/documents/{name}", set_in("second")))
+    expect found.size == wanted.size and wanted.all(records => found.has(records))
+    expect files_below("second/held")
+        .filter(name => name.contains("/documents/"))
+        .map(name => bytes_at("second/held/{name}"))
+        .sorted()
+      == still_held.sorted()
+  })
+}
+
+test "copying one bitmap over another, and merging again, gives the two one code" (
+  drawn: [SampleOffice; 3],
+  kept: Drawing,
+  replaced: Drawing,
+) with scenarios {
+  with_tool(() => {
+    write_offices(drawn)
+    (head, branch) = (
+      samples.set_of("tokyo", [kept] + drawn[0].drawings),
+      samples.set_of("osaka", [replaced] + drawn[1].drawings),
+    )
+    write_file("tokyo/characters.gjc", character_file.encode(head))
+    write_file("osaka/characters.gjc", character_file.encode(branch))
+    _ = expect_merge(office_names.map(name => Text(name)), "first")
+
+    // The one that's replaced is the first in its file.
+    rows_of = "\n{replaced.shape.picture.replace("/", "\n")}\n"
+    edit_characters("osaka", text => {
+      (above, below) = text.cut_text(rows_of)
+      "{above}\n{kept.shape.picture.replace("/", "\n")}\n{below else ""}"
+    })
+
+    expect set_in("osaka")
+      == samples.set_of("osaka", [Drawing { ..replaced, shape: kept.shape }] + drawn[1].drawings)
+    _ = expect_merge(office_names.map(name => Text(name)), "second")
+    expect set_in("second").characters
+        .count((_, character) => character.shape == samples.shape(kept.shape.picture))
+      == head.characters.count(
+        (_, character) => character.shape == samples.shape(kept.shape.picture)
+      )
   })
 }
 

@@ -1,5 +1,5 @@
 import ./character_text
-import ./samples { Drawing, SampleCode, set_of }
+import ./samples { Drawing, SampleCode, drawn, set_of }
 
 const tokyo = "characters tokyo\nrange E000-E001\nrange F0000-F0001\ncode E000\n#.\ncode E001\n.#"
 const osaka = "characters osaka\nrange E000-E0FF\ncode E000\n.#\ncode E002\n##\ncode E003\n#."
@@ -26,20 +26,6 @@ test "a code isn't given the head office's shape, or the merged one" {
 
 test "another office's document is held back" {
   expect rewritten("tokyo", ["\u{E000}"]) fails Hold.other_set("tokyo")
-}
-
-// What a reader sees: the text, with each private code replaced by its picture.
-fn drawn(record: Str, set: CharacterSet) -> Text? {
-  var seen = ""
-  for c in record.chars {
-    if Int(c) < 0xE000 {
-      seen.push_char(c)
-    } else {
-      seen.add("{(try set.shape_of(Code(c))).rows()}")
-    }
-  }
-
-  seen
 }
 
 test "a file looks the same once it's rewritten, or else is held back" (

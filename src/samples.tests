@@ -44,3 +44,17 @@ pub fn set_of(name: Name, drawings: [Drawing]) -> CharacterSet {
 
   set
 }
+
+// What a reader sees: the text, with each private code replaced by its picture.
+pub fn drawn(record: Str, set: CharacterSet) -> Text? {
+  var seen = ""
+  for c in record.chars {
+    if Int(c) < 0xE000 {
+      seen.push_char(c)
+    } else {
+      seen.add("{(try set.shape_of(Code(c))).rows()}")
+    }
+  }
+
+  seen
+}
