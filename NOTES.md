@@ -8,6 +8,9 @@
 - **What is the company's standard set?** Here it's all of Unicode but its private use areas.
 - **Should a reviewer be able to merge two shapes that differ?** The spec only asks to print them,
   so there's no such option. README.md says how to do it by redrawing one.
+- **May a branch have the head office's name?** Here it may not. So if a merge adds no shape to an
+  earlier one's, and holds back one of that head office's documents, its held folder can't be merged
+  as a branch. README.md gives another way to release them.
 
 ## What must always hold
 1. Every name in a rewritten document looks just as it did in the office that wrote it.

@@ -70,6 +70,10 @@ documents, draw the missing shapes in their characters.gjc (`show`, edit, `build
 
     gaiji merge merged merged/held/osaka -o merged-again
 
+That's refused if the held office has the new folder's own name, which happens when a merge adds no
+shape to an earlier merge's. Then draw the shapes in the new folder's characters.gjc instead, move the
+held documents into its documents folder, and merge that.
+
 **Reviewing.** Two shapes are similar if at most 20% of their inked dots are in only one of them,
 allowing for a slide of one dot. `--within PERCENT` changes that for `merge` or `review`. Similar
 shapes always keep separate codes. If you decide that two are one character, copy one bitmap over

@@ -155,6 +155,23 @@ test "a file that's damaged, or isn't a document, is held back" with scenarios {
   })
 }
 
+test "a merged office's own document is released at home, if the merge kept its name"
+    with scenarios {
+  with_offices(() => {
+    _ = run_command("merge tokyo osaka -o first")
+    name = set_in("first").name
+    write_file("first/documents/new", file_from("document {name}\n\{E002}辺"))
+    held = expect_merge(["first"], "second")
+    expect held == ["second/held/{name}"]
+    expect_refusal("second {held[0]} -o third", "two offices are named {name}")
+
+    edit_characters("second", text => text + "code E002\n.#\n..")
+    write_file("second/documents/new", bytes_at("{held[0]}/documents/new"))
+    expect expect_merge(["second"], "third").is_empty()
+    expect shown("third/documents/new") == "\{E002}辺\n"
+  })
+}
+
 // Expects a merge to be refused, and to leave every file as it was.
 fn expect_refusal(arguments: Str, message: Str) {
   before = main_host().edit_disk(disk => copy disk.files)
