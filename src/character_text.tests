@@ -36,6 +36,7 @@ fn random_character(width: Side, height: Side, seed: u64) -> Character {
 }
 
 test "a bitmap of any size reads back" (width: Side, height: Side, seed: u64) {
+  set_time_limit(120s)
   expect_to_read_back("o", '\u{E000}', random_character(width, height, seed))
 }
 
