@@ -55,8 +55,6 @@ fn split_entries(lines: [Str]) -> List<Entry> {
 
   var entries = List<Entry>()
   for index, line in lines {
-    invariant every at in 0..index { has_entry_for(entries, lines[at..]) }
-
     match kind_of(line) {
       :skipped => {}
       :words => entries.push(Entry.at(lines, index))
@@ -166,7 +164,6 @@ pub fn print(set: CharacterSet) -> Text {
   }
 
   for code, character in set.characters {
-    invariant ends_line(text)
     invariant every done_code, done in set.characters {
       _rest.has(done_code) or draws(text, done_code, done.shape)
     }
@@ -194,7 +191,6 @@ fn print_entry(code: Code, character: Character) -> Text {
     add_line(edit text, row)
   }
 
-  prove starts_with_entry(text.bytes.line_list()[1..], code, character.shape)
   text
 }
 
@@ -203,8 +199,6 @@ fn code_line(code: Code, readings: [Reading]) -> Text {
 
   var line = "code {codes.hex(code)}"
   for reading in readings {
-    invariant is_code_line(line, code) and is_one_line(line)
-
     proof characters.reading_is_one_line(reading)
     line.add(" {reading}")
   }
@@ -217,7 +211,6 @@ fn add_line(edit text: Text, line: Str) {
 
   claim ends_line(text) and text.bytes.line_list() == (old text).bytes.line_list() + [line]
 
-  proof lines_join(text, line.bytes + "\n")
   text.add(line)
   text.add("\n")
 }

@@ -122,7 +122,6 @@ pub fn CharacterSet.free_codes(self) -> List<Code> {
 
   var free = List<Code>()
   for at, range in @ranges {
-    invariant free.all_distinct(code => code)
     invariant every code: Code {
       free.has(code) == (not @characters.has(code) and any done in @ranges[..at] { done.has(code) })
     }
@@ -136,13 +135,4 @@ pub fn CharacterSet.free_codes(self) -> List<Code> {
 
 pub proof fn reading_is_one_line(reading: Reading) {
   claim not reading.has('\n') and not reading.has('\r')
-
-  prove every at in 0..reading.size { reading[at] != '\n' and reading[at] != '\r' } by {
-    if reading[at] < 128 {
-      utf8_chars_cut(reading, at)
-      prove utf8_chars(reading.bytes[at..])[0] == reading[at]
-      prove utf8_chars(reading)[utf8_chars(reading.bytes[..at]).size] == reading[at]
-      prove Int(reading.char_list()[utf8_chars(reading.bytes[..at]).size]) == reading[at]
-    }
-  }
 }

@@ -58,11 +58,5 @@ pub fn Range.codes(self) -> List<Code> {
     found.push(code_of(number) else panic("every code in a range is private"))
   }
 
-  prove found.size == Int(@last) - Int(@first) + 1
-  prove every at, code in found { Int(code) == Int(@first) + at }
-  prove every code: Code {
-    if @has(code) { found[Int(code) - Int(@first)] == code }
-  }
-
   found
 }

@@ -31,15 +31,10 @@ pub fn Shape.from_rows(rows: [Str]) -> Shape? {
   height = try Side.of(rows.size)
   var bits = List.filled(packed_size(width * height), u8(0))
   for y, row in rows {
-    invariant bits.size == packed_size(width * height)
     invariant is_blank_from(bits, y * width)
-    invariant every done in 0..y {
-      has_row(bits, done * width, rows[done]) and rows[done].size == width
-    }
 
     if row.size != width { return none }
     for x, dot in row.bytes {
-      invariant bits.size == packed_size(width * height)
       invariant is_blank_from(bits, y * width + x)
       invariant every done in 0..y {
         has_row(bits, done * width, rows[done]) and rows[done].size == width
@@ -48,7 +43,6 @@ pub fn Shape.from_rows(rows: [Str]) -> Shape? {
       invariant has_row(bits, y * width, row.bytes[..x])
 
       at = y * width + x
-      prove every done in 0..y { done * width + width <= y * width }
       match dot {
         '#' => add_ink(edit bits, at)
         '.' => {}
@@ -57,7 +51,6 @@ pub fn Shape.from_rows(rows: [Str]) -> Shape? {
     }
   }
 
-  proof spare_bits_are_blank(width * height, bits)
   shape = Shape { width, height, bits }
   prove every drawn: Shape {
     if drawn.is_drawn_by(rows) { shape == drawn }

@@ -35,7 +35,6 @@ pub fn skip_spaces(text: Str) -> Str {
   var start = 0
   for c in text.chars {
     invariant start <= text.size and _rest == text.bytes[start..]
-    invariant if text.is_empty() or is_visible_ascii(text[0]) { start == 0 }
     invariant if text.size >= 2 and text[0] == ' ' and is_visible_ascii(text[1]) { start <= 1 }
 
     if not c.is_space() { break }

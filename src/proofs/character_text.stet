@@ -24,21 +24,11 @@ proof fn joining_keeps_bitmap(first: [u8], second: [u8], code: Code, shape: Shap
     draws(first + second, code, shape)
   }
 
-  lines_join(first, second)
   (above, below, all) = (first.line_list(), second.line_list(), (first + second).line_list())
   prove every at in 0..above.size {
     if starts_with_entry(above[at..], code, shape) { starts_with_entry(all[at..], code, shape) }
   } by {
-    prove all[at..] == above[at..] + below
     entry_stays(above[at..], below, code, shape)
-  }
-
-  prove every at in 0..below.size {
-    if starts_with_entry(below[at..], code, shape) {
-      starts_with_entry(all[above.size + at..], code, shape)
-    }
-  } by {
-    prove all[above.size + at..] == below[at..]
   }
 }
 
@@ -48,26 +38,10 @@ proof fn entry_stays(lines: [[u8]], more: [[u8]], code: Code, shape: Shape) {
   claim starts_with_entry(lines + more, code, shape)
 
   no_dots_join(lines[1..][shape.height..], more)
-  prove (lines + more)[1..][shape.height..] == lines[1..][shape.height..] + more
-  prove (lines + more)[1..][..shape.height] == lines[1..][..shape.height]
 }
 
 proof fn no_dots_join(lines: [[u8]], more: [[u8]]) {
   require has_no_dots_first(lines), has_no_dots_first(more)
 
   claim has_no_dots_first(lines + more)
-}
-
-proof fn lines_join(first: [u8], second: [u8]) {
-  require ends_line(first)
-  decreases first.size
-
-  claim (first + second).line_list() == first.line_list() + second.line_list()
-
-  if first.size > 0 {
-    end = first.find_or_end('\n')
-    prove (first + second).find_or_end('\n') == end
-    prove (first + second)[end + 1..] == first[end + 1..] + second
-    lines_join(first[end + 1..], second)
-  }
 }
