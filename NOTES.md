@@ -20,6 +20,7 @@
 5. No character and no document is lost: each document is either rewritten or held back unchanged.
 6. A damaged file is never taken for a good one.
 7. A merge leaves the offices' files alone, and its result appears whole or not at all.
+8. `show`, an edit and `build` leave every bitmap that wasn't edited as it was.
 
 ## Other rules
 - A new shape gets the lowest free code in the head office's ranges, in the order of the branches on

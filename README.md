@@ -116,27 +116,53 @@ a varint, and then UTF-8. A *list* is its count as a varint, and then its items.
 
 ## What's proved, and what's tested
 
-Proved, for every input on which the work finishes:
+These are proved for every input on which the work finishes.
 
-- Merging leaves each of the head office's codes with its shape, and includes every branch's shapes.
-  It adds no second code for a shape that's already there.
-- Each office's code is replaced by one whose bitmap is identical, so different bitmaps never share
-  a code. The table of new codes leaves each of the head office's as it is.
-- A rewritten document has as many records as before. Each has the same standard characters and the
-  same custom shapes, in the same order.
-- A document that could be read is rewritten exactly when it names its office's characters, and that
-  office has a shape for every private code in it.
+**Merging characters**
+
+- It succeeds exactly when the head office's ranges have a free code for each new shape, and the
+  new shapes take the lowest of those codes.
+- It keeps the head office's ranges, and each of its codes with its shape and readings.
+- It includes every branch's shapes, and each character's readings are at the code that it's given.
+- It adds only shapes that a branch drew, and no second code for a shape that's already there.
+- Two bitmaps count as identical exactly when they have the same size and the same dots.
+
+Only tested: which of the new shapes gets which code, that no other readings are added, the order
+of readings, the counts in a refusal, and making the merged name.
+
+**Documents**
+
+- Each file that's listed in an office's documents folder is saved once, under its own name, among
+  that office's rewritten or held documents.
+- It's rewritten exactly when it can be read as a document, names its office's characters, and that
+  office has a shape for every private code in it. Otherwise the bytes that are saved are those that
+  were read.
+- The bytes of a rewritten one read back as a document with as many records. Drawn with the merged
+  characters that are saved beside it, each has the standard characters and the custom shapes that
+  it had in its own office, in the same order. The head office's records don't change at all.
+
+The proof starts at the bytes that were read, and stops at the path and the bytes that are handed
+over to be written. Only tested: opening the right folder, listing all of its files, writing them,
+and saving a held office's characters. That includes a merged folder being whole or missing after a
+kill, a power cut or a failing disk, and two merges at once. Offices that are drawn at random are
+also taken through a merge, both kinds of redrawing above, and a second merge.
+
+**Files and their text**
+
 - Documents and character files decode to what was encoded. If one byte of either is changed, it's
   refused.
+- `show` draws every bitmap dot for dot, at every size up to 255 by 255. If an edited text builds,
+  each code whose `code` line and rows were left as `show` printed them has the bitmap that it had.
+  What comes next, after any empty lines or comments, has to be an unindented `code` or `range`
+  line, or the end. Rows that are added there without a `code` line become part of the bitmap above.
 
-Only tested:
+Only tested: that such a text does build, and keeps its name, ranges and readings; a document's text;
+reading, printing and saving in `show` and `build`; and other kinds of damage, such as a file that's
+cut short. So is that the files have the layouts above, which separate Python scripts check for a
+large merge and for bitmaps of every width and height.
 
-- Which codes count as private, which free code a new shape gets, that a merge is refused only when
-  those run out, and how readings are combined.
-- Finding the documents, and saving each in the right place. That includes a merged folder being
-  whole or missing after a kill, a power cut or a failing disk, and two merges at once.
-- The text forms, the reports, and finding and printing similar shapes.
-- That the files have the layouts above. A separate Python script makes and checks a large merge.
+**The rest** is only tested: which codes count as private, the reports, codes.tsv, the exit codes,
+and finding and printing similar shapes.
 
 Checked at run time: the program can change only the path after `-o`, by way of a temporary file
 or folder beside it.
