@@ -151,10 +151,11 @@ also taken through a merge, both kinds of redrawing above, and a second merge.
 
 - Documents and character files decode to what was encoded. If one byte of either is changed, it's
   refused.
-- `show` draws every bitmap dot for dot, at every size up to 255 by 255. If an edited text builds,
-  each code whose `code` line and rows were left as `show` printed them has the bitmap that it had.
-  What comes next, after any empty lines or comments, has to be an unindented `code` or `range`
-  line, or the end. Rows that are added there without a `code` line become part of the bitmap above.
+- `show` draws every bitmap dot for dot, at every size up to 255 by 255. If an edited text builds a
+  character file, each code whose `code` line and rows were left as `show` printed them has the
+  bitmap that it had. What comes next, after any empty lines or comments, has to be an unindented
+  `code` or `range` line, or the end. Rows that are added there without a `code` line become part of
+  the bitmap above.
 
 Only tested: that such a text does build, and keeps its name, ranges and readings; a document's text;
 reading, printing and saving in `show` and `build`; and other kinds of damage, such as a file that's

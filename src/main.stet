@@ -54,6 +54,10 @@ fn build(source: Path, out: Path) {
 }
 
 fn file_from(text: Str) -> List<u8> {
+  claim if succeeds and not document_text.is_document(text) {
+    result == character_file.encode(character_text.parse(text))
+  }
+
   claim if succeeds and character_file.decode(result) returns set {
     every code: Code {
       every shape: Shape {
