@@ -51,6 +51,12 @@ test "a name or a reading that looks like another part of the text reads back" {
   expect_to_read_back(Name(word), '\u{E000}', Character { shape: samples.shape("#."), readings })
 }
 
+test "rows that have lost their `code` line don't join the bitmap above" {
+  gap = each("", " \u{3000}", "// code E001 よし", "  // code E001")
+  expect mistake_in("{top}code E000 たか\n#.\n.#\n{gap}\n##\n##\n")
+    == "line 7: these dots have no `code` line, since a blank line or a comment ends a bitmap"
+}
+
 test "a name can't lead out of a folder" {
   expect mistake_in("characters {each("..", "a/b", "a\\b", "a\u{1b}")}")
     == "line 1: a name is one word with no slash, and can't start with a dot"
