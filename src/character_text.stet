@@ -237,10 +237,10 @@ spec fn starts_with_bitmap(lines: [[u8]], shape: Shape) -> Bool {
     and has_no_dots_first(lines[shape.height..])
 }
 
-// Whether, after any blank lines and comments, the lines end or go on with a word such as `code`.
+// Whether there are no lines, or the first is empty, a comment or a word such as `code`.
 pub spec fn has_no_dots_first(lines: [[u8]]) -> Bool {
   first = lines.first() else return true
-  is_keyword_line(first) or is_skipped(first) and has_no_dots_first(lines[1..])
+  is_keyword_line(first) or is_skipped(first)
 }
 
 spec fn is_skipped(line: [u8]) -> Bool { line.size == 0 or line.starts_with("//") }
