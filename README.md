@@ -83,7 +83,8 @@ the other in the branch's file, and redo the merge.
 
 Codes are Unicode's private ones: E000-F8FF, F0000-FFFFD and 100000-10FFFD. A character file's text
 has its name, the ranges that the office may use, and then each code with any readings and its
-bitmap, of up to 255 by 255 dots. Blank lines, and lines that start with `//`, are skipped.
+bitmap, of up to 255 by 255 dots. Blank lines, and lines that start with `//`, are skipped, but can't
+come between a bitmap's rows.
 
     characters osaka
     range E000-E0FF
@@ -153,14 +154,14 @@ also taken through a merge, both kinds of redrawing above, and a second merge.
   refused.
 - `show` draws every bitmap dot for dot, at every size up to 255 by 255. If an edited text builds a
   character file, each code whose `code` line and rows were left as `show` printed them has the
-  bitmap that it had. What comes next, after any empty lines or comments, has to be an unindented
-  `code` or `range` line, or the end. Rows that are added there without a `code` line become part of
-  the bitmap above.
+  bitmap that it had. The line right below those rows, if there is one, has to be empty, or an
+  unindented comment, `code` line or `range` line. Anything may come after that.
 
-Only tested: that such a text does build, and keeps its name, ranges and readings; a document's text;
-reading, printing and saving in `show` and `build`; and other kinds of damage, such as a file that's
-cut short. So is that the files have the layouts above, which separate Python scripts check for a
-large merge and for bitmaps of every width and height.
+Only tested: that such a text does build, keeps its name, ranges and readings, and gains no other
+codes; that rows with no `code` line are refused; a document's text; reading, printing and saving in
+`show` and `build`; and other kinds of damage, such as a file that's cut short. So is that the files
+have the layouts above, which separate Python scripts check for a large merge and for bitmaps of
+every width and height.
 
 **The rest** is only tested: which codes count as private, the reports, codes.tsv, the exit codes,
 and finding and printing similar shapes.

@@ -53,14 +53,23 @@ fn split_entries(lines: [Str]) -> List<Entry> {
     every at in 0..lines.size { has_entry_for(result, lines[at..]) }
   }
 
-  var entries = List<Entry>()
+  var entries = List<Entry>(), rows_to_come = 0
   for index, line in lines {
     match kind_of(line) {
       :skipped => {}
-      :words => entries.push(Entry.at(lines, index))
-      :dots => if entries.last()?.words[0] != "code" {
+      :words => {
+        entry = Entry.at(lines, index)
+        rows_to_come = entry.rows.size
+        entries.push(entry)
+      }
+      :dots if entries.last()?.words[0] != "code" => {
         fail Mistake { line_number: index + 1, message: "dots have to come below a `code` line" }
       }
+      :dots if rows_to_come == 0 => fail Mistake {
+        line_number: index + 1,
+        message: "these dots have no `code` line, since a blank line or a comment ends a bitmap",
+      }
+      :dots => rows_to_come -= 1
     }
   }
 
@@ -100,7 +109,7 @@ fn Entry.at(lines: [Str], index: Size) -> Entry {
   }
 }
 
-// Returns the rows of dots that come before the next line of words.
+// Returns the first unbroken run of rows of dots, unless a line of words comes before it.
 fn leading_rows(lines: [Str]) -> List<Str> {
   claim every shape: Shape {
     if starts_with_bitmap(lines, shape) { result == lines[..shape.height] }
@@ -109,15 +118,12 @@ fn leading_rows(lines: [Str]) -> List<Str> {
   var rows = List<Str>()
   for at, line in lines {
     invariant every shape: Shape {
-      if starts_with_bitmap(lines, shape) {
-        rows == lines[..min(at, shape.height)]
-          and (at <= shape.height or has_no_dots_first(lines[at..]))
-      }
+      if starts_with_bitmap(lines, shape) { at <= shape.height and rows == lines[..at] }
     }
 
     match kind_of(line) {
-      :skipped => {}
-      :words => break
+      :skipped if rows.is_empty() => {}
+      :skipped | :words => break
       :dots => rows.push(unicode.trim(line))
     }
   }

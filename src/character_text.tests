@@ -11,7 +11,7 @@ fn mistake_in(text: Str) -> Text {
 
 test "a set is read, whatever its comments, spaces and line endings" {
   set = parse(
-    "\u{feff}// 大阪支店\r\n{top}\ncode e005\u{3000}たか  こう\r\n  #.\n\n  .#\ncode E001\n#"
+    "\u{feff}// 大阪支店\r\n{top}\ncode e005\u{3000}たか  こう\r\n\n// 戸籍\n  #.\n  .#\ncode E001\n#"
   )
   expect print(set) == "{top}\ncode E005 たか こう\n#.\n.#\n\ncode E001\n#\n"
 }

@@ -36,12 +36,4 @@ proof fn entry_stays(lines: [[u8]], more: [[u8]], code: Code, shape: Shape) {
   require starts_with_entry(lines, code, shape), has_no_dots_first(more)
 
   claim starts_with_entry(lines + more, code, shape)
-
-  no_dots_join(lines[1..][shape.height..], more)
-}
-
-proof fn no_dots_join(lines: [[u8]], more: [[u8]]) {
-  require has_no_dots_first(lines), has_no_dots_first(more)
-
-  claim has_no_dots_first(lines + more)
 }
