@@ -155,6 +155,18 @@ test "a file that's damaged, or isn't a document, is held back" with scenarios {
   })
 }
 
+test "the report tells apart held files whose names are in Shift JIS" with scenarios {
+  with_offices(() => {
+    // These are 高橋 and 佐藤.
+    write_file("osaka/documents/{system.decode_file_name([0x8D, 0x82, 0x8B, 0xB4])}", "")
+    write_file("osaka/documents/{system.decode_file_name([0x8D, 0xB2, 0x93, 0xA1])}", "")
+    printed = run_command("merge tokyo osaka -o out").stdout
+    expect printed.contains(`held back \x{8d}\x{82}\x{8b}\x{b4}: it isn't a document`)
+    expect printed.contains(`held back \x{8d}\x{b2}\x{93}\x{a1}: it isn't a document`)
+    expect printed.strip_suffix(nothing_to_review) == read_file("out/report.txt")
+  })
+}
+
 test "a merged office's own document is released at home, if the merge kept its name"
     with scenarios {
   with_offices(() => {
