@@ -36,6 +36,7 @@
   document takes that name. A document that names other characters than its office's is held back.
   So none is rewritten twice, and no unknown code picks up a shape in a later merge.
 - A file among the documents that's damaged, or isn't a document, is held back too.
+- The report escapes a file name's control characters, and any bytes that aren't UTF-8, as `\x{8d}`.
 - The whole merge is refused if a character file is damaged, two offices have one name, a documents
   folder is missing or has a link, a pipe or an unreadable file in it, or two documents would be
   saved at one path.

@@ -146,7 +146,7 @@ test "a file that's damaged, or isn't a document, is held back" with scenarios {
       """
         1 document rewritten, 2 held back
           held back b: it's damaged: its checksum is wrong
-          held back c\u{FFFD}: it isn't a document
+          held back c\\x0a: it isn't a document
 
         """
         + nothing_to_review

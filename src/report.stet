@@ -1,5 +1,5 @@
 // What a merge tells its user about each office.
-import printf
+import system
 import ./characters { CharacterSet, Name }
 import ./codes { Code }
 import ./rewriting { Hold }
@@ -22,7 +22,7 @@ pub fn summary(merged: CharacterSet, outcomes: [Outcome]) -> Text {
       "{outcome.rewritten.with_noun("document", "documents")} rewritten, {outcome.held.size} held back\n"
     )
     for (path, hold) in outcome.held {
-      text.add("  held back {printf.replace_control_chars(path)}: {hold}\n")
+      text.add("  held back {system.unquoted_line(path)}: {hold}\n")
     }
   }
 
