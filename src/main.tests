@@ -167,6 +167,14 @@ test "the report tells apart held files whose names are in Shift JIS" with scena
   })
 }
 
+test "a document is merged however deep it lies" with scenarios {
+  path = each("d/".repeat(130), "{"顧客".repeat(40)}/".repeat(18)) + "a"
+  with_offices(() => {
+    write_file("osaka/documents/{path}", file_from("document osaka\n\{E000}田"))
+    _ = expect_merge(["tokyo", "osaka"], "out")
+  })
+}
+
 test "a merged office's own document is released at home, if the merge kept its name"
     with scenarios {
   with_offices(() => {
