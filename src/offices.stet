@@ -72,6 +72,8 @@ pub fn save_merged(out: Path, offices: [Office], merged: Merged) -> List<Outcome
   no_limits = system.TreeOptions {
     max_total_bytes: Size.largest(),
     max_entries: Size.largest(),
+    max_name_bytes: Size.largest(),
+    max_depth: Size.largest(),
     allow_control_chars: true,
   }
 
