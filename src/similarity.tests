@@ -26,11 +26,11 @@ test "a smaller shape is stretched" {
 type Sketch { width: SketchSide, height: SketchSide, seed: u64 }
 type SketchSide = Int where it is 1 | 2 | 9
 
-fn Sketch.shape(self) -> Shape {
-  var rng = random.new(@seed)
+fn random_shape(width: Side, height: Side, seed: u64) -> Shape {
+  var rng = random.new(seed)
   rows = List.filled_by(
-    @height,
-    _ => List.filled_by(@width, _ => if rng.below(3) == 0 { "#" } else { "." }).join(""),
+    height,
+    _ => List.filled_by(width, _ => if rng.below(3) == 0 { "#" } else { "." }).join(""),
   )
   shape(rows.join("/"))
 }
@@ -49,8 +49,18 @@ fn inked_dots(drawn: Shape, width: Int, height: Int) -> List<(Int, Int)> {
 }
 
 test "matches a plain model" (sketches: [Sketch; 6], skipped: u8, within: Percent) {
-  all = sketches.map(sketch => sketch.shape())
-  first_new = Int(skipped) % 7
+  all = sketches.map(sketch => random_shape(sketch.width, sketch.height, sketch.seed))
+  expect_to_match_model(all, Int(skipped) % 7, within)
+}
+
+test "matches a plain model at every width, wherever its rows fall among the words" {
+  for width in 1..=255 {
+    all = [(width, 2), (width, 3), (max(width - 1, 1), 3), (1, 4)]
+    expect_to_match_model(all.map(((w, h)) => random_shape(w, h, u64(w * h))), 0, 100)
+  }
+}
+
+fn expect_to_match_model(all: [Shape], first_new: Size, within: Percent) {
   var expected = List<(Int, Int, Int)>()
   for right in first_new..all.size {
     for left in 0..right {

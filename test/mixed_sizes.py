@@ -44,3 +44,9 @@ def check(count, widths, heights):
 
 # These were drawn in a cell of 64 by 64, and cropped to their ink.
 check(2000, range(44, 65), range(44, 65))
+
+# There may be many small shapes, sizes that vary on just one side, or a few sizes that are far apart.
+check(7000, range(16, 33), range(16, 33))
+check(2000, range(16, 256), [24])
+check(2000, [24], range(16, 256))
+check(2000, [16, 24, 32, 48, 64], [16, 24, 32, 48, 64])
