@@ -169,6 +169,6 @@ and finding and printing similar shapes.
 Checked at run time: the program can change only the path after `-o`, by way of a temporary file
 or folder beside it.
 
-On four cores, merging 7,000 shapes of 24 by 24 dots takes under a second. Using all 137,468 private
-codes takes about 90 seconds, since the review compares every pair. Each document is held in memory
-while it's rewritten.
+On four cores, merging 7,000 shapes of 24 by 24 dots takes under a second, and so does merging 2,000
+that have 44 to 64 dots a side. Using all 137,468 private codes takes about 90 seconds, since the
+review compares every pair. Each document is held in memory while it's rewritten.

@@ -30,23 +30,22 @@ pub data Pair { left: Size, right: Size, grid: Grid, slide: Slide, differing: In
 // Returns the pairs whose differing dots are at most `within` percent of their ink, with those that
 // differ in the fewest dots first. Pairs that lie wholly before `first_new` are left out.
 pub fn find(all: [Shape], first_new: Size, within: Percent) -> List<Pair> {
-  var by_grid = Map<Grid, List<Size>>()
-  for at, shape in all {
-    by_grid.get_or_insert(Grid { width: shape.width, height: shape.height }, []).push(at)
-  }
+  sizes = all.map(shape => Grid { width: shape.width, height: shape.height })
+  heights = Set.of(sizes.map(size => size.height))
 
+  // Stretching is slow, so each grid has one turn, which compares all the pairs that meet on it.
   var pairs = List<Pair>()
-  for left_grid, lefts in by_grid {
-    for right_grid, rights in by_grid {
-      grid = Grid {
-        width: max(left_grid.width, right_grid.width),
-        height: max(left_grid.height, right_grid.height),
-      }
+  for width in Set.of(sizes.map(size => size.width)) {
+    for height in heights {
+      grid = Grid { width, height }
+      meeting = grid.meeting(sizes)
+      if meeting.all(at => at < first_new) { continue }
 
-      stencils = lefts.map(left => (left, Stencil.new(all[left], grid, Slide {})))
-      found = parallel.map(rights.filter(right => right >= first_new), right => {
-        earlier = stencils[..lefts.partition_point(left => left < right)]
-        pairs_with(all[right], right, earlier, grid, within)
+      stencils = parallel.map(meeting, at => (at, Stencil.new(all[at], grid)))
+      found = parallel.map(stencils, ((right, stencil)) => {
+        if right < first_new { return List<Pair>() }
+        earlier = stencils[..meeting.partition_point(left => left < right)]
+        pairs_with(stencil, right, earlier, sizes, grid, within)
       })
 
       for more in found { pairs.extend(more) }
@@ -56,16 +55,45 @@ pub fn find(all: [Shape], first_new: Size, within: Percent) -> List<Pair> {
   pairs.sorted_by(pair => (pair.differing, pair.left, pair.right))
 }
 
+// The grid on which shapes of these two sizes meet.
+fn common_grid(a: Grid, b: Grid) -> Grid {
+  Grid { width: max(a.width, b.width), height: max(a.height, b.height) }
+}
+
+// Returns the positions, in order, of the sizes that meet some size on this grid.
+fn Grid.meeting(self, sizes: [Grid]) -> List<Size> {
+  // No pair is left out of the review.
+  claim every at, size in sizes {
+    if any other in sizes { common_grid(size, other) == self } { result.has(at) }
+  }
+
+  has_wide = sizes.any(size => size.width == @width and size.height <= @height)
+  has_tall = sizes.any(size => size.height == @height and size.width <= @width)
+  has_whole = sizes.has(self)
+  var found = List<Size>()
+  for at, size in sizes {
+    if size.width > @width or size.height > @height { continue }
+    if has_whole or has_tall and size.width == @width or has_wide and size.height == @height {
+      found.push(at)
+    }
+  }
+
+  found
+}
+
 fn pairs_with(
-  shape: Shape,
+  right_stencil: Stencil,
   right: Size,
   earlier: [(Size, Stencil)],
+  sizes: [Grid],
   grid: Grid,
   within: Percent,
 ) -> List<Pair> {
-  slid = slides.map(slide => Stencil.new(shape, grid, slide))
+  slid = slides.map(slide => right_stencil.slid(grid, slide))
   var pairs = List<Pair>()
   for (left, stencil) in earlier {
+    if common_grid(sizes[left], sizes[right]) != grid { continue }
+
     ink = stencil.ink + slid[0].ink
     allowed = ink * within / 100
     if (stencil.ink - slid[0].ink).abs() > allowed { continue }
@@ -103,17 +131,35 @@ fn nearest(at: Int, stretched_count: Side, count: Side) -> Int {
 // that 64 dots are compared at once.
 type Stencil { words: List<u64>, ink: Int }
 
-fn Stencil.new(shape: Shape, grid: Grid, slide: Slide) -> Stencil {
-  stride = grid.width + 2
-  var words = List.filled((stride * (grid.height + 2)).ceil_div(64), u64(0))
+fn Stencil.new(shape: Shape, grid: Grid) -> Stencil {
+  columns = List.filled_by(grid.width, x => nearest(x, grid.width, shape.width))
+  var words = List.filled((grid.stride() * (grid.height + 2)).ceil_div(64), u64(0))
   for y in 0..grid.height {
-    for x in 0..grid.width {
-      at = (y + 1 + slide.y) * stride + x + 1 + slide.x
-      if grid.has_ink(shape, x, y) { words[at / 64] |= 1 << (at % 64) }
+    row = nearest(y, grid.height, shape.height)
+    for x, column in columns {
+      at = (y + 1) * grid.stride() + x + 1
+      dot: u64 = if shape.has_ink(column, row) { 1 } else { 0 }
+      words[at / 64] |= dot << (at % 64)
     }
   }
 
   Stencil { ink: words.sum(word => word.count_ones()), words }
+}
+
+// The number of dots in a stencil's row.
+fn Grid.stride(self) -> Size { @width + 2 }
+
+// The rows lie end to end, so a slide moves every dot along by the same distance.
+fn Stencil.slid(self, grid: Grid, slide: Slide) -> Stencil {
+  distance = slide.y * grid.stride() + slide.x
+  Stencil { words: List.filled_by(@words.size, at => @word_from(at * 64 - distance)), ink: @ink }
+}
+
+// Returns the 64 dots from `start` on. Those outside the stencil are blank.
+fn Stencil.word_from(self, start: Int) -> u64 {
+  (at, skipped) = (start.floor_div(64), start.floor_mod(64))
+  (low, high) = (@words.get(at) else 0, @words.get(at + 1) else 0)
+  if skipped == 0 { low } else { (low >> skipped) | (high <<% (64 - skipped)) }
 }
 
 fn Stencil.count_differing(self, other: Stencil) -> Int {
