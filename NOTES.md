@@ -10,7 +10,18 @@
   so there's no such option. README.md says how to do it by redrawing one.
 - **May a branch have the head office's name?** Here it may not. So if a merge adds no shape to an
   earlier one's, and holds back one of that head office's documents, its held folder can't be merged
-  as a branch. README.md gives another way to release them.
+  as a branch. Nor can branches that were given a merged file and drew more shapes on it. README.md
+  has a way around each. The alternative is to tell offices apart by their folders, but then a
+  document in the wrong folder would silently take that office's shapes.
+- **Should a merge carry over what an earlier one held back?** Here it doesn't. With a merged folder
+  as the head, it exits with 0 and doesn't mention that folder's held documents, so they're lost if
+  someone then deletes it. The alternative is to copy and report them until they're released.
+- **Should a private code in a file's name be renumbered?** Here only records are. So a file that's
+  named for a customer keeps its old code, which may now be another shape. The alternatives are to
+  rename the file, or to hold it back.
+- **Should a name like `.partial-tree-of-x` among the documents stop the merge?** Here it does. That's
+  what a killed merge leaves behind, and the file library won't save it. The alternatives are to
+  skip it, or to hold it back under another name.
 
 ## What must always hold
 1. Every name in a rewritten document looks just as it did in the office that wrote it.
@@ -38,8 +49,8 @@
 - A file among the documents that's damaged, or isn't a document, is held back too.
 - The report escapes a file name's control characters, and any bytes that aren't UTF-8, as `\x{8d}`.
 - The whole merge is refused if a character file is damaged, two offices have one name, a documents
-  folder is missing or has a link, a pipe or an unreadable file in it, or two documents would be
-  saved at one path.
+  folder is missing or has a link, a pipe or an unreadable file in it, or two documents, or a document
+  and a folder, would be saved at one path.
 - The merged folder has to be new, and outside every office's. Only its owner can read it, since it
   has customers' names.
 - A merge leaves pairs of the head office's own characters out of its review, and `review` prints

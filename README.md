@@ -70,14 +70,21 @@ documents, draw the missing shapes in their characters.gjc (`show`, edit, `build
 
     gaiji merge merged merged/held/osaka -o merged-again
 
-That's refused if the held office has the new folder's own name, which happens when a merge adds no
-shape to an earlier merge's. Then draw the shapes in the new folder's characters.gjc instead, move the
-held documents into its documents folder, and merge that.
+A merge reads only an office's characters.gjc and its documents folder. A held folder that you don't
+name isn't copied or counted, so keep the earlier folder until all of its documents are released.
+
+That command is refused if the held office has the new folder's own name, which happens when a merge
+adds no shape to an earlier merge's. Then draw the shapes in the new folder's characters.gjc instead,
+move the held documents into its documents folder, and merge that.
+
+Offices that have each drawn more shapes on a copy of a merged file share its name too, though their
+new codes differ. Never move documents between those. Merge each by itself first, as in
+`gaiji merge kobe -o kobe-alone`, which names it for its own shapes, and then merge the results.
 
 **Reviewing.** Two shapes are similar if at most 20% of their inked dots are in only one of them,
-allowing for a slide of one dot. `--within PERCENT` changes that for `merge` or `review`. Similar
-shapes always keep separate codes. If you decide that two are one character, copy one bitmap over
-the other in the branch's file, and redo the merge.
+allowing for a slide of one dot. A dot that's inked in both counts twice. `--within PERCENT` changes
+the limit for `merge` or `review`. Similar shapes always keep separate codes. If you decide that two
+are one character, copy one bitmap over the other in the branch's file, and redo the merge.
 
 ## The text that `build` reads
 
@@ -143,10 +150,11 @@ of readings, the counts in a refusal, and making the merged name.
   it had in its own office, in the same order. The head office's records don't change at all.
 
 The proof starts at the bytes that were read, and stops at the path and the bytes that are handed
-over to be written. Only tested: opening the right folder, listing all of its files, writing them,
-and saving a held office's characters. That includes a merged folder being whole or missing after a
-kill, a power cut or a failing disk, and two merges at once. Offices that are drawn at random are
-also taken through a merge, both kinds of redrawing above, and a second merge.
+over to be written. Only tested: when saving is refused, opening the right folder, listing all of
+its files, writing them, and saving a held office's characters. That includes a merged folder being
+whole or missing after a kill, a power cut or a failing disk, and two merges at once. Offices that
+are drawn at random are also taken through a merge, both kinds of redrawing above, and a second
+merge.
 
 **Files and their text**
 

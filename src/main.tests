@@ -192,6 +192,23 @@ test "a merged office's own document is released at home, if the merge kept its 
   })
 }
 
+test "offices that drew on copies of one merged file are merged alone, and then together"
+    with scenarios {
+  with_offices(() => {
+    _ = run_command("merge tokyo osaka -o first")
+    name = set_in("first").name
+    for (office, rows) in [("kobe", ".#"), ("nara", "#.")] {
+      write_file("{office}/characters.gjc", bytes_at("first/characters.gjc"))
+      edit_characters(office, text => "{text}code E002\n{rows}")
+      write_file("{office}/documents/a", file_from("document {name}\n\{E002}辺"))
+      expect expect_merge([office], "{office}-alone").is_empty()
+    }
+
+    expect_refusal("first kobe nara -o second", "two offices are named {name}")
+    expect expect_merge(["first", "kobe-alone", "nara-alone"], "second").is_empty()
+  })
+}
+
 // Expects a merge to be refused, and to leave every file as it was.
 fn expect_refusal(arguments: Str, message: Str) {
   before = main_host().edit_disk(disk => copy disk.files)
@@ -217,6 +234,12 @@ test "a merge that's refused changes nothing" with scenarios {
 
     write_file("tokyo/documents/osaka/2026/a", file_from("document tokyo"))
     expect_refusal("tokyo osaka -o out", "two documents would be saved as documents/osaka/2026/a")
+
+    write_file("tokyo/documents/.partial-tree-of-x", file_from("document tokyo"))
+    expect_refusal(
+      "tokyo -o out",
+      "documents/.partial-tree-of-x: the path or the operation is invalid",
+    )
 
     write_file("osaka/characters.gjc", file_from(osaka)[..30])
     expect_refusal(
