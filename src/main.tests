@@ -259,6 +259,102 @@ test "two merges into one folder don't mix" with scenarios {
   })
 }
 
+// ## Carrying over what an earlier merge held back
+
+const taka = "たか\n.##.\n####\n.##.\n#..#"
+const yoshi = "よし\n.#..\n.#..\n.#..\n####"
+const tsuchi = "つち\n...#\n..#.\n.#..\n#..."
+const saki = "さき\n....\n#..#\n....\n#..#"
+
+// Its codes start at 100000. Each paper is a document's path and its records.
+fn write_office(folder: Str, name: Str, drawn: [Str], papers: [(Str, Str)]) {
+  var source = "characters {name}\nrange 100000-100027\n"
+  for index, character in drawn { source.add("code {(0x100000 + index).hex(6)} {character}\n") }
+  write_file("{folder}/characters.gjc", file_from(source))
+  main_host().edit_disk(disk => disk.folders["{folder}/documents"] = true)
+  for (path, records) in papers {
+    write_file("{folder}/documents/{path}", file_from("document {name}\n{records}"))
+  }
+}
+
+const letter: (Str, Str) = ("letter.gjd", "口座 1006\n\{100000}\{100001} 花子")
+
+fn with_earlier_merge(scene: fn()) {
+  with_tool(() => {
+    account = "口座 1017\n\{100000}橋 太郎"
+    write_office("merged", "merged-22580a23422f", [taka, yoshi], [("account.gjd", account)])
+    write_office("merged/held/osaka", "osaka", [yoshi], [letter])
+    scene()
+  })
+}
+
+fn expect_summary(folders: Str, out: Str, exit_code: u8, summary: Str) {
+  expect run_command("merge {folders} -o {out}")
+    == CommandResult { exit_code, stdout: "{summary}\n{nothing_to_review}" }
+  expect read_file("{out}/report.txt") == "{summary}\n"
+}
+
+test "a later merge carries over a held document" with scenarios {
+  with_earlier_merge(() => {
+    expect_summary("merged", "again", 1, """
+      merged-22580a23422f: 2 characters
+      merged-22580a23422f: 2 characters, 0 renumbered; 1 document rewritten, 0 held back
+      held/osaka: 1 document carried over
+        held back letter.gjd: no shape is known for 100001
+      """)
+    expect run_command("show again/held/osaka/documents/letter.gjd")
+      == CommandResult { stdout: "document osaka\n口座 1006\n\{100000}\{100001} 花子\n" }
+  })
+}
+
+test "a held folder is released only when it's named, even if its shapes are drawn" with scenarios {
+  with_earlier_merge(() => {
+    write_office("merged/held/osaka", "osaka", [yoshi, saki], [letter])
+    write_office(
+      "merged/held/kobe",
+      "kobe",
+      [tsuchi],
+      [("order.gjd", "口座 1006\n\{100000}井 一郎")],
+    )
+    expect_summary("merged ./merged/held/kobe/", "again", 1, """
+      merged-ef235bf24bff: 3 characters
+      merged-22580a23422f: 2 characters, 0 renumbered; 1 document rewritten, 0 held back
+      kobe: 1 character, 1 renumbered; 1 document rewritten, 0 held back
+      held/osaka: 1 document carried over
+        held back letter.gjd: it's ready to be released
+      """)
+    expect_summary("again again/held/osaka", "last", 0, """
+      merged-bbb213f67300: 4 characters
+      merged-ef235bf24bff: 3 characters, 0 renumbered; 2 documents rewritten, 0 held back
+      osaka: 2 characters, 2 renumbered; 1 document rewritten, 0 held back
+      """)
+  })
+}
+
+test "a carried folder gives way to one that this merge holds back" with scenarios {
+  with_earlier_merge(() => {
+    write_office("osaka", "osaka", [yoshi, tsuchi], [("letter.gjd", "口座 1017\n\{100002}川 次郎")])
+    expect_summary("merged osaka", "again", 1, """
+      merged-ef235bf24bff: 3 characters
+      merged-22580a23422f: 2 characters, 0 renumbered; 1 document rewritten, 0 held back
+      osaka: 2 characters, 2 renumbered; 0 documents rewritten, 1 held back
+        held back letter.gjd: no shape is known for 100002
+      held/osaka-2: 1 document carried over
+        held back letter.gjd: no shape is known for 100001
+      """)
+  })
+}
+
+test "what refuses a merge in an office's folder does so in a held one" with scenarios {
+  with_earlier_merge(() => {
+    write_file("merged/held/osaka/characters.gjc", "GJC1 damaged")
+    expect_refusal(
+      "merged -o again",
+      "merged/held/osaka/characters.gjc: it's damaged: its checksum is wrong",
+    )
+  })
+}
+
 // ## Offices that are drawn at random
 
 type PaperKind = own | own_in_subfolder | another_offices | damaged
