@@ -367,24 +367,29 @@ data SampleOffice { drawings: Drawings, papers: Papers }
 
 const office_names: List<Name> = ["tokyo", "osaka", "札幌"]
 
-// Every office uses the same file names. Each document's first record is its path, so that it can
-// be told from all the others.
+// Every office uses the same file names.
 fn write_offices(drawn: [SampleOffice]) {
   for index, office in drawn {
-    name = office_names[index]
-    write_file(
-      "{name}/characters.gjc",
-      character_file.encode(samples.set_of(name, office.drawings)),
-    )
-    main_host().edit_disk(disk => disk.folders["{name}/documents"] = true)
-    for number, paper in office.papers {
-      path = "{name}/documents/{if paper.kind is :own_in_subfolder { "2026/" } else { "" }}{number}"
-      writer = office_names[if paper.kind is :another_offices { (index + 1) % 3 } else { index }]
-      line = paper.used.map(used => "{used?.code else '橋'}").join("")
-      var file = documents.encode(Document { set_name: writer, records: [path, line] })
-      if paper.kind is :damaged { file[file.size - 5] ^= 1 }
-      write_file(path, file)
-    }
+    write_sample(office_names[index], office_names[index], office)
+  }
+}
+
+// Each document's first record is its path, so that it can be told from all the others.
+fn write_sample(folder: Str, name: Name, office: SampleOffice, prefix: Str = "") {
+  write_file(
+    "{folder}/characters.gjc",
+    character_file.encode(samples.set_of(name, office.drawings)),
+  )
+  main_host().edit_disk(disk => disk.folders["{folder}/documents"] = true)
+  another = office_names[((office_names.find(name) else 0) + 1) % 3]
+  for number, paper in office.papers {
+    subfolder = if paper.kind is :own_in_subfolder { "2026/" } else { "" }
+    path = "{folder}/documents/{subfolder}{prefix}{number}"
+    writer = if paper.kind is :another_offices { another } else { name }
+    line = paper.used.map(used => "{used?.code else '橋'}").join("")
+    var file = documents.encode(Document { set_name: writer, records: [path, line] })
+    if paper.kind is :damaged { file[file.size - 5] ^= 1 }
+    write_file(path, file)
   }
 }
 
@@ -405,8 +410,8 @@ fn seen(path: Str, set: CharacterSet) -> List<Text>? {
   records
 }
 
-// Runs a merge, and expects each of the folders' documents to be in exactly one place, where it
-// looks as it did or is held back unchanged. Returns the folders of those that were held back.
+// Runs a merge, and expects each of the folders' documents, held or not, to be in exactly one
+// place, where it looks as it did or is held back unchanged. Returns the new held folders.
 fn expect_merge(folders: [Text], out: Str) -> List<Text> {
   before = main_host().edit_disk(disk => copy disk.files)
   result = run_command("merge {folders.join(" ")} -o {out}")
@@ -446,6 +451,29 @@ fn expect_merge(folders: [Text], out: Str) -> List<Text> {
     }
   }
 
+  for folder in folders.flat_map(office => held_in(office)) {
+    names = files_below("{folder}/documents")
+    if folders.has(folder) or names.is_empty() { continue }
+
+    set = set_in(folder)
+    choices = List.filled_by(99, at => if at == 0 { "{set.name}" } else { "{set.name}-{at + 1}" })
+    place = "held/{choices.filter(name => not held_folders.has("{out}/held/{name}"))[0]}"
+    held_folders.push("{out}/{place}")
+    for name in files_below(folder) {
+      expect bytes_at("{out}/{place}/{name}") == bytes_at("{folder}/{name}")
+      expected.push("{place}/{name}")
+    }
+
+    heading = "\n{place}: {names.size.with_noun("document", "documents")} carried over\n"
+    expect result.stdout.contains(heading)
+    lines = (result.stdout.cut_text(heading).1 else "").lines()
+    for at, name in names {
+      expect lines[at].starts_with("  held back {name}: ")
+      expect lines[at].ends_with(": it's ready to be released")
+        == (seen("{folder}/documents/{name}", set) is not none)
+    }
+  }
+
   expect files_below(out) == expected.sorted()
   expect result.exit_code == if held_folders.is_empty() { 0 } else { 1 }
   expect_code_table(folders, out)
@@ -454,6 +482,12 @@ fn expect_merge(folders: [Text], out: Str) -> List<Text> {
   after.retain((path, _) => not path.starts_with("{out}/"))
   expect after == before
   held_folders
+}
+
+fn held_in(office: Str) -> List<Text> {
+  Set.of(files_below("{office}/held").map(path => "{office}/held/{path.cut('/').0}"))
+    .keys()
+    .sorted()
 }
 
 // Expects codes.tsv to give each of the offices' codes one that has the same shape.
@@ -533,6 +567,55 @@ test "every document comes through a merge, the drawing of missing shapes and a 
         .map(name => bytes_at("second/held/{name}"))
         .sorted()
       == still_held.sorted()
+  })
+}
+
+// The second is also the name that a carried folder of the first may get.
+table BranchName | text: Str {
+  plain          | "osaka"
+  numbered       | "osaka-2"
+}
+
+data Round {
+  branch: SampleOffice,
+  name: BranchName,
+  is_merged_alone_first: Bool,  // which may give the branch held folders too
+  redrawn: Drawing?,            // is added to each of the head's held folders that lacks its code
+  released: u8?,                // picks one of those, to name on the command line
+}
+
+test "no document is lost or doubled in a chain of merges" (first: SampleOffice, rounds: [Round; 3])
+    with scenarios {
+  with_tool(() => {
+    write_sample("tokyo", "tokyo", first)
+    var head = "tokyo", count = first.papers.size
+    for number, round in rounds {
+      var branch = "branch-{number}"
+      write_sample(branch, Name(round.name.text), round.branch, prefix: "{number}-")
+      count += round.branch.papers.size
+      if round.is_merged_alone_first {
+        _ = expect_merge([branch], "{branch}-alone")
+        if set_in("{branch}-alone").name != set_in(head).name { branch.add("-alone") }
+      }
+
+      held = held_in(head)
+      if round.redrawn is some(drawing) {
+        (code, shape) = (drawing.code.code, samples.shape(drawing.shape.picture))
+        for folder in held.filter(folder => not set_in(folder).characters.has(code)) {
+          edit_characters(folder, text => text + entry_text(code, shape))
+        }
+      }
+
+      var folders: List<Text> = [head, branch]
+      releasable = held.filter(folder => set_in(folder).name != set_in(branch).name)
+      if round.released is some(pick) and not releasable.is_empty() {
+        folders.push(releasable[pick % releasable.size])
+      }
+
+      head = "merged-{number}"
+      _ = expect_merge(folders, head)
+      expect files_below(head).count(path => path.contains("documents/")) == count
+    }
   })
 }
 
