@@ -1,9 +1,10 @@
 # Notes
 
 ## Open questions
-- **Should a merge carry over what an earlier one held back?** Here it doesn't. With a merged folder
-  as the head, it exits with 0 and doesn't mention that folder's held documents, so they're lost if
-  someone then deletes it. The alternative is to copy and report them until they're released.
+- **Should a carried folder's own held/ be carried too?** Here it is, after all the others, since its
+  documents would otherwise be lost. That takes a merged folder that was saved or moved into a held/.
+- **Is a held folder with no documents folder at all one that "has no documents left"?** Here it isn't.
+  It refuses the merge, as an office would. So do damaged characters beside an empty documents folder.
 - **Should a private code in a file's name be renumbered?** Here only records are. So a file that's
   named for a customer keeps its old code, which may now be another shape. The alternatives are to
   rename the file, or to hold it back.
@@ -13,10 +14,13 @@
 2. Two characters share a code only if their bitmaps are identical, dot for dot.
 3. A code in the head office's file keeps its shape.
 4. A document that uses a code with no known shape is held back, and never given a substitute.
-5. No character and no document is lost: each document is either rewritten or held back unchanged.
+5. No character and no document is lost. Each document of an office that's merged, including any that
+   it held, is in the new folder exactly once: rewritten, or unchanged beside the characters that it
+   came with.
 6. A damaged file is never taken for a good one.
 7. A merge leaves the offices' files alone, and its result appears whole or not at all.
 8. `show`, an edit and `build` leave every bitmap that wasn't edited as it was.
+9. A merge exits with 0 only if the new folder holds nothing back.
 
 ## Other rules
 - A document is a whole file, so one unknown code holds back all of its records.
@@ -43,6 +47,10 @@
 - The whole merge is refused if a character file is damaged, a documents folder is missing or has a
   link, a pipe or an unreadable file in it, or two documents, or a document and a folder, would be
   saved at one path.
+- Whatever refuses a merge in an office's folder does so in a carried one, but its name may repeat.
+  A link in held/ refuses it if it leads nowhere, or out of held/. A plain file there is ignored.
+- A merge's own held folders are named first. Carried ones follow in the order of the command line,
+  and then of their old folders' names, by bytes. They aren't in codes.tsv or the review.
 - The merged folder has to be new, and outside every office's. Only its owner can read it, since it
   has customers' names.
 - A merge leaves pairs of the head office's own characters out of its review, and `review` prints

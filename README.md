@@ -12,8 +12,8 @@ document that uses a code with no known shape is held back.
     gaiji merge HEAD BRANCH... -o FOLDER   merge offices' folders into a new one
     gaiji review FILE                      print a character file's similar shapes
 
-It exits with 0 if all was done, 1 if a merge held documents back, 2 if the command was refused or
-failed, and 3 if a merge was saved but couldn't be printed.
+It exits with 0 if all was done, 1 if a merge held documents back or carried any over, 2 if the
+command was refused or failed, and 3 if a merge was saved but couldn't be printed.
 
 ## An example
 
@@ -61,7 +61,7 @@ The merge prints this:
 |-|-|
 | characters.gjc | The merged characters |
 | documents/ | The head office's documents, with each branch's in a folder of its name |
-| held/OFFICE/ | The documents that were held back, unchanged, with that office's characters |
+| held/OFFICE/ | The documents that were held back or carried over, unchanged, with that office's characters |
 | codes.tsv | Each office's old and new codes |
 | report.txt | The summary, with the reason that each document was held back |
 
@@ -70,12 +70,19 @@ documents, draw the missing shapes in their characters.gjc (`show`, edit, `build
 
     gaiji merge merged merged/held/osaka -o merged-again
 
-A merge reads only an office's characters.gjc and its documents folder. A held folder that you don't
-name isn't copied or counted, so keep the earlier folder until all of its documents are released.
-
 That command is refused if the held office has the new folder's own name, which happens when a merge
 adds no shape to an earlier merge's. Then draw the shapes in the new folder's characters.gjc instead,
 move the held documents into its documents folder, and merge that.
+
+A held folder that you don't name is carried over, unchanged, even if its shapes have been drawn. So
+`gaiji merge merged -o again` exits with 1, and its summary ends like this:
+
+    held/osaka: 1 document carried over
+      held back letter.gjd: no shape is known for E0A0
+
+Once nothing is missing, the reason is `it's ready to be released`. If held/osaka is taken, the folder
+becomes held/osaka-2, held/osaka-3 and so on. Those still have osaka's name inside, so release them
+one merge at a time. A held folder with no documents left is dropped.
 
 Offices that have each drawn more shapes on a copy of a merged file share its name too, though their
 new codes differ. Never move documents between those. Merge each by itself first, as in

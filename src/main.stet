@@ -114,10 +114,10 @@ fn merge(folders: [Path], out: Path, within: Percent) -> u8 {
     fail Refusal { message: "{no_room}" }
   }
 
-  outcomes = offices.save_merged(out, all, merged)
+  (outcomes, carried) = offices.save_merged(out, all, merged)
   {
     // The summary goes out first, since a large review takes a while.
-    io.with_stdout(add => add(report.summary(merged.set, outcomes) + "\n"))
+    io.with_stdout(add => add(report.summary(merged.set, outcomes, carried) + "\n"))
 
     // The head office's characters come first, and it has already chosen to keep those apart.
     first_new = all[0].set.characters.size
@@ -126,7 +126,8 @@ fn merge(folders: [Path], out: Path, within: Percent) -> u8 {
     return io.report(exit_output_lost, "gaiji: the merge was saved, but its output was lost: {e}")
   }
 
-  if outcomes.all(outcome => outcome.held.is_empty()) { 0 } else { exit_held_back }
+  holds_nothing = carried.is_empty() and outcomes.all(outcome => outcome.held.is_empty())
+  if holds_nothing { 0 } else { exit_held_back }
 }
 
 fn run(command: Command) -> u8 {

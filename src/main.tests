@@ -1,7 +1,7 @@
 // These tests run the real main on a simulated machine.
 import server/scenarios {
   CommandResult, check_all_or_nothing, check_concurrent, main_host, read_file, read_file_bytes,
-  run_command, write_file,
+  remove_file, run_command, write_file,
 }
 import ./characters { CharacterSet, Name }
 import ./documents { Document }
@@ -120,7 +120,8 @@ test "a held document is merged later, once its shape is drawn" with scenarios {
   with_offices(() => {
     _ = run_command("merge tokyo osaka -o first")
     write_file("first/held/osaka/characters.gjc", file_from(osaka + "\ncode E002\n.#\n.."))
-    expect run_command("merge first first/held/osaka -o second").exit_code == 0
+    expect run_command("merge first first/held/osaka -o second").exit_code == 1
+    expect files_below("second/held") == ["tokyo/characters.gjc", "tokyo/documents/b"]
     expect shown("second/documents/osaka/2026/a") == "\{E001}田\n\{E000}橋\n"
     expect shown("second/documents/osaka/b") == "\{E001}田\n\{E002}辺\n"
   })
@@ -131,7 +132,15 @@ test "the head office's unknown code never takes the shape that a merge gave it"
     _ = run_command("merge tokyo osaka -o first")
     write_file("first/documents/b", file_from("document tokyo\n\{E001}藤"))
     expect run_command("merge first -o second").stdout.ends_with(
-      "1 held back\n  held back b: it was written with the characters of tokyo\n"
+      """
+        1 held back
+          held back b: it was written with the characters of tokyo
+        held/osaka: 1 document carried over
+          held back b: no shape is known for E002
+        held/tokyo: 1 document carried over
+          held back b: no shape is known for E001
+
+        """
         + nothing_to_review
     )
     expect read_file_bytes("second/documents/b") is none
@@ -182,12 +191,13 @@ test "a merged office's own document is released at home, if the merge kept its 
     name = set_in("first").name
     write_file("first/documents/new", file_from("document {name}\n\{E002}辺"))
     held = expect_merge(["first"], "second")
-    expect held == ["second/held/{name}"]
+    expect held == ["second/held/{name}", "second/held/osaka", "second/held/tokyo"]
     expect_refusal("second {held[0]} -o third", "two offices are named {name}")
 
     edit_characters("second", text => text + "code E002\n.#\n..")
     write_file("second/documents/new", bytes_at("{held[0]}/documents/new"))
-    expect expect_merge(["second"], "third").is_empty()
+    remove_file("{held[0]}/documents/new")
+    expect expect_merge(["second"], "third") == ["third/held/osaka", "third/held/tokyo"]
     expect shown("third/documents/new") == "\{E002}辺\n"
   })
 }
@@ -205,7 +215,8 @@ test "offices that drew on copies of one merged file are merged alone, and then 
     }
 
     expect_refusal("first kobe nara -o second", "two offices are named {name}")
-    expect expect_merge(["first", "kobe-alone", "nara-alone"], "second").is_empty()
+    expect expect_merge(["first", "kobe-alone", "nara-alone"], "second")
+      == ["second/held/osaka", "second/held/tokyo"]
   })
 }
 
@@ -352,7 +363,74 @@ test "what refuses a merge in an office's folder does so in a held one" with sce
       "merged -o again",
       "merged/held/osaka/characters.gjc: it's damaged: its checksum is wrong",
     )
+
+    remove_file("merged/held/osaka/characters.gjc")
+    expect_refusal("merged -o again", "merged/held/osaka/characters.gjc: no such file or folder")
+
+    write_office("merged/held/osaka", "osaka", [], [(".partial-tree-of-x", "")])
+    expect_refusal(
+      "merged -o again",
+      "held/osaka/documents/.partial-tree-of-x: the path or the operation is invalid",
+    )
+
+    write_file("merged/held/kobe/characters.gjc", file_from("characters kobe"))
+    expect_refusal("merged -o again", "merged/held/kobe/documents: no such file or folder")
   })
+}
+
+test "a held folder with no documents left is dropped, and a stray file is passed over"
+    with scenarios {
+  with_earlier_merge(() => {
+    remove_file("merged/held/osaka/documents/letter.gjd")
+    write_file("merged/held/.DS_Store", "")
+    expect_summary("merged", "again", 0, """
+      merged-22580a23422f: 2 characters
+      merged-22580a23422f: 2 characters, 0 renumbered; 1 document rewritten, 0 held back
+      """)
+    expect files_below("again/held").is_empty()
+  })
+}
+
+test "carried folders take free names by the command line, and then by their own names' bytes"
+    with scenarios {
+  with_tool(() => {
+    write_office("tokyo", "tokyo", [], [])
+    write_office("kobe", "osaka-3", [], [letter])
+    write_office("tokyo/held/0", "osaka", [], [])
+    new_names: List<(Text, Text)> = [
+      ("tokyo/held/Z", "osaka"),
+      ("tokyo/held/a", "osaka-2"),
+      ("tokyo/held/{system.decode_file_name([0x8D])}", "osaka-4"),
+      ("tokyo/held/大阪", "osaka-5"),
+      ("kobe/held/a", "osaka-2-2"),
+      ("kobe/held/b", "osaka-6"),
+      ("kobe/held/c", "tokyo"),
+      ("tokyo/held/Z/held/a", "osaka-7"),
+    ]
+    for (folder, new_name) in new_names {
+      office = new_name.cut_last('-').0
+      write_office(folder, office, [], [("a", new_name)])
+    }
+
+    expect run_command("merge tokyo kobe -o out").exit_code == 1
+    expect held_in("out").size == new_names.size + 1
+    for (_, new_name) in new_names {
+      expect shown("out/held/{new_name}/documents/a") == "{new_name}\n"
+    }
+  })
+}
+
+test "carried characters keep their bytes, even ones that build wouldn't write" with scenarios {
+  with_earlier_merge(() => {
+    // The name's length takes two bytes, where one would do.
+    file = framing.wrap(:characters, concat([[0x85, 0], "osaka", [0, 0]]))
+    write_file("merged/held/osaka/characters.gjc", file)
+    expect expect_merge(["merged"], "again") == ["again/held/osaka"]
+  })
+}
+
+test "whatever fails, a merged folder has all that it carries over, or is missing" with scenarios {
+  with_earlier_merge(() => check_all_or_nothing("merge merged -o again"))
 }
 
 // ## Offices that are drawn at random

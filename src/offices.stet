@@ -8,7 +8,7 @@ import ./characters { CharacterSet }
 import ./documents
 import ./merging { Merged }
 import ./refusal { Refusal }
-import ./report { Outcome }
+import ./report { Carried, Outcome }
 import ./rewriting { Renumbering }
 
 const characters_name = "characters.gjc"
@@ -30,7 +30,7 @@ pub fn read_characters(path: Path) -> CharacterSet {
 
 // Saves a new folder, which is laid out as an office's is, so it can head a later merge. The first
 // office is the head office.
-pub fn save_merged(out: Path, offices: [Office], merged: Merged) -> List<Outcome> {
+pub fn save_merged(out: Path, offices: [Office], merged: Merged) -> (List<Outcome>, List<Carried>) {
   proved require every office in offices { merging.includes(merged, office.set) }
   proved require offices.size > 0 and merging.keeps_head(offices[0].set, merged.set)
 
@@ -65,10 +65,22 @@ pub fn save_merged(out: Path, offices: [Office], merged: Merged) -> List<Outcome
         == if add_documents.calls.size == 0 { "documents" } else { "documents/{office.set.name}" }
   }
 
+  // So does each held folder that's found.
+  claim if succeeds {
+    last open_held returned found and carry_over.calls.size == found.size
+  }
+
+  claim before carry_over(_, office, _) {
+    last open_held returned found
+      and found.get(carry_over.calls.size) is some(next)
+      and identical(office, next)
+  }
+
   check_names(offices)
   check_destination(out, offices)
+  held_offices = open_held(offices)
 
-  var outcomes = List<Outcome>()
+  var outcomes = List<Outcome>(), carried = List<Carried>()
   no_limits = system.TreeOptions {
     max_total_bytes: Size.largest(),
     max_entries: Size.largest(),
@@ -85,13 +97,24 @@ pub fn save_merged(out: Path, offices: [Office], merged: Merged) -> List<Outcome
       outcomes.push(add_documents(edit tree, office, merged, destination))
     }
 
+    var taken = Set<Text>()
+    for outcome in outcomes {
+      if not outcome.held.is_empty() { taken.add(outcome.office) }
+    }
+
+    for office in held_offices {
+      folder = carry_over(edit tree, office, free_name(office.set.name, taken)) else continue
+      taken.add(folder.name)
+      carried.push(folder)
+    }
+
     add(edit tree, "codes.tsv", report.code_table(outcomes))
-    add(edit tree, "report.txt", report.summary(merged.set, outcomes))
+    add(edit tree, "report.txt", report.summary(merged.set, outcomes, carried))
   }) catch error.Error(e) {
     fail Refusal { message: e.operator_message() }
   }
 
-  outcomes
+  (outcomes, carried)
 }
 
 // A document's only tie to its office's characters is their name.
@@ -163,6 +186,82 @@ fn add_documents(
   }
 
   outcome
+}
+
+// Opens each folder in the offices' held/ that isn't one of those offices. A held folder is read as
+// an office, so any that it holds itself are opened too, after the others.
+fn open_held(offices: [Office]) -> List<Office> {
+  var folders = offices.map(office => office.folder)
+  var seen = folders.map(folder => stat_of(folder)), at = 0
+  while at < folders.size {
+    held: Path = "{folders[at]}/held"
+    names = io.list_names(held) catch io.Error { reason: :missing | :not_folder, .. } { [] }
+    for name in names.sorted_by(name => system.raw_name_bytes(name)) {
+      folder: Path = "{held}/{name}"
+      stat = stat_of(folder)
+      if stat.kind is :folder and not seen.any(other => other.is_same_file(stat)) {
+        folders.push(folder)
+        seen.push(stat)
+      }
+    }
+
+    at += 1
+  }
+
+  folders[offices.size..].map(folder => open(folder))
+}
+
+fn stat_of(path: Path) -> io.Stat { io.stat(path) else fail io.error(path, :missing) }
+
+// Two held folders never become one, since their codes may mean different shapes.
+fn free_name(office: Str, taken: Set<Text>) -> Text {
+  claim not taken.has(result)
+
+  var name = Text(office), number = 1
+  while taken.has(name) {
+    number += 1
+    name = "{office}-{number}"
+  }
+
+  name
+}
+
+// Copies a folder that an earlier merge held back, unless it has no documents left.
+fn carry_over(edit tree: TreeWriter, office: Office, new_name: Str) -> Carried? {
+  // Each file that's listed is saved once, unchanged and under its own name, and then the
+  // characters.
+  claim before open_documents(opened) { identical(opened, office) }
+  claim if succeeds {
+    last list_files returned names
+      and add.calls.size == if names.is_empty() { 0 } else { names.size + 1 }
+  }
+
+  claim before add(_, path, saved) {
+    last list_files returned names
+      and if names.get(add.calls.size) is some(name) {
+        last io.Folder.read(_, name) returned file
+          and saved == file
+          and path == "held/{new_name}/documents/{name}"
+      } else {
+        last io.read returned file and saved == file and path == "held/{new_name}/{characters_name}"
+      }
+  }
+
+  folder = open_documents(office)
+  names = list_files(folder)
+  if names.is_empty() { return none }
+
+  renumbering = Renumbering.unchanged(office.set)
+  var carried = Carried { name: new_name }
+  for name in names {
+    file = folder.read(name)
+    add(edit tree, "held/{new_name}/documents/{name}", file)
+    carried.held.push((name, renumbering.hold_for(file)))
+  }
+
+  characters_file = io.read("{office.folder}/{characters_name}")
+  add(edit tree, "held/{new_name}/{characters_name}", characters_file)
+  carried
 }
 
 fn open_documents(office: Office) -> io.Folder {

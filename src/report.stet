@@ -11,23 +11,38 @@ pub data Outcome {
   held: List<(Text, Hold)> = [],  // by each document's path
 }
 
-pub fn summary(merged: CharacterSet, outcomes: [Outcome]) -> Text {
+// A folder that an earlier merge held back, under its name in the new held/.
+pub data Carried {
+  name: Text,
+  held: List<(Text, Hold?)> = [],  // by each document's path, with none if it could be released
+}
+
+pub fn summary(merged: CharacterSet, outcomes: [Outcome], carried: [Carried]) -> Text {
   var text = "{merged.name}: {count_characters(merged.characters.size)}\n"
   for outcome in outcomes {
     renumbered = outcome.new_codes.count((code, new_code) => code != new_code)
     text.add(
       "{outcome.office}: {count_characters(outcome.new_codes.size)}, {renumbered} renumbered; "
     )
-    text.add(
-      "{outcome.rewritten.with_noun("document", "documents")} rewritten, {outcome.held.size} held back\n"
-    )
-    for (path, hold) in outcome.held {
-      text.add("  held back {system.unquoted_line(path)}: {hold}\n")
+    text.add("{count_documents(outcome.rewritten)} rewritten, {outcome.held.size} held back\n")
+    for (path, hold) in outcome.held { text.add(held_line(path, "{hold}")) }
+  }
+
+  for folder in carried {
+    text.add("held/{folder.name}: {count_documents(folder.held.size)} carried over\n")
+    for (path, hold) in folder.held {
+      text.add(held_line(path, hold?.text() else "it's ready to be released"))
     }
   }
 
   text
 }
+
+fn held_line(path: Str, reason: Str) -> Text {
+  "  held back {system.unquoted_line(path)}: {reason}\n"
+}
+
+fn count_documents(count: Int) -> Text { count.with_noun("document", "documents") }
 
 fn count_characters(count: Int) -> Text { count.with_noun("character", "characters") }
 

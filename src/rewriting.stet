@@ -87,6 +87,18 @@ pub fn Renumbering.new(office: CharacterSet, merged: Merged) -> Renumbering {
   Renumbering { office, merged: merged.set, new_codes }
 }
 
+// For asking about the documents of an office that isn't being merged.
+pub fn Renumbering.unchanged(office: CharacterSet) -> Renumbering {
+  var new_codes = Map<Code, Code>()
+  for code, _ in office.characters { new_codes[code] = code }
+  Renumbering { office, merged: office, new_codes }
+}
+
+pub fn Renumbering.hold_for(self, file: [u8]) -> Hold? {
+  _ = @rewrite_file(file) catch hold { return hold }
+  none
+}
+
 pub fn Renumbering.rewrite_file(self, file: [u8]) -> List<u8> {
   claim if succeeds { result == documents.encode(@rewrite(documents.decode(file))) }
   claim if documents.decode(file) returns document { succeeds == can_rewrite(@office, document) }

@@ -38,6 +38,28 @@ expect_text out '{E000}橋 太郎'
 expect_text out '{E002}田 花子'
 cmp osaka/documents/letter.gjd merged/held/osaka/documents/letter.gjd
 
+# A later merge carries the held folder over, unless it's named, by whatever path.
+expect_exit 1 "$PROGRAM" merge merged -o again
+diff -r merged/held again/held
+"$PROGRAM" show again/held/osaka/characters.gjc > drawn.txt
+printf 'code E0A0\n#\n' >> drawn.txt
+"$PROGRAM" build drawn.txt -o again/held/osaka/characters.gjc
+ln -s again/held/osaka alias
+for path in alias "$PWD/again/held/osaka" again/held/osaka/documents/..; do
+  expect_exit 0 "$PROGRAM" merge again "$path" -o released
+  test ! -e released/held
+  test -e released/documents/osaka/letter.gjd
+  rm -r released
+done
+
+# A link in held/ that can't be followed may stand for documents, so it isn't passed over.
+for target in nowhere ../../merged/held/osaka; do
+  ln -s "$target" again/held/odd
+  expect_exit 2 "$PROGRAM" merge again -o refused
+  expect_text err 'again/held/odd: '
+  rm again/held/odd
+done
+
 # Losing the output doesn't pass for a merge that was refused.
 if [ -w /dev/full ]; then
   expect_exit 3 sh -c '"$PROGRAM" merge tokyo osaka -o unprinted > /dev/full'
@@ -46,11 +68,13 @@ fi
 
 # A link or a pipe among the documents is neither read nor passed over.
 for make in 'ln -s account.gjd' mkfifo; do
-  $make osaka/documents/odd
-  expect_exit 2 "$PROGRAM" merge tokyo osaka -o refused
-  expect_text err 'osaka/documents/odd: '
-  test ! -e refused
-  rm osaka/documents/odd
+  for office in osaka merged/held/osaka; do
+    $make $office/documents/odd
+    expect_exit 2 "$PROGRAM" merge tokyo "${office%%/*}" -o refused
+    expect_text err "gaiji: $office/documents/odd: "
+    test ! -e refused
+    rm $office/documents/odd
+  done
 done
 
 expect_exit 2 "$PROGRAM" show missing
