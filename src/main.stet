@@ -109,6 +109,9 @@ pub proof fn adding_keeps_bitmaps(file: [u8], added: Str, edited: Str) {
 
 // The first folder is the head office's.
 fn merge(folders: [Path], out: Path, within: Percent) -> u8 {
+  // It exits with 0 only if the new folder holds nothing back.
+  claim if succeeds and result == 0 { offices.saved_nothing_held() }
+
   all = folders.map(folder => offices.open(folder))
   merged = merging.merge(all[0].set, all[1..].map(office => office.set)) catch no_room {
     fail Refusal { message: "{no_room}" }
@@ -126,8 +129,7 @@ fn merge(folders: [Path], out: Path, within: Percent) -> u8 {
     return io.report(exit_output_lost, "gaiji: the merge was saved, but its output was lost: {e}")
   }
 
-  holds_nothing = carried.is_empty() and outcomes.all(outcome => outcome.held.is_empty())
-  if holds_nothing { 0 } else { exit_held_back }
+  if report.holds_nothing(outcomes, carried) { 0 } else { exit_held_back }
 }
 
 fn run(command: Command) -> u8 {

@@ -76,6 +76,8 @@ pub fn save_merged(out: Path, offices: [Office], merged: Merged) -> (List<Outcom
       and identical(office, next)
   }
 
+  claim if succeeds and report.holds_nothing(result.0, result.1) { saved_nothing_held() }
+
   check_names(offices)
   check_destination(out, offices)
   held_offices = open_held(offices)
@@ -92,22 +94,8 @@ pub fn save_merged(out: Path, offices: [Office], merged: Merged) -> (List<Outcom
   file_trees.save_tree_with(out, no_limits, tree => {
     add(edit tree, characters_name, character_file.encode(merged.set))
     tree.add_folder("documents")
-    for index, office in offices {
-      destination = if index == 0 { "documents" } else { "documents/{office.set.name}" }
-      outcomes.push(add_documents(edit tree, office, merged, destination))
-    }
-
-    var taken = Set<Text>()
-    for outcome in outcomes {
-      if not outcome.held.is_empty() { taken.add(outcome.office) }
-    }
-
-    for office in held_offices {
-      folder = carry_over(edit tree, office, free_name(office.set.name, taken)) else continue
-      taken.add(folder.name)
-      carried.push(folder)
-    }
-
+    outcomes = add_offices(edit tree, offices, merged)
+    carried = add_held(edit tree, held_offices, outcomes)
     add(edit tree, "codes.tsv", report.code_table(outcomes))
     add(edit tree, "report.txt", report.summary(merged.set, outcomes, carried))
   }) catch error.Error(e) {
@@ -115,6 +103,10 @@ pub fn save_merged(out: Path, offices: [Office], merged: Merged) -> (List<Outcom
   }
 
   (outcomes, carried)
+}
+
+pub spec fn saved_nothing_held() -> Bool {
+  every add(_, path, _) returned _ { not path.starts_with("held/") }
 }
 
 // A document's only tie to its office's characters is their name.
@@ -135,6 +127,22 @@ fn check_destination(out: Path, offices: [Office]) {
       fail refusal.about("{out}", "it's inside the folder of {office.set.name}")
     }
   }
+}
+
+fn add_offices(edit tree: TreeWriter, offices: [Office], merged: Merged) -> List<Outcome> {
+  proved require every office in offices { merging.includes(merged, office.set) }
+
+  claim if succeeds and result.all(outcome => outcome.held.is_empty()) { saved_nothing_held() }
+
+  var outcomes = List<Outcome>()
+  for index, office in offices {
+    invariant if outcomes.all(outcome => outcome.held.is_empty()) { saved_nothing_held() }
+
+    destination = if index == 0 { "documents" } else { "documents/{office.set.name}" }
+    outcomes.push(add_documents(edit tree, office, merged, destination))
+  }
+
+  outcomes
 }
 
 // The documents that are held back go in a folder with their office's characters, so that it can be
@@ -163,6 +171,10 @@ fn add_documents(
           } else {
             path == "held/{office.set.name}/documents/{name}"
           }
+  }
+
+  claim if succeeds and result.held.is_empty() and destination.starts_with("documents") {
+    saved_nothing_held()
   }
 
   renumbering = Renumbering.new(office.set, merged)
@@ -213,6 +225,24 @@ fn open_held(offices: [Office]) -> List<Office> {
 
 fn stat_of(path: Path) -> io.Stat { io.stat(path) else fail io.error(path, :missing) }
 
+// This merge's own held folders, which `outcomes` tell of, have already taken their names.
+fn add_held(edit tree: TreeWriter, held_offices: [Office], outcomes: [Outcome]) -> List<Carried> {
+  claim if succeeds and result.is_empty() { add never called }
+
+  var taken = Set<Text>(), carried = List<Carried>()
+  for outcome in outcomes {
+    if not outcome.held.is_empty() { taken.add(outcome.office) }
+  }
+
+  for office in held_offices {
+    folder = carry_over(edit tree, office, free_name(office.set.name, taken)) else continue
+    taken.add(folder.name)
+    carried.push(folder)
+  }
+
+  carried
+}
+
 // Two held folders never become one, since their codes may mean different shapes.
 fn free_name(office: Str, taken: Set<Text>) -> Text {
   claim not taken.has(result)
@@ -246,6 +276,8 @@ fn carry_over(edit tree: TreeWriter, office: Office, new_name: Str) -> Carried? 
         last io.read returned file and saved == file and path == "held/{new_name}/{characters_name}"
       }
   }
+
+  claim if succeeds and result is none { add never called }
 
   folder = open_documents(office)
   names = list_files(folder)

@@ -17,6 +17,10 @@ pub data Carried {
   held: List<(Text, Hold?)> = [],  // by each document's path, with none if it could be released
 }
 
+pub fn holds_nothing(outcomes: [Outcome], carried: [Carried]) -> Bool {
+  carried.is_empty() and outcomes.all(outcome => outcome.held.is_empty())
+}
+
 pub fn summary(merged: CharacterSet, outcomes: [Outcome], carried: [Carried]) -> Text {
   var text = "{merged.name}: {count_characters(merged.characters.size)}\n"
   for outcome in outcomes {
