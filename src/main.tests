@@ -433,6 +433,40 @@ test "whatever fails, a merged folder has all that it carries over, or is missin
   with_earlier_merge(() => check_all_or_nothing("merge merged -o again"))
 }
 
+// ## Private codes in paths
+
+test "a path is renumbered, or its document held back, as a record's would be" with scenarios {
+  with_tool(() => {
+    write_office(
+      "tokyo",
+      "tokyo",
+      [taka],
+      [
+        ("\u{100000}橋.gjd", "口座 1005\n\{100000}橋 太郎"),
+        ("\u{100001}本.gjd", "口座 1002\n解約"),
+      ],
+    )
+    write_office(
+      "osaka",
+      "osaka",
+      [yoshi, taka],
+      [
+        ("\u{100001}橋/\u{100000}田.gjd", "口座 1005\n\{100000}田 花子"),
+        ("\u{100003}川.gjd", "口座 1005\n\{100002}山 \{100003}川"),
+      ],
+    )
+    expect_summary("tokyo osaka", "merged", 1, """
+      merged-22580a23422f: 2 characters
+      tokyo: 1 character, 0 renumbered; 1 document rewritten, 1 held back
+        held back \{100001}本.gjd: no shape is known for 100001
+      osaka: 2 characters, 2 renumbered; 1 document rewritten, 1 held back
+        held back \{100003}川.gjd: no shape is known for 100003, 100002
+      """)
+    expect run_command("show merged/documents/osaka/\u{100000}橋/\u{100001}田.gjd")
+      == CommandResult { stdout: "document merged-22580a23422f\n口座 1005\n\{100001}田 花子\n" }
+  })
+}
+
 // ## Offices that are drawn at random
 
 type PaperKind = own | own_in_subfolder | another_offices | damaged
