@@ -471,8 +471,18 @@ test "a path is renumbered, or its document held back, as a record's would be" w
 
 type PaperKind = own | own_in_subfolder | another_offices | damaged
 
+// A file's or a folder's name. With a stray byte it isn't UTF-8, so what looks like a code isn't
+// one.
+data SampleName { used: SampleCode?, has_stray_byte: Bool }
+
+fn SampleName.spelling(self) -> Text {
+  var name = copy "{@used?.code else '橋'}".bytes
+  if @has_stray_byte { name.push(0x8D) }
+  system.decode_file_name(name)
+}
+
 // A document's codes. None stands for a standard character.
-data Paper { kind: PaperKind, used: [SampleCode?; 2] }
+data Paper { kind: PaperKind, used: [SampleCode?; 2], subfolder: SampleName, name: SampleName }
 type Papers = List<Paper> where it.size <= 4
 type Drawings = List<Drawing> where it.size <= 6
 data SampleOffice { drawings: Drawings, papers: Papers }
@@ -486,7 +496,8 @@ fn write_offices(drawn: [SampleOffice]) {
   }
 }
 
-// Each document's first record is its path, so that it can be told from all the others.
+// Each document's first record is its folder and number, so that it can be told from all the
+// others.
 fn write_sample(folder: Str, name: Name, office: SampleOffice, prefix: Str = "") {
   write_file(
     "{folder}/characters.gjc",
@@ -495,11 +506,11 @@ fn write_sample(folder: Str, name: Name, office: SampleOffice, prefix: Str = "")
   main_host().edit_disk(disk => disk.folders["{folder}/documents"] = true)
   another = office_names[((office_names.find(name) else 0) + 1) % 3]
   for number, paper in office.papers {
-    subfolder = if paper.kind is :own_in_subfolder { "2026/" } else { "" }
-    path = "{folder}/documents/{subfolder}{prefix}{number}"
+    subfolder = if paper.kind is :own_in_subfolder { "{paper.subfolder.spelling()}/" } else { "" }
+    path = "{folder}/documents/{subfolder}{prefix}{number}{paper.name.spelling()}"
     writer = if paper.kind is :another_offices { another } else { name }
     line = paper.used.map(used => "{used?.code else '橋'}").join("")
-    var file = documents.encode(Document { set_name: writer, records: [path, line] })
+    var file = documents.encode(Document { set_name: writer, records: ["{folder} {number}", line] })
     if paper.kind is :damaged { file[file.size - 5] ^= 1 }
     write_file(path, file)
   }
@@ -511,15 +522,31 @@ fn set_in(folder: Str) -> CharacterSet {
   character_file.decode(bytes_at("{folder}/characters.gjc"))
 }
 
-// What a reader with these characters sees in a file, with a picture for each private code. It's
-// none if the file can't be shown with them.
-fn seen(path: Str, set: CharacterSet) -> List<Text>? {
-  document = documents.decode(bytes_at(path)) catch _ { return none }
+// What a reader with these characters sees of a document: its path below `folder`, and then its
+// records, with a picture for each private code. It's none if that can't be shown with them.
+fn seen(folder: Str, path: Str, set: CharacterSet) -> List<Text>? {
+  document = documents.decode(bytes_at("{folder}/{path}")) catch _ { return none }
   if document.set_name != set.name { return none }
 
-  var records = List<Text>()
-  for record in document.records { records.push(try samples.drawn(record, set)) }
-  records
+  var texts = List<Text>()
+  for name in path.split('/') {
+    bytes = system.raw_name_bytes(name)
+    texts.push(if bytes.utf8() is some(text) { try samples.drawn(text, set) } else { "{name}" })
+  }
+
+  for record in document.records { texts.push(try samples.drawn(record, set)) }
+  texts
+}
+
+// How the summary begins a held document's line.
+fn held_line_start(path: Str) -> Text {
+  names = path.split('/').map(name => {
+    bytes = system.raw_name_bytes(name)
+    text = bytes.utf8() else return "{system.unquoted_line(name)}"
+    text.char_list().map(c => if Int(c) < 0xE000 { "{c}" } else { "\{{codes.hex(c)}}" }).join("")
+  })
+
+  "  held back {names.join("/")}: "
 }
 
 // Runs a merge, and expects each of the folders' documents, held or not, to be in exactly one
@@ -537,16 +564,22 @@ fn expect_merge(folders: [Text], out: Str) -> List<Text> {
     var rewritten_count = 0, held_count = 0
     for name in files_below("{folder}/documents") {
       original = "{folder}/documents/{name}"
-      if seen(original, set) is some(records) {
-        path = if index == 0 { "documents/{name}" } else { "documents/{set.name}/{name}" }
-        expect seen("{out}/{path}", merged) == records
-        if index == 0 { expect shown("{out}/{path}") == shown(original) }
+      if seen("{folder}/documents", name, set) is some(looks) {
+        place = if index == 0 { "documents" } else { "documents/{set.name}" }
+        saved = files_below("{out}/{place}")
+          .filter(other => seen("{out}/{place}", other, merged) == looks)
+        expect saved.size == 1
+        path = "{place}/{saved[0]}"
+        if index == 0 {
+          expect saved[0] == name and shown("{out}/{path}") == shown(original)
+        }
+
         expected.push(path)
         rewritten_count += 1
       } else {
         path = "held/{set.name}/documents/{name}"
         expect bytes_at("{out}/{path}") == bytes_at(original)
-        expect result.stdout.contains("\n  held back {name}: ")
+        expect result.stdout.contains("\n{held_line_start(name)}")
         expected.push(path)
         held_count += 1
       }
@@ -580,9 +613,9 @@ fn expect_merge(folders: [Text], out: Str) -> List<Text> {
     expect result.stdout.contains(heading)
     lines = (result.stdout.cut_text(heading).1 else "").lines()
     for at, name in names {
-      expect lines[at].starts_with("  held back {name}: ")
+      expect lines[at].starts_with(held_line_start(name))
       expect lines[at].ends_with(": it's ready to be released")
-        == (seen("{folder}/documents/{name}", set) is not none)
+        == (seen("{folder}/documents", name, set) is not none)
     }
   }
 
@@ -632,7 +665,7 @@ fn entry_text(code: Code, shape: Shape) -> Text {
 
 test "every document comes through a merge, the drawing of missing shapes and a second merge" (
   drawn: [SampleOffice; 3],
-  missing_shapes: [[SampleShape; 4]; 3],
+  missing_shapes: [[SampleShape; 5]; 3],
   left_undrawn: SampleCode?,
 ) with scenarios {
   with_tool(() => {
@@ -663,8 +696,8 @@ test "every document comes through a merge, the drawing of missing shapes and a 
     for set in meant {
       for name in files_below("{set.name}/documents") {
         path = "{set.name}/documents/{name}"
-        if seen(path, set) is some(records) {
-          wanted.push(records)
+        if seen("{set.name}/documents", name, set) is some(looks) {
+          wanted.push(if set.name == "tokyo" { looks } else { ["{set.name}"] + looks })
         } else {
           still_held.push(bytes_at(path))
         }
@@ -672,7 +705,7 @@ test "every document comes through a merge, the drawing of missing shapes and a 
     }
 
     found =
-      files_below("second/documents").map(name => seen("second/documents/{name}", set_in("second")))
+      files_below("second/documents").map(name => seen("second/documents", name, set_in("second")))
     expect found.size == wanted.size and wanted.all(records => found.has(records))
     expect files_below("second/held")
         .filter(name => name.contains("/documents/"))

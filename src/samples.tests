@@ -9,6 +9,7 @@ pub table SampleCode | code: Code {
   second             | '\u{E001}'
   third              | '\u{E002}'
   far                | '\u{F0000}'
+  like_a_byte        | '\u{10FE8D}'  // A listing also uses this for a name's stray byte 8D.
 }
 
 pub table SampleShape | picture: Str {
@@ -36,6 +37,7 @@ pub fn set_of(name: Name, drawings: [Drawing]) -> CharacterSet {
   var set = CharacterSet.new(name)
   set.add_range(Range { first: '\u{F0000}', last: '\u{F0005}' })
   set.add_range(Range { first: '\u{E000}', last: '\u{E002}' })
+  set.add_range(Range { first: '\u{10FE8D}', last: '\u{10FE8D}' })
   for drawing in drawings {
     if set.characters.has(drawing.code.code) { continue }
     readings = drawing.readings.map(reading => Reading(reading.text))
