@@ -5,12 +5,12 @@
   documents would otherwise be lost. That takes a merged folder that was saved or moved into a held/.
 - **Is a held folder with no documents folder at all one that "has no documents left"?** Here it isn't.
   It refuses the merge, as an office would. So do damaged characters beside an empty documents folder.
-- **Should a private code in a file's name be renumbered?** Here only records are. So a file that's
-  named for a customer keeps its old code, which may now be another shape. The alternatives are to
-  rename the file, or to hold it back.
+- **What if renumbering makes a name too long for the disk?** A code above FFFF takes one more byte.
+  Here the merge is refused, and names the file. The alternative is to hold the document back.
 
 ## What must always hold
-1. Every name in a rewritten document looks just as it did in the office that wrote it.
+1. Every name in a rewritten document, or in its path, looks just as it did in the office that
+   wrote it.
 2. Two characters share a code only if their bitmaps are identical, dot for dot.
 3. A code in the head office's file keeps its shape.
 4. A document that uses a code with no known shape is held back, and never given a substitute.
@@ -43,6 +43,8 @@
   document takes that name. A document that names other characters than its office's is held back.
   So none is rewritten twice, and no unknown code picks up a shape in a later merge.
 - A file among the documents that's damaged, or isn't a document, is held back too.
+- A document has one reason: damage, or else another office's characters, or else its unknown codes.
+  Those are listed once each, the path's first.
 - The report escapes a file name's control characters, and any bytes that aren't UTF-8, as `\x{8d}`.
 - The whole merge is refused if a character file is damaged, a documents folder is missing or has a
   link, a pipe or an unreadable file in it, or two documents, or a document and a folder, would be

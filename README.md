@@ -65,6 +65,10 @@ The merge prints this:
 | codes.tsv | Each office's old and new codes |
 | report.txt | The summary, with the reason that each document was held back |
 
+A private code in the name of a file or a folder below documents/ counts as one in a record does: it's
+renumbered, or holds the document back. A held document keeps its old path, whose codes the summary
+writes like `{E000}`. A name that isn't valid UTF-8 has no codes, and stays as it is.
+
 The new folder is an office too, so use it as the head of any later merge. To release held
 documents, draw the missing shapes in their characters.gjc (`show`, edit, `build`), and merge again:
 

@@ -19,6 +19,8 @@ pub fn hex(c: Char) -> Text {
   Int(c).hex(4).upper_ascii()
 }
 
+pub fn in_braces(c: Char) -> Text { "\{{hex(c)}}" }
+
 pub fn char_from_hex(digits: Str) -> Char? { char_of(try digits.bytes.parse_digits(16)) }
 
 pub fn code_from_hex(digits: Str) -> Code? { Code.of(try char_from_hex(digits)) }

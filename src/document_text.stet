@@ -41,7 +41,7 @@ pub fn print(document: Document) -> Text {
   var text = "document {document.set_name}\n"
   for record in document.records {
     for c in record.chars {
-      if needs_escape(c) { text.add("\{{codes.hex(c)}}") } else { text.push_char(c) }
+      if needs_escape(c) { text.add(codes.in_braces(c)) } else { text.push_char(c) }
     }
 
     text.add("\n")

@@ -467,6 +467,54 @@ test "a path is renumbered, or its document held back, as a record's would be" w
   })
 }
 
+test "two documents that are renumbered onto one path refuse the merge" with scenarios {
+  with_tool(() => {
+    write_office("tokyo", "tokyo", [taka], [])
+    write_office("osaka", "osaka", [taka, taka], [("\u{100000}/a", ""), ("\u{100001}/b", "")])
+    _ = expect_merge(["tokyo", "osaka"], "first")
+    expect files_below("first/documents/osaka") == ["\u{100000}/a", "\u{100000}/b"]
+
+    write_file("osaka/documents/\u{100001}/a", file_from("document osaka"))
+    expect_refusal(
+      "tokyo osaka -o out",
+      "two documents would be saved as documents/osaka/\u{100000}/a",
+    )
+  })
+}
+
+test "a path's unknown code comes after the other reasons, and is still given when it's carried"
+    with scenarios {
+  with_tool(() => {
+    write_office("osaka", "osaka", [], [("\u{E001}/\u{E000}\u{E001}", "\{E002}\{E000}")])
+    write_file("osaka/documents/a\u{E000}", file_from("document osaka")[..12])
+    write_file("osaka/documents/b\u{E000}", file_from("document kobe"))
+    reasons = """
+
+        held back a\{E000}: it's damaged: its checksum is wrong
+        held back b\{E000}: it was written with the characters of kobe
+        held back \{E001}/\{E000}\{E001}: no shape is known for E001, E000, E002
+
+      """
+    expect run_command("merge osaka -o first").stdout.contains(" 3 held back{reasons}")
+    expect run_command("merge first -o second").stdout
+      .contains(" 3 documents carried over{reasons}")
+  })
+}
+
+test "a name that isn't UTF-8 has no codes, and the names beside it still do" with scenarios {
+  with_tool(() => {
+    // A listing spells the byte 8D as 10FE8D, which is also the code that osaka's shape gets.
+    odd = system.decode_file_name(concat(["\u{100000}\u{100001}", [0x8D]]))
+    new_name = system.decode_file_name("\u{10FE8D}")
+    write_office("tokyo", "tokyo", [], [])
+    write_file("tokyo/characters.gjc", file_from("characters tokyo\nrange 10FE8D-10FE8D"))
+    write_office("osaka", "osaka", [yoshi], [("\u{100000}/{odd}/\u{100000}", "")])
+    expect expect_merge(["tokyo", "osaka"], "first").is_empty()
+    expect expect_merge(["first"], "second").is_empty()
+    expect files_below("second/documents") == ["osaka/{new_name}/{odd}/{new_name}"]
+  })
+}
+
 // ## Offices that are drawn at random
 
 type PaperKind = own | own_in_subfolder | another_offices | damaged
@@ -697,7 +745,11 @@ test "every document comes through a merge, the drawing of missing shapes and a 
       for name in files_below("{set.name}/documents") {
         path = "{set.name}/documents/{name}"
         if seen("{set.name}/documents", name, set) is some(looks) {
-          wanted.push(if set.name == "tokyo" { looks } else { ["{set.name}"] + looks })
+          // The head office's held documents are released as a branch's are, into a folder of its
+          // name.
+          is_at_top =
+            set.name == "tokyo" and seen("tokyo/documents", name, set_in("tokyo")) is not none
+          wanted.push(if is_at_top { looks } else { ["{set.name}"] + looks })
         } else {
           still_held.push(bytes_at(path))
         }

@@ -39,9 +39,9 @@ pub fn save_merged(out: Path, offices: [Office], merged: Merged) -> (List<Outcom
   // bytes.
   claim before add_document(_, _, saved) {
     last open_documents(office) returned _
-      and last io.Folder.read(_, _) returned file
+      and last io.Folder.read(_, name) returned file
       and if documents.decode(file) returns original
-          and rewriting.can_rewrite(office.set, original) {
+          and rewriting.can_rewrite(office.set, system.raw_name_bytes(name), original) {
             documents.decode(saved) returns rewritten
               and rewriting.shows_same(office.set, original, merged.set, rewritten)
               and if identical(office.set, offices[0].set) { rewritten.records == original.records }
@@ -155,7 +155,8 @@ fn add_documents(
 ) -> Outcome {
   proved require merging.includes(merged, office.set)
 
-  // Each file that's listed is saved once, under its own name.
+  // Each file that's listed is saved once, under a name that looks as its own did. If it's held
+  // back, that's the very same name.
   claim before open_documents(opened) { identical(opened, office) }
   claim if succeeds {
     last list_files returned names and add_document.calls.size == names.size
@@ -166,8 +167,15 @@ fn add_documents(
       and names.get(add_document.calls.size) is some(name)
       and last io.Folder.read(_, name) returned file
       and if documents.decode(file) returns original
-          and rewriting.can_rewrite(office.set, original) {
-            path == "{destination}/{name}"
+          and rewriting.can_rewrite(office.set, system.raw_name_bytes(name), original) {
+            last Renumbering.rewrite_file returned (new_name, _)
+              and path == "{destination}/{new_name}"
+              and rewriting.path_reads_same(
+                office.set,
+                system.raw_name_bytes(name),
+                merged.set,
+                system.raw_name_bytes(new_name),
+              )
           } else {
             path == "held/{office.set.name}/documents/{name}"
           }
@@ -183,13 +191,13 @@ fn add_documents(
   folder = open_documents(office)
   for name in list_files(folder) {
     file = folder.read(name)
-    rewritten = renumbering.rewrite_file(file) catch hold {
+    (new_name, rewritten) = renumbering.rewrite_file(name, file) catch hold {
       add_document(edit tree, "{held_folder}/documents/{name}", file)
       outcome.held.push((name, hold))
       continue
     }
 
-    add_document(edit tree, "{destination}/{name}", rewritten)
+    add_document(edit tree, "{destination}/{new_name}", rewritten)
     outcome.rewritten += 1
   }
 
@@ -288,7 +296,7 @@ fn carry_over(edit tree: TreeWriter, office: Office, new_name: Str) -> Carried? 
   for name in names {
     file = folder.read(name)
     add(edit tree, "held/{new_name}/documents/{name}", file)
-    carried.held.push((name, renumbering.hold_for(file)))
+    carried.held.push((name, renumbering.hold_for(name, file)))
   }
 
   characters_file = io.read("{office.folder}/{characters_name}")

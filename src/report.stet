@@ -43,7 +43,14 @@ pub fn summary(merged: CharacterSet, outcomes: [Outcome], carried: [Carried]) ->
 }
 
 fn held_line(path: Str, reason: Str) -> Text {
-  "  held back {system.unquoted_line(path)}: {reason}\n"
+  escaped = path.split('/').map(name => escape_codes(name)).join("/")
+  "  held back {system.unquoted_line(escaped)}: {reason}\n"
+}
+
+// The merged characters would draw a held name's codes wrongly. A name that isn't UTF-8 has none.
+fn escape_codes(name: Str) -> Text {
+  text = system.raw_name_bytes(name).into_text() else return name
+  text.char_list().map(c => if codes.is_private(c) { codes.in_braces(c) } else { "{c}" }).join("")
 }
 
 fn count_documents(count: Int) -> Text { count.with_noun("document", "documents") }

@@ -1,4 +1,5 @@
 // Rewrites an office's documents with the merged codes, or says why one has to be held back.
+import system
 import unicode
 import ./characters { CharacterSet, Name }
 import ./codes { Code }
@@ -50,8 +51,39 @@ pub spec fn shows_same(
     }
 }
 
-pub spec fn can_rewrite(office: CharacterSet, document: Document) -> Bool {
-  document.set_name == office.name and every record in document.records { can_draw(office, record) }
+// Whether each folder's name and the file's look in `after` just as they do in `before`.
+pub spec fn path_reads_same(
+  office: CharacterSet,
+  before: [u8],
+  merged: CharacterSet,
+  after: [u8],
+) -> Bool {
+  (old_names, new_names) = (before.parts('/'), after.parts('/'))
+  old_names.size == new_names.size and every at in 0..old_names.size {
+    name_reads_same(office, old_names[at], merged, new_names[at])
+  }
+}
+
+spec fn name_reads_same(
+  office: CharacterSet,
+  before: [u8],
+  merged: CharacterSet,
+  after: [u8],
+) -> Bool {
+  old_text = before.utf8() else return after == before
+  after.utf8() is some(new_text) and reads_same(office, old_text, merged, new_text)
+}
+
+pub spec fn can_rewrite(office: CharacterSet, path: [u8], document: Document) -> Bool {
+  document.set_name == office.name
+    and can_draw_path(office, path)
+    and every record in document.records { can_draw(office, record) }
+}
+
+spec fn can_draw_path(office: CharacterSet, path: [u8]) -> Bool {
+  every name in path.parts('/') {
+    if name.utf8() is some(text) { can_draw(office, text) }
+  }
 }
 
 spec fn can_draw(office: CharacterSet, record: Str) -> Bool {
@@ -94,45 +126,100 @@ pub fn Renumbering.unchanged(office: CharacterSet) -> Renumbering {
   Renumbering { office, merged: office, new_codes }
 }
 
-pub fn Renumbering.hold_for(self, file: [u8]) -> Hold? {
-  _ = @rewrite_file(file) catch hold { return hold }
+pub fn Renumbering.hold_for(self, path: Str, file: [u8]) -> Hold? {
+  _ = @rewrite_file(path, file) catch hold { return hold }
   none
 }
 
-pub fn Renumbering.rewrite_file(self, file: [u8]) -> List<u8> {
-  claim if succeeds { result == documents.encode(@rewrite(documents.decode(file))) }
-  claim if documents.decode(file) returns document { succeeds == can_rewrite(@office, document) }
+// Returns a document's new path and its new file. Both paths are spelled as a listing spells them,
+// which uses private codes for the bytes that aren't UTF-8. So only their raw bytes tell the codes.
+pub fn Renumbering.rewrite_file(self, path: Str, file: [u8]) -> (Text, List<u8>) {
+  spec old_path = system.raw_name_bytes(path)
+  claim if succeeds {
+    result.1 == documents.encode(@rewrite(old_path, documents.decode(file)).1)
+  }
+
+  claim if documents.decode(file) returns document {
+    succeeds == can_rewrite(@office, old_path, document)
+  }
+
   claim if succeeds {
     documents.decode(file) returns original
-      and documents.decode(result) returns rewritten
+      and documents.decode(result.1) returns rewritten
       and shows_same(@office, original, @merged, rewritten)
       and if merging.keeps_head(@office, @merged) { rewritten.records == original.records }
   }
 
+  claim if succeeds {
+    path_reads_same(@office, old_path, @merged, system.raw_name_bytes(result.0))
+      and if merging.keeps_head(@office, @merged) { system.raw_name_bytes(result.0) == old_path }
+  }
+
   document = documents.decode(file) catch damage { fail Hold.unreadable(damage) }
-  documents.encode(@rewrite(document))
+  (new_path, rewritten) = @rewrite(system.raw_name_bytes(path), document)
+  (system.decode_file_name(new_path), documents.encode(rewritten))
 }
 
-pub fn Renumbering.rewrite(self, document: Document) -> Document {
-  claim succeeds == can_rewrite(@office, document)
-  claim if succeeds { shows_same(@office, document, @merged, result) }
-  claim if succeeds and merging.keeps_head(@office, @merged) { result.records == document.records }
+fn Renumbering.rewrite(self, path: [u8], document: Document) -> (List<u8>, Document) {
+  claim succeeds == can_rewrite(@office, path, document)
+  claim if succeeds { path_reads_same(@office, path, @merged, result.0) }
+  claim if succeeds { shows_same(@office, document, @merged, result.1) }
+  claim if succeeds and merging.keeps_head(@office, @merged) {
+    result.0 == path and result.1.records == document.records
+  }
 
   // Another set's codes mean other shapes. This also stops a document from being rewritten twice.
   if document.set_name != @office.name { fail Hold.other_set(document.set_name) }
 
+  new_path = @rewrite_path(path) else fail Hold.unknown_codes(@unknown_codes(path, document))
   var records = List<Text>()
   for record in document.records {
-    records.push(@rewrite_record(record) else fail Hold.unknown_codes(@unknown_codes(document)))
+    records.push(
+      @rewrite_record(record) else fail Hold.unknown_codes(@unknown_codes(path, document))
+    )
   }
 
-  Document { set_name: @merged.name, records }
+  (new_path, Document { set_name: @merged.name, records })
+}
+
+fn Renumbering.rewrite_path(self, path: [u8]) -> List<u8>? {
+  claim (result is not none) == can_draw_path(@office, path)
+  claim if result is some(new_path) { path_reads_same(@office, path, @merged, new_path) }
+  claim if result is some(new_path) and merging.keeps_head(@office, @merged) { new_path == path }
+
+  var new_names = List<List<u8>>()
+  names = path.split('/').list()
+  for at, name in names {
+    invariant new_names.size == at
+    invariant every done in 0..at {
+      name_reads_same(@office, names[done], @merged, new_names[done])
+    }
+
+    invariant every new_name in new_names { not new_name.has('/') }
+    invariant if merging.keeps_head(@office, @merged) { new_names == names[..at] }
+
+    new_names.push(try @rewrite_name(name))
+  }
+
+  proof parts_rejoin(path, names, "/".bytes)
+  new_names.join("/".bytes)
+}
+
+fn Renumbering.rewrite_name(self, name: [u8]) -> List<u8>? {
+  claim (result is none) == (name.utf8() is some(text) and not can_draw(@office, text))
+  claim if result is some(new_name) { name_reads_same(@office, name, @merged, new_name) }
+  claim if result is some(new_name) and not name.has('/') { not new_name.has('/') }
+  claim if result is some(new_name) and merging.keeps_head(@office, @merged) { new_name == name }
+
+  text = name.utf8() else return name
+  (try @rewrite_record(text)).into_bytes()
 }
 
 fn Renumbering.rewrite_record(self, record: Str) -> Text? {
   claim (result is not none) == can_draw(@office, record)
   claim if result is some(text) { reads_same(@office, record, @merged, text) }
   claim if result is some(text) and merging.keeps_head(@office, @merged) { text == record }
+  claim if result is some(text) and text.has('/') { record.has('/') }
 
   var rewritten = ""
   chars = record.char_list()
@@ -141,6 +228,7 @@ fn Renumbering.rewrite_record(self, record: Str) -> Text? {
     invariant written.size == at and utf8_chars(rewritten) == written.map(each => Int(u32(each)))
     invariant every done in 0..at { looks_same(@office, chars[done], @merged, written[done]) }
     invariant if merging.keeps_head(@office, @merged) { written == chars[..at] }
+    invariant if rewritten.has('/') { chars.has('/') }
 
     after = try @rewrite_char(c)
     proof utf8_push(rewritten, Int(after))
@@ -150,7 +238,14 @@ fn Renumbering.rewrite_record(self, record: Str) -> Text? {
 
   proof unicode.utf8_round_trips_text(record)
   proof unicode.utf8_round_trips_text(rewritten)
+  proof slash_is_a_byte(record)
   rewritten
+}
+
+proof fn slash_is_a_byte(text: [u8]) {
+  claim if utf8_chars(text).has('/') { text.has('/') }
+
+  if text.size > 0 and utf8_whole(text, 0) { slash_is_a_byte(text[utf8_width(text[0])..]) }
 }
 
 fn Renumbering.rewrite_char(self, c: Char) -> Char? {
@@ -162,11 +257,12 @@ fn Renumbering.rewrite_char(self, c: Char) -> Char? {
   Char(try @new_codes.get(code))
 }
 
-// Lists each one once, in the order that they first appear.
-fn Renumbering.unknown_codes(self, document: Document) -> List<Code> {
+// Lists each one once, in the order that they first appear, starting with the path's.
+fn Renumbering.unknown_codes(self, path: [u8], document: Document) -> List<Code> {
   var unknown = Set<Code>()
-  for record in document.records {
-    for c in record.chars {
+  for text in path.split('/').list().filter_map(name => name.utf8())
+      + document.records.map(record => record[..]) {
+    for c in text.chars {
       if Code.of(c) is some(code) and not @new_codes.has(code) { unknown.add(code) }
     }
   }

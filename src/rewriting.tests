@@ -8,7 +8,7 @@ const osaka = "characters osaka\nrange E000-E0FF\ncode E000\n.#\ncode E002\n##\n
 fn rewritten(set_name: Name, records: List<Text>) -> List<Text> {
   office = character_text.parse(osaka)
   merged = merging.merge(character_text.parse(tokyo), [office])
-  Renumbering.new(office, merged).rewrite(Document { set_name, records }).records
+  Renumbering.new(office, merged).rewrite("a", Document { set_name, records }).1.records
 }
 
 test "each code is replaced once, and standard characters stay" {
@@ -42,14 +42,14 @@ test "a file looks the same once it's rewritten, or else is held back" (
     renumbering = Renumbering.new(office, merged)
     before = records.map(record => drawn(record, office))
     if before.has(none) {
-      expect renumbering.rewrite_file(file) fails Hold.unknown_codes(_)
+      expect renumbering.rewrite_file("a", file) fails Hold.unknown_codes(_)
       continue
     }
 
-    output = renumbering.rewrite_file(file)
+    (_, output) = renumbering.rewrite_file("a", file)
     after = documents.decode(output)
     expect after.records.map(record => drawn(record, merged.set)) == before
-    expect renumbering.rewrite_file(output) fails Hold.other_set(merged.set.name)
+    expect renumbering.rewrite_file("a", output) fails Hold.other_set(merged.set.name)
     if office.name == "head" { expect after.records == records }
   }
 }
