@@ -45,6 +45,13 @@ def document(name, records):
     return framed(b"GJD1" + text(name) + counted([text(record) for record in records]))
 
 
+def check_folder(folder, expected):
+    saved = {str(path.relative_to(folder)) for path in Path(folder).rglob("*") if path.is_file()}
+    assert saved == {*expected, "codes.tsv", "report.txt"}
+    for path, contents in expected.items():
+        assert Path(folder, path).read_bytes() == contents, path
+
+
 # The last shape is one dot from the first, and those two are the only similar ones.
 pool = [rng.randbytes(72) for _ in range(SHAPES - 1)]
 pool.append(bytes([pool[0][0] ^ 1]) + pool[0][1:])
@@ -68,14 +75,15 @@ for name, shapes in offices.items():
     new_codes = {code: merged[bits] for code, bits in shapes.items()}
     for number in range(DOCUMENTS // len(offices)):
         # The first document is long, and has a name in Shift JIS, which isn't valid UTF-8.
-        file_name = f"{number}.gjd" if number else os.fsdecode("顧客".encode("shift_jis"))
+        customer = f"{chr(rng.choice(known))}田"
+        file_name = f"{customer}{number}.gjd" if number else os.fsdecode("顧客".encode("shift_jis"))
         records = [f"口座 {chr(rng.choice(known))}田 太郎" for _ in range(20 if number else 100 * DOCUMENTS)]
         if number % 50 == 1:
             records.append(chr(CODES[len(known)]))
             held[f"held/{name}/documents/{file_name}"] = document(name, records)
         else:
             folder = "documents" if name == "tokyo" else f"documents/{name}"
-            rewritten[f"{folder}/{file_name}"] = [record.translate(new_codes) for record in records]
+            rewritten[f"{folder}/{file_name.translate(new_codes)}"] = [record.translate(new_codes) for record in records]
         Path(name, "documents", file_name).write_bytes(document(name, records))
 
 start = time.monotonic()
@@ -88,7 +96,12 @@ name = run.stdout.partition(":")[0]
 expected = held | {path: document(name, records) for path, records in rewritten.items()}
 expected["characters.gjc"] = character_file(name, {code: bits for bits, code in merged.items()})
 expected |= {f"held/{office}/characters.gjc": character_file(office, offices[office]) for office in offices}
-saved = {str(path.relative_to("out")) for path in Path("out").rglob("*") if path.is_file()}
-assert saved == {*expected, "codes.tsv", "report.txt"}
-for path, contents in expected.items():
-    assert Path("out", path).read_bytes() == contents, path
+check_folder("out", expected)
+
+# A second merge adds no shape, and carries every held folder over, so it saves the same files.
+start = time.monotonic()
+run = subprocess.run([os.environ["PROGRAM"], "merge", "out", "-o", "again"], capture_output=True, text=True)
+print(f"merged again in {time.monotonic() - start:.1f} s")
+assert run.returncode == 1, run.stderr
+assert run.stdout.count("\n  held back {") == len(held)
+check_folder("again", expected)
