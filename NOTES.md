@@ -50,7 +50,8 @@
   link, a pipe or an unreadable file in it, or two documents, or a document and a folder, would be
   saved at one path.
 - Whatever refuses a merge in an office's folder does so in a carried one, but its name may repeat.
-  A link in held/ refuses it if it leads nowhere, or out of held/. A plain file there is ignored.
+  A link in held/ refuses it if it leads nowhere, or leads out of held/ and isn't itself on the
+  command line. A plain file in held/ is ignored.
 - A merge's own held folders are named first. Carried ones follow in the order of the command line,
   and then of their old folders' names, by bytes. They aren't in codes.tsv or the review.
 - The merged folder has to be new, and outside every office's. Only its owner can read it, since it

@@ -218,7 +218,10 @@ fn open_held(offices: [Office]) -> List<Office> {
     names = io.list_names(held) catch io.Error { reason: :missing | :not_folder, .. } { [] }
     for name in names.sorted_by(name => system.raw_name_bytes(name)) {
       folder: Path = "{held}/{name}"
-      stat = stat_of(folder)
+
+      // The command line may name a link that leads out of held/. It's followed only to recognize
+      // it.
+      stat = stat_of(folder.any_links())
       if stat.kind is :folder and not seen.any(other => other.is_same_file(stat)) {
         folders.push(folder)
         seen.push(stat)

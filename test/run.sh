@@ -60,6 +60,11 @@ for target in nowhere ../../merged/held/osaka; do
   rm again/held/odd
 done
 
+# One that's on the command line is an office like any other.
+mv again/held/osaka moved
+ln -s ../../moved again/held/osaka
+expect_exit 0 "$PROGRAM" merge again again/held/osaka -o released
+
 # Losing the output doesn't pass for a merge that was refused.
 if [ -w /dev/full ]; then
   expect_exit 3 sh -c '"$PROGRAM" merge tokyo osaka -o unprinted > /dev/full'
