@@ -10,9 +10,6 @@ pub proof fn one_shape_per_picture(a: Shape, b: Shape, rows: [[u8]]) {
   // They have one size, and neither has ink in its spare bits.
   prove a.width == b.width and rows[0].size == a.width
 
-  spare_bits_are_blank(a.width * a.height, a.bits)
-  spare_bits_are_blank(b.width * b.height, b.bits)
-
   // Each other bit is a dot in some row, so their bytes are equal too.
   prove every at in 0..a.width * a.height { is_ink(a.bits, at) == is_ink(b.bits, at) } by {
     prove (rows[at / a.width][at % a.width] == '#') == is_ink(a.bits, at)
@@ -21,10 +18,4 @@ pub proof fn one_shape_per_picture(a: Shape, b: Shape, rows: [[u8]]) {
   prove every i in 0..a.bits.size { a.bits[i] == b.bits[i] } by {
     prove every k in 0..8 { is_bit_set(a.bits[i], k) == is_bit_set(b.bits[i], k) }
   }
-}
-
-proof fn spare_bits_are_blank(dot_count: Size, bits: [u8]) {
-  require dot_count <= 255 * 255, bits.size == packed_size(dot_count)
-
-  claim is_packed(dot_count, bits) == is_blank_from(bits, dot_count)
 }
