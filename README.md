@@ -151,21 +151,25 @@ of readings, the counts in a refusal, and making the merged name.
 
 **Documents**
 
-- Each file that's listed in an office's documents folder is saved once, under its own name, among
-  that office's rewritten or held documents.
+- Each file that's listed in an office's documents folder is saved once, among that office's
+  rewritten or held documents.
 - It's rewritten exactly when it can be read as a document, names its office's characters, and that
-  office has a shape for every private code in it. Otherwise the bytes that are saved are those that
-  were read.
+  office has a shape for every private code in its records and its path. Otherwise it keeps its path,
+  and the bytes that are saved are those that were read.
 - The bytes of a rewritten one read back as a document with as many records. Drawn with the merged
   characters that are saved beside it, each has the standard characters and the custom shapes that
   it had in its own office, in the same order. The head office's records don't change at all.
+- Each name in a rewritten one's path looks as it did too, or keeps its bytes if it isn't UTF-8.
+- Each held folder that's found for carrying over has each of its listed documents saved once, with
+  the same bytes and the same path below documents/.
+- A merge exits with 0 only if it saved no file under held/.
 
 The proof starts at the bytes that were read, and stops at the path and the bytes that are handed
 over to be written. Only tested: when saving is refused, opening the right folder, listing all of
-its files, writing them, and saving a held office's characters. That includes a merged folder being
-whole or missing after a kill, a power cut or a failing disk, and two merges at once. Offices that
-are drawn at random are also taken through a merge, both kinds of redrawing above, and a second
-merge.
+its files, writing them, finding the held folders and giving each its own name, and saving the right
+characters beside held or carried documents. That includes a merged folder being whole or missing
+after a kill, a power cut or a failing disk, and two merges at once. Offices that are drawn at random
+are also taken through chains of merges, with releases and both kinds of redrawing above.
 
 **Files and their text**
 
@@ -182,8 +186,8 @@ codes; that rows with no `code` line are refused; a document's text; reading, pr
 have the layouts above, which separate Python scripts check for a large merge and for bitmaps of
 every width and height.
 
-**The rest** is only tested: which codes count as private, the reports, codes.tsv, the exit codes,
-and finding and printing similar shapes.
+**The rest** is only tested: which codes count as private, the reports, codes.tsv, the other exit
+codes, that a merge which holds nothing back does exit with 0, and finding and printing similar shapes.
 
 Checked at run time: the program can change only the path after `-o`, by way of a temporary file
 or folder beside it.
