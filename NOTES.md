@@ -1,19 +1,18 @@
 # Notes
 
 ## Open questions
-- **Should a carried folder's own held/ be carried too?** Here it is, after all the others, since its
-  documents would otherwise be lost. That takes a merged folder that was saved or moved into a held/.
-- **Is a held folder with no documents folder at all one that "has no documents left"?** Here it isn't.
-  It refuses the merge, as an office would. So do damaged characters beside an empty documents folder.
-- **What if renumbering makes a name too long for the disk?** A code above FFFF takes one more byte.
-  Here the merge is refused, and names the file. The alternative is to hold the document back.
+- **Should a later merge carry over an earlier one's replaced/?** Here it doesn't: replaced/ tells of
+  one merge, as report.txt and codes.tsv do. So the old bitmaps last only while that folder is kept.
 
 ## What must always hold
 1. Every name in a rewritten document, or in its path, looks just as it did in the office that
-   wrote it.
-2. Two characters share a code only if their bitmaps are identical, dot for dot.
-3. A code in the head office's file keeps its shape.
-4. A document that uses a code with no known shape is held back, and never given a substitute.
+   wrote it, except where `same` decisions join its old shape to its new one. Each such replacement
+   is reported, and its old bitmap is saved.
+2. Two characters share a code only if their bitmaps are identical, dot for dot, or `same` decisions
+   join them. Shapes that were decided `different` never share one.
+3. A code in the head office's file keeps its shape, and its records don't change, whatever is decided.
+4. A document that uses a code with no known shape is held back, and never given a substitute,
+   whatever is decided.
 5. No character and no document is lost. Each document of an office that's merged, including any that
    it held, is in the new folder exactly once: rewritten, or unchanged beside the characters that it
    came with.
@@ -27,7 +26,6 @@
 - A branch never borrows the head office's shape. Its document is held back even if the head office
   has drawn the missing code.
 - The standard set is all of Unicode but its private use areas.
-- Shapes that differ don't merge, even after a review.
 - Two offices that are merged can't share a name.
 - A name like `.partial-tree-of-x` among the documents refuses the merge.
 - A new shape gets the lowest free code in the head office's ranges, in the order of the branches on
@@ -54,10 +52,21 @@
   command line. A plain file in held/ is ignored.
 - A merge's own held folders are named first. Carried ones follow in the order of the command line,
   and then of their old folders' names, by bytes. They aren't in codes.tsv or the review.
+- A carried folder's own held/ is carried too, after all the others.
+- A held folder with no documents folder at all refuses the merge, as an office would. So do damaged
+  characters beside an empty documents folder.
+- If renumbering makes a name too long for the disk, the merge is refused, and names the file.
 - The merged folder has to be new, and outside every office's. Only its owner can read it, since it
   has customers' names.
 - A merge leaves pairs of the head office's own characters out of its review, and `review` prints
   them all. Pairs that differ in the fewest dots come first.
+- A refusal names the first line at which the decisions so far are wrong, in any of the ways. The head
+  office's decisions.txt counts as coming before the file on the command line.
+- A decisions.txt that's a folder, or a link that leads nowhere or out of the office, can't be read.
+- A mark in capitals, or a comment after a decision, is refused. A skipped line needn't be UTF-8.
+- `same` with one mark twice is a decision that joins nothing. `different` with one mark twice is refused.
+- Two bitmaps that have one mark stay apart, and are reviewed as a pair, while no decision names it.
+- `review` reads only the decisions that its command line names.
 - `build` replaces its output, unless that's its source.
 - A name or a reading is one word of standard, printable characters. A name has no slash or
   backslash, and doesn't start with a dot.
