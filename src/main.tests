@@ -860,6 +860,7 @@ test "a merge prints the new similar pairs, and review prints them all" with sce
       2 dots differ
         left:  E003, tokyo's E003
         right: E001 よし, osaka's E000
+        undecided ed26e75c2f72 3b6e25bbd672
         ##  #.  +L
         #.  ..  L.
 

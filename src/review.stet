@@ -1,6 +1,7 @@
 // Prints similar shapes side by side.
 import ./characters { CharacterSet }
 import ./codes { Code }
+import ./marks
 import ./report { Outcome }
 import ./shapes { Shape }
 import ./similarity { Pair, Percent }
@@ -18,6 +19,7 @@ pub fn print<E>(
   add: fn([u8]) fails E,
 ) {
   all = set.characters.map((_, character) => character.shape)
+  all_marks = all.map(shape => marks.of(shape))
   pairs = similarity.find(all, first_new, within)
   add("{pairs.size.with_noun("pair", "pairs")} of similar shapes to review\n")
   if not pairs.is_empty() { add("{legend}\n") }
@@ -26,6 +28,7 @@ pub fn print<E>(
   for pair in pairs {
     add("\n{pair.differing.with_noun("dot differs", "dots differ")}{alignment(all, pair)}\n")
     add("  left:  {labels.value_at(pair.left)}\n  right: {labels.value_at(pair.right)}\n")
+    add("  undecided {all_marks[pair.left]} {all_marks[pair.right]}\n")
     add(side_by_side([all[pair.left].rows(), all[pair.right].rows(), overlay(all, pair)]))
   }
 }
@@ -64,7 +67,7 @@ fn overlay(all: [Shape], pair: Pair) -> List<Text> {
     var row = ""
     for x in min(slide.x, 0)..grid.width + max(slide.x, 0) {
       is_left = grid.has_ink(all[pair.left], x, y)
-      row.push(mark(is_left, grid.has_ink(all[pair.right], x - slide.x, y - slide.y)))
+      row.push(overlaid(is_left, grid.has_ink(all[pair.right], x - slide.x, y - slide.y)))
     }
 
     rows.push(row)
@@ -73,7 +76,7 @@ fn overlay(all: [Shape], pair: Pair) -> List<Text> {
   rows
 }
 
-table mark(is_left: Bool, is_right: Bool) -> Ascii {
+table overlaid(is_left: Bool, is_right: Bool) -> Ascii {
   true  | true  => '+'
   true  | false => 'L'
   false | true  => 'R'

@@ -19,6 +19,7 @@ test "a pair is printed with the dots that differ" {
     2 dots differ
       left:  E005 つち ど
       right: E001
+      undecided cb3a12b4c197 ecb0933f408d
       .#.  .##  .+R
       ###  ###  +++
       ##.  .#.  L+.
@@ -31,6 +32,7 @@ test "a pair of different sizes is printed as it was drawn, and overlaid as it w
     1 dot differs, stretched to 4x2, with the right one slid by a dot
       left:  E000
       right: E001
+      undecided 82fee51e0260 889b4868ff49
       #.  .##.  .++..
           .###  .++R.
 
