@@ -1,6 +1,8 @@
 // Small sets of characters for the tests.
 import ./characters { Character, CharacterSet, Name, Reading }
 import ./codes { Code, Range }
+import ./decisions { Decision, Verdict }
+import ./marks { Mark }
 import ./shapes { Shape }
 
 // There are only a few codes and shapes, so that offices often use the same ones.
@@ -59,4 +61,51 @@ pub fn drawn(record: Str, set: CharacterSet) -> Text? {
   }
 
   seen
+}
+
+// These two bitmaps have one mark. A search of a few seconds found them.
+pub const twins: [Str; 2] = [
+  "......../#....###/##..##../...#...#",
+  "......../##..##.#/#.#.##../...###..",
+]
+
+pub const twins_mark: Mark = "65330b6256b8"
+
+pub data SampleDecision { verdict: Verdict, left: SampleShape?, right: SampleShape? }
+
+// None stands for a mark that no office has.
+pub fn mark(sample: SampleShape?) -> Mark { marks.of(shape(sample?.picture else "####")) }
+
+pub fn decided(list: [SampleDecision]) -> List<Decision> {
+  list.map(one => Decision { verdict: one.verdict, left: mark(one.left), right: mark(one.right) })
+}
+
+// A slow model: the marks that `same` joins to this one, directly or through others.
+pub fn group(list: [Decision], start: Mark) -> Set<Mark> {
+  var found = Set.of([start])
+  for _ in list {
+    for one in list {
+      if one.verdict is :same and (found.has(one.left) or found.has(one.right)) {
+        found.extend([one.left, one.right])
+      }
+    }
+  }
+
+  found
+}
+
+pub fn is_contradictory(list: [Decision]) -> Bool {
+  list.any(one => one.verdict is :different and group(list, one.left).has(one.right))
+}
+
+pub fn is_settled(list: [Decision], left: Mark, right: Mark) -> Bool {
+  (lefts, rights) = (group(list, left), group(list, right))
+  lefts.has(right) or list.filter(one => one.verdict is :different).any(one => {
+    lefts.has(one.left) and rights.has(one.right) or lefts.has(one.right) and rights.has(one.left)
+  })
+}
+
+pub fn joins_head(list: [Decision], head: CharacterSet) -> Bool {
+  all = head.characters.map((_, character) => marks.of(character.shape))
+  all.any(one => all.any(other => other != one and group(list, one).has(other)))
 }
