@@ -39,7 +39,7 @@ pub Conflict is Shown {
 
 pub fn Decisions.new() -> Decisions { Decisions {} }
 
-pub fn Decisions.of(list: [Decision]) -> Decisions {
+fn Decisions.of(list: [Decision]) -> Decisions {
   groups = groups_of(list)
   var apart = Set<(Group, Group)>()
   for decision in list {
@@ -86,8 +86,18 @@ pub fn Decisions.settles(self, left_mark: Mark, right_mark: Mark) -> Bool {
   left == right or @apart.has((left, right)) or @apart.has((right, left))
 }
 
+// The characters that are being merged or reviewed. In a merge, one set is the head office's.
+pub data Subject { sets: [CharacterSet], head: read CharacterSet? = none }
+
+pub fn Subject.accept(self, list: [Decision]) -> Decisions {
+  decisions = Decisions.of(list)
+  decisions.check_marks(@sets)
+  if @head is some(head) { decisions.check_head(head) }
+  decisions
+}
+
 // Fails if a decision's mark fits two different bitmaps, since nothing says which one was meant.
-pub fn Decisions.check_marks(self, sets: [CharacterSet]) {
+fn Decisions.check_marks(self, sets: [CharacterSet]) {
   var found = Map<Mark, (Shape, Text)>()
   for set in sets {
     for code, character in set.characters {
@@ -102,7 +112,7 @@ pub fn Decisions.check_marks(self, sets: [CharacterSet]) {
 }
 
 // Fails if a group has two different shapes of the head office's, since neither can be replaced.
-pub fn Decisions.check_head(self, head: CharacterSet) {
+fn Decisions.check_head(self, head: CharacterSet) {
   var first_codes = Map<Group, Code>()
   for code, character in head.characters {
     group = @group_of(marks.of(character.shape)) else continue

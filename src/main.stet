@@ -4,6 +4,7 @@ import system
 import ./character_file
 import ./character_text
 import ./codes { Code }
+import ./decisions { Decisions, Subject }
 import ./document_text
 import ./documents
 import ./framing
@@ -38,12 +39,16 @@ data Merge {
 
 data Review {
   within: Percent = default_within,  // how much of two similar shapes' ink may differ
+  decisions: cli.File?,              // a reviewer's `same` and `different` lines
 }
 
 Command is cli.Cli
 Build is cli.Cli { out as "-o --out FILE" }
 Merge is cli.Cli { out as "-o --out FOLDER", within as "--within PERCENT" }
-Review is cli.Cli { within as "--within PERCENT" }
+
+Review is cli.Cli {
+  within as "--within PERCENT", decisions as "--decisions FILE"
+}
 
 fn build(source: Path, out: Path) {
   if io.is_same_file(source, out) {
@@ -124,12 +129,18 @@ fn merge(folders: [Path], out: Path, within: Percent) -> u8 {
 
     // The head office's characters come first, and it has already chosen to keep those apart.
     first_new = all[0].set.characters.size
-    io.with_stdout(add => review.print(merged.set, first_new, within, outcomes, add))
+    io.with_stdout(
+      add => review.print(merged.set, first_new, within, Decisions.new(), outcomes, add)
+    )
   } catch e {
     return io.report(exit_output_lost, "gaiji: the merge was saved, but its output was lost: {e}")
   }
 
   if report.holds_nothing(outcomes, carried) { 0 } else { exit_held_back }
+}
+
+fn paths_of(option: cli.File?) -> List<Path> {
+  if option is some(file) { [file.path()] } else { [] }
 }
 
 fn run(command: Command) -> u8 {
@@ -149,8 +160,9 @@ fn run(command: Command) -> u8 {
       return merge(folders, options.out.path(), options.within)
     }
     :review(file, options) => {
-      set = offices.read_characters(file.path())
-      io.with_stdout(add => review.print(set, 0, options.within, [], add))
+      sets = [offices.read_characters(file.path())]
+      decided = offices.read_decisions(paths_of(options.decisions), Subject { sets })
+      io.with_stdout(add => review.print(sets[0], 0, options.within, decided, [], add))
     }
   }
 

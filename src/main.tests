@@ -872,3 +872,87 @@ test "a merge prints the new similar pairs, and review prints them all" with sce
       == refused("out/documents/a: it isn't a character file")
   })
 }
+
+// ## A reviewer's decisions
+
+const kou = "こう\n.##.\n####\n.##.\n#.##"
+const daka = "だか\n.###\n####\n.##.\n#..#"
+const solid_taka = "たか\n.##.\n####\n.##.\n####"
+const kichi = "きち\n.#..\n##..\n.#..\n####"
+
+const taka_mark = "8bbe81d54ce0"
+const kou_mark = "99e4c71f6f15"
+const daka_mark = "0b0b6d169f9c"
+const solid_mark = "d47d76bef624"
+const yoshi_mark = "574f40c39e4d"
+const kichi_mark = "709026cc17bf"
+
+test "a review leaves out the pairs that are decided" with scenarios {
+  with_tool(() => {
+    write_office("tokyo", "tokyo", [taka, kou, daka, yoshi, kichi], [])
+    write_file("tokyo/decisions.txt", "same {yoshi_mark} {kichi_mark}")
+    write_file(
+      "seen.txt",
+      """
+        // first pass
+          same  {taka_mark} {kou_mark}
+
+        different {daka_mark} {kou_mark}
+          undecided {yoshi_mark} {kichi_mark}
+
+        """,
+    )
+    stdout = """
+      1 pair of similar shapes to review
+      The third picture lays one over the other: + is ink in both, and L or R in just one.
+
+      1 dot differs
+        left:  100003 よし
+        right: 100004 きち
+        undecided {yoshi_mark} {kichi_mark}
+        .#..  .#..  .+..
+        .#..  ##..  R+..
+        .#..  .#..  .+..
+        ####  ####  ++++
+
+      """
+    expect run_command("review tokyo/characters.gjc --decisions seen.txt")
+      == CommandResult { stdout }
+  })
+}
+
+test "a review is refused if its decisions can't be read, or conflict" with scenarios {
+  with_tool(() => {
+    write_office("tokyo", "tokyo", [taka, solid_taka], [])
+    command = "review tokyo/characters.gjc --decisions seen.txt"
+    expect run_command(command) == refused("seen.txt: no such file or folder")
+
+    write_file("seen.txt", concat(["// ", [0x8D, 0x82], "\nsame {taka_mark} {solid_mark}", [0x8D]]))
+    expect run_command(command) == refused(
+      "seen.txt: line 2: expected `same` or `different`, and then two marks of 12 lowercase hex digits"
+    )
+
+    write_file("seen.txt", "different {taka_mark} {kou_mark}\nsame {kou_mark} {taka_mark}\nodd")
+    expect run_command(command) == refused(
+      "seen.txt: line 2: {taka_mark} and {kou_mark} were decided different, but `same` decisions join them"
+    )
+  })
+}
+
+fn twin(at: Size) -> Text { "\n" + samples.twins[at].replace("/", "\n") }
+
+test "two bitmaps with one mark are reviewed, and a decision on that mark is refused"
+    with scenarios {
+  with_tool(() => {
+    mark = samples.twins_mark
+    write_office("tokyo", "tokyo", [twin(0), twin(1)], [])
+    command = "review tokyo/characters.gjc --within 100 --decisions seen.txt"
+    write_file("seen.txt", "same {taka_mark} {kou_mark}")
+    expect run_command(command).stdout.contains("\n  undecided {mark} {mark}\n")
+
+    write_file("seen.txt", "same {taka_mark} {kou_mark}\nsame {mark} {mark}")
+    expect run_command(command) == refused(
+      "seen.txt: line 2: {mark} fits two different bitmaps, tokyo's 100000 and tokyo's 100001"
+    )
+  })
+}

@@ -5,6 +5,8 @@ import io
 import system
 import ./character_file
 import ./characters { CharacterSet }
+import ./decision_text
+import ./decisions { Decisions, Subject }
 import ./documents
 import ./merging { Merged }
 import ./refusal { Refusal }
@@ -26,6 +28,19 @@ pub fn read_characters(path: Path) -> CharacterSet {
 
   file = io.read(path)
   character_file.decode(file) catch e { fail refusal.about("{path}", "{e}") }
+}
+
+pub fn read_decisions(paths: [Path], subject: Subject) -> Decisions {
+  var decided = Decisions.new()
+  for path in paths {
+    // A comment may be in any encoding. Stray bytes in a decision make its line malformed.
+    text = io.read(path).utf8_lossy()
+    decided = decision_text.parse(text, decided, subject) catch mistake {
+      fail refusal.about("{path}", "{mistake}")
+    }
+  }
+
+  decided
 }
 
 // Saves a new folder, which is laid out as an office's is, so it can head a later merge. The first

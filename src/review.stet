@@ -1,6 +1,7 @@
 // Prints similar shapes side by side.
 import ./characters { CharacterSet }
 import ./codes { Code }
+import ./decisions { Decisions }
 import ./marks
 import ./report { Outcome }
 import ./shapes { Shape }
@@ -15,12 +16,14 @@ pub fn print<E>(
   set: CharacterSet,
   first_new: Size,
   within: Percent,
+  decided: Decisions,
   outcomes: [Outcome],
   add: fn([u8]) fails E,
 ) {
   all = set.characters.map((_, character) => character.shape)
   all_marks = all.map(shape => marks.of(shape))
-  pairs = similarity.find(all, first_new, within)
+  var pairs = similarity.find(all, first_new, within)
+  pairs.retain(pair => not decided.settles(all_marks[pair.left], all_marks[pair.right]))
   add("{pairs.size.with_noun("pair", "pairs")} of similar shapes to review\n")
   if not pairs.is_empty() { add("{legend}\n") }
 

@@ -1,0 +1,56 @@
+// Decisions as text that a reviewer edits. README.md describes the lines.
+import ./character_text { Mistake }
+import ./decisions { Conflict, Decision, Decisions, Subject, Verdict }
+import ./marks { Mark }
+import ./words
+
+// Adds a text's decisions to earlier ones that suit the same subject. A mistake names the first
+// line by which they're wrong in any way, so a conflict above a malformed line comes before it.
+pub fn parse(text: Str, earlier: Decisions, subject: Subject) -> Decisions {
+  var list = copy earlier.list, line_numbers = List<Int>()
+  var malformed: Mistake? = none
+  for index, line in text.lines() {
+    if is_skipped(line) { continue }
+
+    decision = parse_line(line) else {
+      message = "expected `same` or `different`, and then two marks of 12 lowercase hex digits"
+      malformed = Mistake { line_number: index + 1, message }
+      break
+    }
+
+    list.push(decision)
+    line_numbers.push(index + 1)
+  }
+
+  all = subject.accept(list) catch _ { fail first_conflict(list, line_numbers, subject) }
+  if malformed is some(mistake) { fail mistake }
+  all
+}
+
+fn is_skipped(whole_line: Str) -> Bool {
+  line = words.skip_spaces(whole_line)
+  line.is_empty() or line.starts_with("//") or line.starts_with("undecided")
+}
+
+fn parse_line(line: Str) -> Decision? {
+  [verdict, left, right] = words.split(line) else return none
+  Decision {
+    verdict: try Verdict.from_name(verdict),
+    left: try Mark.of(left),
+    right: try Mark.of(right),
+  }
+}
+
+// `line_numbers` are those of the list's last decisions, and the ones before those have no
+// conflict. No decision can mend an earlier conflict, so a binary search finds the first.
+fn first_conflict(list: [Decision], line_numbers: [Int], subject: Subject) -> Mistake {
+  start = list.size - line_numbers.size
+  first = line_numbers.size.partition_point(at => conflict_in(list[..=start + at], subject) is none)
+  conflict = conflict_in(list[..=start + first], subject) else panic("the list has a conflict")
+  Mistake { line_number: line_numbers[first], message: "{conflict}" }
+}
+
+fn conflict_in(list: [Decision], subject: Subject) -> Conflict? {
+  _ = subject.accept(list) catch conflict { return conflict }
+  none
+}

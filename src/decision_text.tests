@@ -1,0 +1,57 @@
+import ./samples { Drawing, SampleDecision }
+
+const pair = "0123456789ab ba9876543210"
+
+fn parsed(text: Str) -> List<Decision> { parse(text, Decisions.new(), Subject { sets: [] }).list }
+
+test "white space, blank lines, comments and undecided pairs are skipped" {
+  text = "\u{FEFF}// a\r\n \r\n\u{3000}same \t{pair} \r\n  undecided {pair}\nundecided?\n\t//same"
+  expect parsed(text) == [Decision { verdict: :same, left: "0123456789ab", right: "ba9876543210" }]
+}
+
+test "a line of any other form is refused" {
+  line = each(
+    "same",
+    "same 0123456789ab",
+    "same {pair} // sure",
+    "same {pair}0",
+    "Same {pair}",
+    "different {pair.upper_ascii()}",
+    "{pair}",
+  )
+  expect parsed("\nsame {pair}\n{line}\ndifferent {pair}") fails Mistake { line_number: 3, .. }
+}
+
+type SampleLine = decision(SampleDecision) | comment | malformed
+
+test "a mistake names the first line by which the decisions are wrong" (
+  first: List<SampleDecision>,
+  rest: List<SampleLine>,
+  top: List<Drawing>,
+) {
+  lines = first.map(one => SampleLine.decision(one)) + rest
+  text = lines
+    .map(line => match line {
+      :decision(one) => "{one.verdict.name} {samples.mark(one.left)} {samples.mark(one.right)}\n"
+      :comment => "//\n"
+      :malformed => "same\n"
+    })
+    .join("")
+
+  sets = [samples.set_of("head", top)]
+  subject = Subject { sets, head: sets[0] }
+  var list = List<Decision>()
+  for index, line in lines {
+    if line is :decision(one) { list.append(samples.decided([one])) }
+    if line is :malformed or samples.is_contradictory(list) or samples.joins_head(list, sets[0]) {
+      _ = parse(text, Decisions.new(), subject) catch mistake {
+        expect mistake.line_number == index + 1
+        return
+      }
+
+      panic("line {index + 1} wasn't refused")
+    }
+  }
+
+  expect parse(text, Decisions.new(), subject).list == list
+}
