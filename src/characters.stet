@@ -107,6 +107,16 @@ pub fn CharacterSet.add_readings(edit self, code: Code, readings: [Reading]) {
   for reading in readings { @characters[code].readings.push_unique(reading) }
 }
 
+pub fn CharacterSet.set_shape(edit self, code: Code, take shape: Shape) {
+  require @characters.has(code)
+
+  @characters[code].shape = shape
+}
+
+pub fn CharacterSet.without_characters(self) -> CharacterSet {
+  CharacterSet { name: @name, ranges: @ranges }
+}
+
 pub fn CharacterSet.rename(edit self, take name: Name) { @name = name }
 
 pub spec fn CharacterSet.is_free(self, code: Code) -> Bool {

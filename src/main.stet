@@ -4,7 +4,7 @@ import system
 import ./character_file
 import ./character_text
 import ./codes { Code }
-import ./decisions { Decisions, Subject }
+import ./decisions { Subject }
 import ./document_text
 import ./documents
 import ./framing
@@ -35,6 +35,7 @@ data Build {
 data Merge {
   out: cli.File,                     // the folder to create
   within: Percent = default_within,  // how much of two similar shapes' ink may differ
+  decisions: cli.File?,              // a reviewer's `same` and `different` lines
 }
 
 data Review {
@@ -44,7 +45,10 @@ data Review {
 
 Command is cli.Cli
 Build is cli.Cli { out as "-o --out FILE" }
-Merge is cli.Cli { out as "-o --out FOLDER", within as "--within PERCENT" }
+
+Merge is cli.Cli {
+  out as "-o --out FOLDER", within as "--within PERCENT", decisions as "--decisions FILE"
+}
 
 Review is cli.Cli {
   within as "--within PERCENT", decisions as "--decisions FILE"
@@ -113,12 +117,12 @@ pub proof fn adding_keeps_bitmaps(file: [u8], added: Str, edited: Str) {
 }
 
 // The first folder is the head office's.
-fn merge(folders: [Path], out: Path, within: Percent) -> u8 {
+fn merge(folders: [Path], decision_files: [Path], out: Path, within: Percent) -> u8 {
   // It exits with 0 only if the new folder holds nothing back.
   claim if succeeds and result == 0 { offices.saved_nothing_held() }
 
-  all = folders.map(folder => offices.open(folder))
-  merged = merging.merge(all[0].set, all[1..].map(office => office.set)) catch no_room {
+  (all, decided) = offices.open_all(folders, decision_files)
+  merged = merging.merge(all[0].set, all[1..].map(office => office.redrawn)) catch no_room {
     fail Refusal { message: "{no_room}" }
   }
 
@@ -129,9 +133,7 @@ fn merge(folders: [Path], out: Path, within: Percent) -> u8 {
 
     // The head office's characters come first, and it has already chosen to keep those apart.
     first_new = all[0].set.characters.size
-    io.with_stdout(
-      add => review.print(merged.set, first_new, within, Decisions.new(), outcomes, add)
-    )
+    io.with_stdout(add => review.print(merged.set, first_new, within, decided, outcomes, add))
   } catch e {
     return io.report(exit_output_lost, "gaiji: the merge was saved, but its output was lost: {e}")
   }
@@ -157,7 +159,7 @@ fn run(command: Command) -> u8 {
     }
     :merge(head, branches, options) => {
       folders = [head.path()] + branches.map(branch => branch.path())
-      return merge(folders, options.out.path(), options.within)
+      return merge(folders, paths_of(options.decisions), options.out.path(), options.within)
     }
     :review(file, options) => {
       sets = [offices.read_characters(file.path())]

@@ -956,3 +956,108 @@ test "two bitmaps with one mark are reviewed, and a decision on that mark is ref
     )
   })
 }
+
+const head_paper: (Str, Str) = ("account.gjd", "口座 1005\n\{100000}橋 太郎")
+
+fn with_reviewed_offices(scene: fn()) {
+  with_tool(() => {
+    write_office("tokyo", "tokyo", [taka], [head_paper])
+    write_office(
+      "osaka",
+      "osaka",
+      [yoshi, kou],
+      [
+        ("\u{100001}田.gjd", "口座 1002\n\{100001}田 \{100000}\{100001}"),
+        ("letter.gjd", "口座 1040\n\{100001}\{100003} 花子"),
+      ],
+    )
+    write_office("kobe", "kobe", [solid_taka], [("order.gjd", "口座 1006\n\{100000}井 一郎")])
+    write_file("seen.txt", "same {kou_mark} {taka_mark}\nsame {kou_mark} {solid_mark}\n")
+    scene()
+  })
+}
+
+test "a replaced shape is reported and saved, and a held folder keeps its own" with scenarios {
+  with_reviewed_offices(() => {
+    edit_characters("osaka", text => text.replace("-100027", "-100016"))
+    expect_summary("tokyo osaka --decisions seen.txt", "merged", 1, """
+      merged-22580a23422f: 2 characters
+      tokyo: 1 character, 0 renumbered; 1 document rewritten, 0 held back
+      osaka: 2 characters, 2 renumbered; 1 document rewritten, 1 held back
+        100001 replaced by 100000: 3 uses
+        held back letter.gjd: no shape is known for 100003
+      """)
+    expect run_command("show merged/documents/osaka/\u{100000}田.gjd").stdout
+      == "document merged-22580a23422f\n口座 1002\n\{100000}田 \{100001}\{100000}\n"
+    expect files_below("merged/replaced") == ["osaka.gjc"]
+    expect run_command("show merged/replaced/osaka.gjc").stdout
+      == "characters osaka\nrange 100000-100016\n\ncode 100001 {kou}\n"
+    expect set_in("merged/held/osaka") == set_in("osaka")
+  })
+}
+
+test "a replaced shape takes no room, and may bring two documents to one path" with scenarios {
+  with_reviewed_offices(() => {
+    edit_characters("tokyo", text => text.replace("-100027", "-100000"))
+    write_office("kobe", "kobe", [solid_taka, kou], [("\u{100000}", "")])
+    expect run_command("merge tokyo kobe -o first --decisions seen.txt").exit_code == 0
+
+    write_file("kobe/documents/\u{100001}", file_from("document kobe"))
+    expect_refusal(
+      "tokyo kobe -o second --decisions seen.txt",
+      "two documents would be saved as documents/kobe/\u{100000}",
+    )
+  })
+}
+
+test "a merge is refused by the line that joins two of the head office's shapes" with scenarios {
+  with_reviewed_offices(() => {
+    write_office("tokyo", "tokyo", [taka, solid_taka], [])
+    write_file(
+      "seen.txt",
+      """
+        same {taka_mark} {kou_mark}
+        same {solid_mark} {kou_mark}
+        different {taka_mark} {yoshi_mark}
+        """,
+    )
+    expect_refusal(
+      "tokyo osaka -o merged --decisions seen.txt",
+      "seen.txt: line 2: the head office's 100000 and 100001 would be in one group",
+    )
+  })
+}
+
+test "a merge is refused by the line that joins two shapes that are different" with scenarios {
+  with_reviewed_offices(() => {
+    write_file(
+      "seen.txt",
+      """
+        // first pass
+        different {taka_mark} {solid_mark}
+        same {taka_mark} {kou_mark}
+        same {kou_mark} {solid_mark}
+        different {taka_mark} {yoshi_mark}
+        """,
+    )
+    expect_refusal(
+      "tokyo osaka kobe -o merged --decisions seen.txt",
+      "seen.txt: line 4: {taka_mark} and {solid_mark} were decided different, but `same` decisions join them",
+    )
+  })
+}
+
+test "two bitmaps with one mark never merge, and a carried folder's doesn't count" with scenarios {
+  with_tool(() => {
+    write_office("tokyo", "tokyo", [twin(0)], [])
+    write_office("tokyo/held/osaka", "osaka", [twin(1)], [("a", "\{100000}")])
+    expect expect_merge(["tokyo", "tokyo/held/osaka"], "first").is_empty()
+
+    write_file("seen.txt", "different {taka_mark} {samples.twins_mark}")
+    expect run_command("merge tokyo -o second --decisions seen.txt").exit_code == 1
+    expect_refusal(
+      "tokyo tokyo/held/osaka -o third --decisions seen.txt",
+      "seen.txt: line 1: {samples.twins_mark} fits two different bitmaps, tokyo's 100000 and osaka's 100000",
+    )
+  })
+}

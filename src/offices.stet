@@ -5,20 +5,37 @@ import io
 import system
 import ./character_file
 import ./characters { CharacterSet }
+import ./codes { Code }
 import ./decision_text
 import ./decisions { Decisions, Subject }
 import ./documents
 import ./merging { Merged }
 import ./refusal { Refusal }
+import ./replacing { KeptShapes }
 import ./report { Carried, Outcome }
 import ./rewriting { Renumbering }
 
 const characters_name = "characters.gjc"
 
-pub type Office { folder: Path, pub readonly set: CharacterSet }
+pub type Office {
+  folder: Path,
+  pub readonly set: CharacterSet,
+  pub readonly redrawn: CharacterSet,  // as it's merged, with the shapes that decisions keep
+}
 
-pub fn open(folder: Path) -> Office {
-  Office { folder, set: read_characters("{folder}/{characters_name}") }
+// The first folder is the head office's, which is never redrawn.
+pub fn open_all(folders: [Path], decision_files: [Path]) -> (List<Office>, Decisions) {
+  var offices = folders.map(folder => open(folder))
+  sets = offices.map(office => office.set)
+  decided = read_decisions(decision_files, Subject { sets, head: sets[0] })
+  kept = KeptShapes.new(decided, sets)
+  for at in 1..offices.size { offices[at].redrawn = kept.redraw(sets[at]) }
+  (offices, decided)
+}
+
+fn open(folder: Path) -> Office {
+  set = read_characters("{folder}/{characters_name}")
+  Office { folder, set, redrawn: set }
 }
 
 pub fn read_characters(path: Path) -> CharacterSet {
@@ -46,7 +63,7 @@ pub fn read_decisions(paths: [Path], subject: Subject) -> Decisions {
 // Saves a new folder, which is laid out as an office's is, so it can head a later merge. The first
 // office is the head office.
 pub fn save_merged(out: Path, offices: [Office], merged: Merged) -> (List<Outcome>, List<Carried>) {
-  proved require every office in offices { merging.includes(merged, office.set) }
+  proved require every office in offices { merging.includes(merged, office.redrawn) }
   proved require offices.size > 0 and merging.keeps_head(offices[0].set, merged.set)
 
   // This follows each document from its office's file to the bytes that are saved. Drawn with the
@@ -58,8 +75,8 @@ pub fn save_merged(out: Path, offices: [Office], merged: Merged) -> (List<Outcom
       and if documents.decode(file) returns original
           and rewriting.can_rewrite(office.set, system.raw_name_bytes(name), original) {
             documents.decode(saved) returns rewritten
-              and rewriting.shows_same(office.set, original, merged.set, rewritten)
-              and if identical(office.set, offices[0].set) { rewritten.records == original.records }
+              and rewriting.shows_same(office.redrawn, original, merged.set, rewritten)
+              and if identical(office, offices[0]) { rewritten.records == original.records }
           } else {
             saved == file
           }
@@ -145,7 +162,7 @@ fn check_destination(out: Path, offices: [Office]) {
 }
 
 fn add_offices(edit tree: TreeWriter, offices: [Office], merged: Merged) -> List<Outcome> {
-  proved require every office in offices { merging.includes(merged, office.set) }
+  proved require every office in offices { merging.includes(merged, office.redrawn) }
 
   claim if succeeds and result.all(outcome => outcome.held.is_empty()) { saved_nothing_held() }
 
@@ -168,7 +185,7 @@ fn add_documents(
   merged: Merged,
   destination: Str,
 ) -> Outcome {
-  proved require merging.includes(merged, office.set)
+  proved require merging.includes(merged, office.redrawn)
 
   // Each file that's listed is saved once, under a name that looks as its own did. If it's held
   // back, that's the very same name.
@@ -186,7 +203,7 @@ fn add_documents(
             last Renumbering.rewrite_file returned (new_name, _)
               and path == "{destination}/{new_name}"
               and rewriting.path_reads_same(
-                office.set,
+                office.redrawn,
                 system.raw_name_bytes(name),
                 merged.set,
                 system.raw_name_bytes(new_name),
@@ -200,8 +217,9 @@ fn add_documents(
     saved_nothing_held()
   }
 
-  renumbering = Renumbering.new(office.set, merged)
+  renumbering = Renumbering.new(office.redrawn, merged)
   var outcome = Outcome { office: office.set.name, new_codes: renumbering.new_codes }
+  outcome.replaced = add_replaced(edit tree, office)
   held_folder = "held/{office.set.name}"
   folder = open_documents(office)
   for name in list_files(folder) {
@@ -214,6 +232,7 @@ fn add_documents(
 
     add_document(edit tree, "{destination}/{new_name}", rewritten)
     outcome.rewritten += 1
+    rewriting.count_uses(edit outcome.replaced, name, file)
   }
 
   if not outcome.held.is_empty() {
@@ -221,6 +240,16 @@ fn add_documents(
   }
 
   outcome
+}
+
+// Saves an office's replaced characters, and returns their codes, each with no uses yet.
+fn add_replaced(edit tree: TreeWriter, office: Office) -> Map<Code, Int> {
+  replaced = replacing.replaced(office.set, office.redrawn)
+  if not replaced.characters.is_empty() {
+    add(edit tree, "replaced/{office.set.name}.gjc", character_file.encode(replaced))
+  }
+
+  Map.of(replaced.characters.keys(), code => (code, 0))
 }
 
 // Opens each folder in the offices' held/ that isn't one of those offices. A held folder is read as

@@ -8,7 +8,8 @@ pub data Outcome {
   office: Name,
   new_codes: Map<Code, Code>,
   rewritten: Int = 0,
-  held: List<(Text, Hold)> = [],  // by each document's path
+  replaced: Map<Code, Int> = Map(),  // each replaced character's uses in the rewritten documents
+  held: List<(Text, Hold)> = [],     // by each document's path
 }
 
 // A folder that an earlier merge held back, under its name in the new held/.
@@ -29,6 +30,10 @@ pub fn summary(merged: CharacterSet, outcomes: [Outcome], carried: [Carried]) ->
       "{outcome.office}: {count_characters(outcome.new_codes.size)}, {renumbered} renumbered; "
     )
     text.add("{count_documents(outcome.rewritten)} rewritten, {outcome.held.size} held back\n")
+    for code, count in outcome.replaced {
+      text.add(replaced_line(code, outcome.new_codes[code], count))
+    }
+
     for (path, hold) in outcome.held { text.add(held_line(path, "{hold}")) }
   }
 
@@ -40,6 +45,10 @@ pub fn summary(merged: CharacterSet, outcomes: [Outcome], carried: [Carried]) ->
   }
 
   text
+}
+
+fn replaced_line(code: Code, new_code: Code, count: Int) -> Text {
+  "  {codes.hex(code)} replaced by {codes.hex(new_code)}: {count.with_noun("use", "uses")}\n"
 }
 
 fn held_line(path: Str, reason: Str) -> Text {

@@ -260,12 +260,28 @@ fn Renumbering.rewrite_char(self, c: Char) -> Char? {
 // Lists each one once, in the order that they first appear, starting with the path's.
 fn Renumbering.unknown_codes(self, path: [u8], document: Document) -> List<Code> {
   var unknown = Set<Code>()
+  each_code(path, document, code => {
+    if not @new_codes.has(code) { unknown.add(code) }
+  })
+
+  unknown.keys()
+}
+
+// Adds a rewritten document's uses of the codes that `uses` has. It takes the old path and file.
+pub fn count_uses(edit uses: Map<Code, Int>, path: Str, file: [u8]) {
+  if uses.is_empty() { return }
+
+  document = documents.decode(file) catch _ { panic("a file that was rewritten is a document") }
+  each_code(system.raw_name_bytes(path), document, code => {
+    if edit uses.get(code) is some(count) { count += 1 }
+  })
+}
+
+fn each_code(path: [u8], document: Document, visit: fn(Code)) {
   for text in path.split('/').list().filter_map(name => name.utf8())
       + document.records.map(record => record[..]) {
     for c in text.chars {
-      if Code.of(c) is some(code) and not @new_codes.has(code) { unknown.add(code) }
+      if Code.of(c) is some(code) { visit(code) }
     }
   }
-
-  unknown.keys()
 }
