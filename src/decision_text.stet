@@ -54,3 +54,19 @@ fn conflict_in(list: [Decision], subject: Subject) -> Conflict? {
   _ = subject.accept(list) catch conflict { return conflict }
   none
 }
+
+// Leaves out repeats, in either order of the marks.
+pub fn print(list: [Decision]) -> Text {
+  var text = "", printed = Set<Decision>()
+  for decision in list {
+    Decision { verdict, left, right } = decision
+    if printed.has(decision) or printed.has(Decision { verdict, left: right, right: left }) {
+      continue
+    }
+
+    text.add("{verdict.name} {left} {right}\n")
+    printed.add(decision)
+  }
+
+  text
+}

@@ -55,3 +55,18 @@ test "a mistake names the first line by which the decisions are wrong" (
 
   expect parse(text, Decisions.new(), subject).list == list
 }
+
+test "what's printed reads back as the first of each decision" (drawn: List<SampleDecision>) {
+  list = samples.decided(drawn)
+  var firsts = List<Decision>()
+  for one in list {
+    is_repeat = firsts.any(other => {
+      other.verdict == one.verdict
+        and Set.of([other.left, other.right]) == Set.of([one.left, one.right])
+    })
+
+    if not is_repeat { firsts.push(one) }
+  }
+
+  expect print(list).lines().map(line => parse_line(line)) == firsts.map(one => some(one))
+}

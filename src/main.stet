@@ -126,7 +126,7 @@ fn merge(folders: [Path], decision_files: [Path], out: Path, within: Percent) ->
     fail Refusal { message: "{no_room}" }
   }
 
-  (outcomes, carried) = offices.save_merged(out, all, merged)
+  (outcomes, carried) = offices.save_merged(out, all, decided, merged)
   {
     // The summary goes out first, since a large review takes a while.
     io.with_stdout(add => add(report.summary(merged.set, outcomes, carried) + "\n"))

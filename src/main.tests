@@ -1061,3 +1061,102 @@ test "two bitmaps with one mark never merge, and a carried folder's doesn't coun
     )
   })
 }
+
+test "a later merge goes by the saved decisions, even those that weren't used" with scenarios {
+  with_reviewed_offices(() => {
+    _ = run_command("merge tokyo osaka -o merged --decisions seen.txt")
+    expect_summary("merged kobe", "again", 1, """
+      merged-22580a23422f: 2 characters
+      merged-22580a23422f: 2 characters, 0 renumbered; 2 documents rewritten, 0 held back
+      kobe: 1 character, 0 renumbered; 1 document rewritten, 0 held back
+        100000 replaced by 100000: 1 use
+      held/osaka: 1 document carried over
+        held back letter.gjd: no shape is known for 100003
+      """)
+
+    edit_characters("again/held/osaka", text => "{text}code 100003 {saki}")
+    expect run_command("merge again again/held/osaka -o last --decisions seen.txt").exit_code == 0
+    expect shown("last/documents/osaka/letter.gjd") == "口座 1040\n\{100000}\{100002} 花子\n"
+    expect read_file("last/decisions.txt") == read_file("seen.txt")
+  })
+}
+
+test "a merge reads the head office's decisions, and not a branch's" with scenarios {
+  with_reviewed_offices(() => {
+    write_office("osaka", "osaka", [kichi, kou], [("order.gjd", "口座 1005\n\{100000}田 花子")])
+    remove_file("osaka/documents/letter.gjd")
+    remove_file("osaka/documents/\u{100001}田.gjd")
+    write_office(
+      "kobe",
+      "kobe",
+      [daka, yoshi, solid_taka],
+      [("order.gjd", "口座 1012\n\{100001}川 \{100000}子")],
+    )
+    write_file("tokyo/decisions.txt", "same {yoshi_mark} {kichi_mark}\n")
+    write_file("kobe/decisions.txt", "same {taka_mark} {solid_mark}\n")
+    write_file(
+      "seen.txt",
+      """
+        same {taka_mark} {kou_mark}
+        different {kou_mark} {daka_mark}
+        different {solid_mark} {daka_mark}
+
+        """,
+    )
+    stdout = """
+      merged-6f2f38cadbe4: 4 characters
+      tokyo: 1 character, 0 renumbered; 1 document rewritten, 0 held back
+      osaka: 2 characters, 2 renumbered; 1 document rewritten, 0 held back
+        100001 replaced by 100000: 0 uses
+      kobe: 3 characters, 2 renumbered; 1 document rewritten, 0 held back
+        100001 replaced by 100001: 1 use
+
+      2 pairs of similar shapes to review
+      The third picture lays one over the other: + is ink in both, and L or R in just one.
+
+      2 dots differ
+        left:  100000 たか こう, tokyo's 100000, osaka's 100001
+        right: 100003 たか, kobe's 100002
+        undecided {taka_mark} {solid_mark}
+        .##.  .##.  .++.
+        ####  ####  ++++
+        .##.  .##.  .++.
+        #..#  ####  +RR+
+
+      4 dots differ
+        left:  100001 きち よし, osaka's 100000, kobe's 100001
+        right: 100003 たか, kobe's 100002
+        undecided {kichi_mark} {solid_mark}
+        .#..  .##.  .+R.
+        ##..  ####  ++RR
+        .#..  .##.  .+R.
+        ####  ####  ++++
+
+      """
+    expect run_command("merge tokyo osaka kobe -o merged --decisions seen.txt")
+      == CommandResult { stdout }
+    expect bytes_at("merged/decisions.txt")
+      == bytes_at("tokyo/decisions.txt") + bytes_at("seen.txt")
+  })
+}
+
+test "a refusal names whichever file of decisions goes wrong first" with scenarios {
+  with_reviewed_offices(() => {
+    write_file("tokyo/decisions.txt", "\n\n\ndifferent {taka_mark} {solid_mark}")
+    expect_refusal(
+      "tokyo -o out --decisions seen.txt",
+      "seen.txt: line 2: {taka_mark} and {solid_mark} were decided different, but `same` decisions join them",
+    )
+
+    write_file("tokyo/decisions.txt", "\n\n\ndifferent {kou_mark} {kou_mark}")
+    expect_refusal(
+      "tokyo -o out --decisions missing",
+      "tokyo/decisions.txt: line 4: {kou_mark} and {kou_mark} were decided different, but `same` decisions join them",
+    )
+  })
+}
+
+test "whatever fails, a merged folder has its decisions and replaced shapes, or is missing"
+    with scenarios {
+  with_reviewed_offices(() => check_all_or_nothing("merge tokyo kobe -o out --decisions seen.txt"))
+}

@@ -16,6 +16,7 @@ import ./report { Carried, Outcome }
 import ./rewriting { Renumbering }
 
 const characters_name = "characters.gjc"
+const decisions_name = "decisions.txt"
 
 pub type Office {
   folder: Path,
@@ -23,11 +24,13 @@ pub type Office {
   pub readonly redrawn: CharacterSet,  // as it's merged, with the shapes that decisions keep
 }
 
-// The first folder is the head office's, which is never redrawn.
+// The first folder is the head office's. Its own decisions come first, and it's never redrawn.
 pub fn open_all(folders: [Path], decision_files: [Path]) -> (List<Office>, Decisions) {
   var offices = folders.map(folder => open(folder))
   sets = offices.map(office => office.set)
-  decided = read_decisions(decision_files, Subject { sets, head: sets[0] })
+  earlier: Path = "{folders[0]}/{decisions_name}"
+  paths = if io.exists(earlier) { [earlier] + decision_files } else { copy decision_files }
+  decided = read_decisions(paths, Subject { sets, head: sets[0] })
   kept = KeptShapes.new(decided, sets)
   for at in 1..offices.size { offices[at].redrawn = kept.redraw(sets[at]) }
   (offices, decided)
@@ -62,7 +65,12 @@ pub fn read_decisions(paths: [Path], subject: Subject) -> Decisions {
 
 // Saves a new folder, which is laid out as an office's is, so it can head a later merge. The first
 // office is the head office.
-pub fn save_merged(out: Path, offices: [Office], merged: Merged) -> (List<Outcome>, List<Carried>) {
+pub fn save_merged(
+  out: Path,
+  offices: [Office],
+  decided: Decisions,
+  merged: Merged,
+) -> (List<Outcome>, List<Carried>) {
   proved require every office in offices { merging.includes(merged, office.redrawn) }
   proved require offices.size > 0 and merging.keeps_head(offices[0].set, merged.set)
 
@@ -130,6 +138,9 @@ pub fn save_merged(out: Path, offices: [Office], merged: Merged) -> (List<Outcom
     carried = add_held(edit tree, held_offices, outcomes)
     add(edit tree, "codes.tsv", report.code_table(outcomes))
     add(edit tree, "report.txt", report.summary(merged.set, outcomes, carried))
+    if not decided.list.is_empty() {
+      add(edit tree, decisions_name, decision_text.print(decided.list))
+    }
   }) catch error.Error(e) {
     fail Refusal { message: e.operator_message() }
   }
