@@ -4,8 +4,10 @@ import server/scenarios {
   remove_file, run_command, write_file,
 }
 import ./characters { CharacterSet, Name }
+import ./decisions { Decision }
 import ./documents { Document }
-import ./samples { Drawing, SampleCode, SampleShape }
+import ./marks
+import ./samples { Drawing, SampleCode, SampleDecision, SampleShape }
 
 const characters_source = "characters osaka\nrange E000-E0FF\n\ncode E000 たか\n#.\n.#\n"
 const document_source = "document osaka\n\{E000}橋 太郎\n\n口座 1234\n"
@@ -1159,4 +1161,120 @@ test "a refusal names whichever file of decisions goes wrong first" with scenari
 test "whatever fails, a merged folder has its decisions and replaced shapes, or is missing"
     with scenarios {
   with_reviewed_offices(() => check_all_or_nothing("merge tokyo kobe -o out --decisions seen.txt"))
+}
+
+// ## Decisions that are drawn at random
+
+type SampleDecisions = List<SampleDecision> where it.size <= 6
+
+fn decisions_text(list: [Decision]) -> Text {
+  list.map(one => "{one.verdict.name} {one.left} {one.right}\n").join("")
+}
+
+// The office's drawings, with the first shape of each one's group among all the offices'.
+fn redrawn_by_hand(office: SampleOffice, all: [SampleOffice], list: [Decision]) -> List<Drawing> {
+  in_order = all.flat_map(other => {
+    samples.set_of("any", other.drawings).characters
+      .map((_, character) => marks.of(character.shape))
+  })
+
+  office.drawings.map(drawing => {
+    group = samples.group(list, samples.mark(drawing.shape))
+    kept = in_order.first_where(mark => group.has(mark)) else return drawing
+    Drawing { ..drawing, shape: SampleShape.all.filter(shape => samples.mark(shape) == kept)[0] }
+  })
+}
+
+// How often a code occurs in the records and paths of the documents that an office can show.
+fn uses_in(office: Str, code: Code) -> Int {
+  folder = "{office}/documents"
+  files_below(folder).filter(path => seen(folder, path, set_in(office)) is not none).sum(path => {
+    names = path.split('/').filter_map(name => system.raw_name_bytes(name).into_text())
+    (names + documents.decode(bytes_at("{folder}/{path}")).records).sum(
+      text => text.count("{code}")
+    )
+  })
+}
+
+// Expects `out` to have the office's replaced characters, and returns their lines in the summary.
+fn expect_replaced(out: Str, set: CharacterSet, redrawn: CharacterSet) -> Text {
+  entries =
+    set.characters.entry_list().filter(entry => entry.value != redrawn.characters[entry.key])
+  saved = read_file_bytes("{out}/replaced/{set.name}.gjc")
+  if entries.is_empty() {
+    expect saved is none
+  } else {
+    expect saved == character_file.encode(CharacterSet.of(set.name, set.ranges, entries))
+  }
+
+  code_table = bytes_at("{out}/codes.tsv").utf8_lossy()
+  var lines = ""
+  for entry in entries {
+    code = codes.hex(entry.key)
+    new_code = code_table.lines().filter_map(row => row.strip_prefix("{set.name}\t{code}\t"))[0]
+    count = uses_in(set.name, entry.key)
+    lines.add("  {code} replaced by {new_code}: {count} use{if count == 1 { "" } else { "s" }}\n")
+  }
+
+  lines
+}
+
+test "a merge by decisions comes out as if the branches had drawn the kept shapes" (
+  drawn: [SampleOffice; 3],
+  wishes: SampleDecisions,
+  at_head: u8,
+) with scenarios {
+  with_tool(() => {
+    write_offices(drawn)
+    var list = List<Decision>()
+    for wish in samples.decided(wishes) {
+      longer = list + [wish]
+      if not samples.is_contradictory(longer) and not samples.joins_head(longer, set_in("tokyo")) {
+        list = longer
+      }
+    }
+
+    split = at_head % (list.size + 1)
+    write_file("tokyo/decisions.txt", decisions_text(list[..split]))
+    write_file("seen.txt", decisions_text(list[split..]))
+    command = "merge {office_names.join(" ")} --within 100"
+    decided = run_command("{command} -o decided --decisions seen.txt")
+    expect (read_file("decided/decisions.txt") is none) == list.is_empty()
+
+    remove_file("tokyo/decisions.txt")
+    var replaced_lines = Map<Text, Text>()
+    for index, name in office_names {
+      redrawn = samples.set_of(name, redrawn_by_hand(drawn[index], drawn, list))
+      replaced_lines[name] = expect_replaced("decided", set_in(name), redrawn)
+      if held_in("decided").has("decided/held/{name}") {
+        expect set_in("decided/held/{name}") == set_in(name)
+      }
+
+      write_file("{name}/characters.gjc", character_file.encode(redrawn))
+    }
+
+    by_hand = run_command("{command} -o by-hand")
+    expect decided.exit_code == by_hand.exit_code
+    expect files_below("by-hand") == files_below("decided")
+      .filter(path => path != "decisions.txt" and not path.starts_with("replaced/"))
+    for path in files_below("by-hand") {
+      if path == "report.txt" or path.ends_with("/characters.gjc") { continue }
+      expect bytes_at("decided/{path}") == bytes_at("by-hand/{path}")
+    }
+
+    summary = bytes_at("by-hand/report.txt")
+      .utf8_lossy()
+      .lines()
+      .map(line => "{line}\n{replaced_lines.get(line.cut(':').0) else ""}")
+      .join("")
+    expect read_file("decided/report.txt") == summary and decided.stdout.starts_with(summary)
+    expect undecided_in(decided.stdout) == undecided_in(by_hand.stdout)
+      .filter(((left, right)) => not samples.is_settled(list, left, right))
+  })
+}
+
+fn undecided_in(printed: Str) -> List<(marks.Mark, marks.Mark)> {
+  printed.lines()
+    .filter_map(line => line.strip_prefix("  undecided "))
+    .map(pair => (marks.Mark(pair[..12]), marks.Mark(pair[13..])))
 }

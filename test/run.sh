@@ -33,10 +33,28 @@ mkdir -p tokyo/documents osaka/documents
 expect_exit 1 "$PROGRAM" merge tokyo osaka -o merged
 expect_text out 'held back letter.gjd: no shape is known for E0A0'
 expect_text out '6 dots differ'
+cp out review.txt
 expect_exit 0 "$PROGRAM" show merged/documents/osaka/account.gjd
 expect_text out '{E000}橋 太郎'
 expect_text out '{E002}田 花子'
 cmp osaka/documents/letter.gjd merged/held/osaka/documents/letter.gjd
+
+# This is README.md's round of deciding.
+grep undecided review.txt | sed s/undecided/same/ > seen.txt
+expect_exit 1 "$PROGRAM" merge tokyo osaka -o decided --decisions seen.txt
+expect_text out '  E002 replaced by E001: 0 uses'
+expect_text out '0 pairs of similar shapes'
+expect_exit 0 "$PROGRAM" show decided/replaced/osaka.gjc
+expect_text out 'code E002 つち ど'
+
+# A head office's decisions.txt that can't be read isn't taken for a missing one.
+for make in 'ln -s nowhere' 'ln -s ../seen.txt' mkdir; do
+  $make tokyo/decisions.txt
+  expect_exit 2 "$PROGRAM" merge tokyo osaka -o refused
+  expect_text err 'gaiji: tokyo/decisions.txt: '
+  test ! -e refused
+  rm -r tokyo/decisions.txt
+done
 
 # A later merge carries the held folder over, unless it's named, by whatever path.
 expect_exit 1 "$PROGRAM" merge merged -o again
