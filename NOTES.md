@@ -66,6 +66,7 @@
 - A mark in capitals, or a comment after a decision, is refused. A skipped line needn't be UTF-8.
 - `same` with one mark twice is a decision that joins nothing. `different` with one mark twice is refused.
 - Two bitmaps that have one mark stay apart, and are reviewed as a pair, while no decision names it.
+- If `--decisions` is given more than once, all of those files are read, in order.
 - `review` reads only the decisions that its command line names.
 - `build` replaces its output, unless that's its source.
 - A name or a reading is one word of standard, printable characters. A name has no slash or

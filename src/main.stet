@@ -35,12 +35,12 @@ data Build {
 data Merge {
   out: cli.File,                     // the folder to create
   within: Percent = default_within,  // how much of two similar shapes' ink may differ
-  decisions: cli.File?,              // a reviewer's `same` and `different` lines
+  decisions: List<cli.File>,         // a reviewer's `same` and `different` lines
 }
 
 data Review {
   within: Percent = default_within,  // how much of two similar shapes' ink may differ
-  decisions: cli.File?,              // a reviewer's `same` and `different` lines
+  decisions: List<cli.File>,         // a reviewer's `same` and `different` lines
 }
 
 Command is cli.Cli
@@ -141,9 +141,7 @@ fn merge(folders: [Path], decision_files: [Path], out: Path, within: Percent) ->
   if report.holds_nothing(outcomes, carried) { 0 } else { exit_held_back }
 }
 
-fn paths_of(option: cli.File?) -> List<Path> {
-  if option is some(file) { [file.path()] } else { [] }
-}
+fn paths_of(files: [cli.File]) -> List<Path> { files.map(file => file.path()) }
 
 fn run(command: Command) -> u8 {
   match command {
@@ -158,7 +156,7 @@ fn run(command: Command) -> u8 {
       io.with_stdout(add => add(text))
     }
     :merge(head, branches, options) => {
-      folders = [head.path()] + branches.map(branch => branch.path())
+      folders = [head.path()] + paths_of(branches)
       return merge(folders, paths_of(options.decisions), options.out.path(), options.within)
     }
     :review(file, options) => {

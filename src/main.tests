@@ -1158,6 +1158,16 @@ test "a refusal names whichever file of decisions goes wrong first" with scenari
   })
 }
 
+test "a second --decisions doesn't drop the first" with scenarios {
+  with_reviewed_offices(() => {
+    write_file("first.txt", "different {taka_mark} {kou_mark}")
+    expect_refusal(
+      "tokyo osaka -o out --decisions first.txt --decisions seen.txt",
+      "seen.txt: line 1: {taka_mark} and {kou_mark} were decided different, but `same` decisions join them",
+    )
+  })
+}
+
 test "whatever fails, a merged folder has its decisions and replaced shapes, or is missing"
     with scenarios {
   with_reviewed_offices(() => check_all_or_nothing("merge tokyo kobe -o out --decisions seen.txt"))
