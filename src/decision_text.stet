@@ -7,6 +7,8 @@ import ./words
 // Adds a text's decisions to earlier ones that suit the same subject. A mistake names the first
 // line by which they're wrong in any way, so a conflict above a malformed line comes before it.
 pub fn parse(text: Str, earlier: Decisions, subject: Subject) -> Decisions {
+  claim if succeeds { subject.allows(result.list) }
+
   var list = copy earlier.list, line_numbers = List<Int>()
   var malformed: Mistake? = none
   for index, line in text.lines() {

@@ -17,6 +17,7 @@ pub type Decisions {
   groups: Map<Mark, Group> = Map(),    // has just the marks that a decision names
   apart: Set<(Group, Group)> = Set(),  // the groups that have a `different` between them
 }
+  claim are_groups_of(@list, @groups) and not is_contradictory(@list)
 
 pub type Conflict =
   | contradiction(Mark, Mark)
@@ -40,6 +41,9 @@ pub Conflict is Shown {
 pub fn Decisions.new() -> Decisions { Decisions {} }
 
 fn Decisions.of(list: [Decision]) -> Decisions {
+  claim fails == is_contradictory(list)
+  claim if succeeds { result.list == list }
+
   groups = groups_of(list)
   var apart = Set<(Group, Group)>()
   for decision in list {
@@ -54,22 +58,46 @@ fn Decisions.of(list: [Decision]) -> Decisions {
 }
 
 fn groups_of(list: [Decision]) -> Map<Mark, Group> {
+  claim are_groups_of(list, result)
+
   numbers = number_marks(list)
   var sets = UnionFind.new()
-  for decision in list {
+  for at, decision in list {
+    invariant every a, first in numbers {
+      every b, second in numbers {
+        (sets.smallest_in_set(first) == sets.smallest_in_set(second)) == joins(list[..at], a, b)
+      }
+    }
+
     if decision.verdict is :same {
       _ = sets.union(numbers[decision.left], numbers[decision.right])
     }
   }
 
   var groups = Map<Mark, Group>()
-  for mark, number in numbers { groups[mark] = sets.find(number) }
+  spec joined = sets
+  for mark, number in numbers {
+    invariant sets.has_same_roots(joined)
+    invariant every done, group in groups {
+      numbers.get(done) is some(its) and group == joined.smallest_in_set(its)
+    }
+
+    groups[mark] = sets.find(number)
+  }
+
   groups
 }
 
 fn number_marks(list: [Decision]) -> Map<Mark, Size> {
+  claim every mark: Mark { result.has(mark) == names(list, mark) }
+  claim every a, first in result {
+    every b, second in result { (first == second) == (a == b) }
+  }
+
   var numbers = Map<Mark, Size>()
   for decision in list {
+    invariant every _, number in numbers { number < numbers.size }
+
     if not numbers.has(decision.left) { numbers[decision.left] = numbers.size }
     if not numbers.has(decision.right) { numbers[decision.right] = numbers.size }
   }
@@ -90,6 +118,9 @@ pub fn Decisions.settles(self, left_mark: Mark, right_mark: Mark) -> Bool {
 pub data Subject { sets: [CharacterSet], head: read CharacterSet? = none }
 
 pub fn Subject.accept(self, list: [Decision]) -> Decisions {
+  claim succeeds == @allows(list)
+  claim if succeeds { result.list == list }
+
   decisions = Decisions.of(list)
   decisions.check_marks(@sets)
   if @head is some(head) { decisions.check_head(head) }
@@ -98,9 +129,25 @@ pub fn Subject.accept(self, list: [Decision]) -> Decisions {
 
 // Fails if a decision's mark fits two different bitmaps, since nothing says which one was meant.
 fn Decisions.check_marks(self, sets: [CharacterSet]) {
+  claim succeeds == has_one_bitmap_per_mark(@list, sets)
+
   var found = Map<Mark, (Shape, Text)>()
-  for set in sets {
+  for at, set in sets {
+    invariant every mark, first in found { marks.of(first.0) == mark and is_drawn(sets, first.0) }
+    invariant every other in sets[..at] {
+      every _, done in other.characters { @has_noted(found, done.shape) }
+    }
+
     for code, character in set.characters {
+      invariant every mark, first in found { marks.of(first.0) == mark and is_drawn(sets, first.0) }
+      invariant every other in sets[..at] {
+        every _, done in other.characters { @has_noted(found, done.shape) }
+      }
+
+      invariant every other, done in set.characters {
+        _rest.has(other) or @has_noted(found, done.shape)
+      }
+
       mark = marks.of(character.shape)
       if not @groups.has(mark) { continue }
 
@@ -111,12 +158,101 @@ fn Decisions.check_marks(self, sets: [CharacterSet]) {
   }
 }
 
+spec fn Decisions.has_noted(self, found: Map<Mark, (Shape, Text)>, shape: Shape) -> Bool {
+  if @groups.has(marks.of(shape)) {
+    found.get(marks.of(shape)) is some(first) and first.0 == shape
+  }
+}
+
 // Fails if a group has two different shapes of the head office's, since neither can be replaced.
 fn Decisions.check_head(self, head: CharacterSet) {
+  claim succeeds == has_one_shape_per_group(@list, head)
+
   var first_codes = Map<Group, Code>()
   for code, character in head.characters {
+    invariant every group, first in first_codes {
+      head.shape_of(first) is some(shape) and @group_of(marks.of(shape)) == group
+    }
+
+    invariant every other, done in head.characters {
+      if not _rest.has(other) and @group_of(marks.of(done.shape)) is some(group) {
+        first_codes.get(group) is some(first) and head.shape_of(first) == done.shape
+      }
+    }
+
     group = @group_of(marks.of(character.shape)) else continue
     first = first_codes.get_or_insert(group, code)
     if head.shape_of(first) != character.shape { fail Conflict.joined_head(first, code) }
+  }
+}
+
+// ## What the claims mean
+
+// Whether `same` decisions join two marks, directly or through others.
+pub spec fn joins(list: [Decision], a: Mark, b: Mark) -> Bool {
+  claim if result and a != b { names(list, a) and names(list, b) }
+
+  last = list.last() else return a == b
+  earlier = list[..list.size - 1]
+  joins(earlier, a, b)
+    or last.verdict is :same
+      and (joins(earlier, a, last.left) and joins(earlier, last.right, b)
+        or joins(earlier, a, last.right) and joins(earlier, last.left, b))
+}
+
+pub spec fn Decisions.calls_different(self, a: Shape, b: Shape) -> Bool {
+  any decision in @list {
+    decision.verdict is :different
+      and joins(@list, marks.of(a), decision.left)
+      and joins(@list, marks.of(b), decision.right)
+  }
+}
+
+pub spec fn Subject.allows(self, list: [Decision]) -> Bool {
+  not is_contradictory(list)
+    and has_one_bitmap_per_mark(list, @sets)
+    and if @head is some(head) { has_one_shape_per_group(list, head) }
+}
+
+spec fn is_contradictory(list: [Decision]) -> Bool {
+  any decision in list {
+    decision.verdict is :different and joins(list, decision.left, decision.right)
+  }
+}
+
+pub spec fn has_one_bitmap_per_mark(list: [Decision], sets: [CharacterSet]) -> Bool {
+  every a: Shape {
+    every b: Shape {
+      if is_drawn(sets, a) and is_drawn(sets, b) and marks.of(a) == marks.of(b) {
+        a == b or not names(list, marks.of(a))
+      }
+    }
+  }
+}
+
+spec fn has_one_shape_per_group(list: [Decision], head: CharacterSet) -> Bool {
+  every _, a in head.characters {
+    every _, b in head.characters {
+      (left, right) = (marks.of(a.shape), marks.of(b.shape))
+      if names(list, left) and names(list, right) and joins(list, left, right) {
+        a.shape == b.shape
+      }
+    }
+  }
+}
+
+pub spec fn is_drawn(sets: [CharacterSet], shape: Shape) -> Bool {
+  any set in sets {
+    any _, character in set.characters { character.shape == shape }
+  }
+}
+
+spec fn names(list: [Decision], mark: Mark) -> Bool {
+  any decision in list { decision.left == mark or decision.right == mark }
+}
+
+spec fn are_groups_of(list: [Decision], groups: Map<Mark, Group>) -> Bool {
+  (every mark: Mark { groups.has(mark) == names(list, mark) }) and every a, first in groups {
+    every b, second in groups { (first == second) == joins(list, a, b) }
   }
 }

@@ -23,17 +23,50 @@ pub type Office {
   pub readonly set: CharacterSet,
   pub readonly redrawn: CharacterSet,  // as it's merged, with the shapes that decisions keep
 }
+  claim replacing.has_same_codes(@set, @redrawn)
 
 // The first folder is the head office's. Its own decisions come first, and it's never redrawn.
 pub fn open_all(folders: [Path], decision_files: [Path]) -> (List<Office>, Decisions) {
-  var offices = folders.map(folder => open(folder))
-  sets = offices.map(office => office.set)
+  claim if succeeds { follow_decisions(result.0, result.1) }
+
+  sets = folders.map(folder => read_characters("{folder}/{characters_name}"))
   earlier: Path = "{folders[0]}/{decisions_name}"
   paths = if io.exists(earlier) { [earlier] + decision_files } else { copy decision_files }
   decided = read_decisions(paths, Subject { sets, head: sets[0] })
   kept = KeptShapes.new(decided, sets)
-  for at in 1..offices.size { offices[at].redrawn = kept.redraw(sets[at]) }
+  var offices = List<Office>()
+  for at, set in sets {
+    invariant offices.size == at and (at == 0 or follow_decisions(offices, decided))
+
+    redrawn = if at == 0 { copy set } else { kept.redraw(set) }
+    offices.push(Office { folder: folders[at], set, redrawn })
+  }
+
   (offices, decided)
+}
+
+// Whether the head office is as it was, and only `same` decisions have changed a branch's shapes.
+spec fn follow_decisions(offices: [Office], decided: Decisions) -> Bool {
+  offices.size > 0
+    and identical(offices[0].redrawn, offices[0].set)
+    and every office in offices { replacing.follows(decided.list, office.set, office.redrawn) }
+}
+
+// Shapes that were decided different never get one code, in one office or in two.
+pub proof fn different_shapes_stay_apart(decided: Decisions, a: Office, b: Office, merged: Merged) {
+  require merging.includes(merged, a.redrawn), replacing.follows(decided.list, a.set, a.redrawn)
+  require merging.includes(merged, b.redrawn), replacing.follows(decided.list, b.set, b.redrawn)
+
+  claim if Renumbering.new(a.redrawn, merged) returns first
+      and Renumbering.new(b.redrawn, merged) returns second {
+    every left_code, left in a.set.characters {
+      every right_code, right in b.set.characters {
+        if decided.calls_different(left.shape, right.shape) {
+          first.new_codes.get(left_code) != second.new_codes.get(right_code)
+        }
+      }
+    }
+  }
 }
 
 fn open(folder: Path) -> Office {
@@ -51,6 +84,8 @@ pub fn read_characters(path: Path) -> CharacterSet {
 }
 
 pub fn read_decisions(paths: [Path], subject: Subject) -> Decisions {
+  claim if succeeds { subject.allows(result.list) }
+
   var decided = Decisions.new()
   for path in paths {
     // A comment may be in any encoding. Stray bytes in a decision make its line malformed.
@@ -72,11 +107,12 @@ pub fn save_merged(
   merged: Merged,
 ) -> (List<Outcome>, List<Carried>) {
   proved require every office in offices { merging.includes(merged, office.redrawn) }
-  proved require offices.size > 0 and merging.keeps_head(offices[0].set, merged.set)
+  proved require follow_decisions(offices, decided)
+    and merging.keeps_head(offices[0].set, merged.set)
 
   // This follows each document from its office's file to the bytes that are saved. Drawn with the
-  // merged characters, they look as that file does with its office's. Or else they're the same
-  // bytes.
+  // merged characters, they look as that file does with its office's redrawn ones. Or else they're
+  // the same bytes.
   claim before add_document(_, _, saved) {
     last open_documents(office) returned _
       and last io.Folder.read(_, name) returned file
@@ -228,12 +264,23 @@ fn add_documents(
     saved_nothing_held()
   }
 
+  // Each replaced character is saved, and is handed to the report.
+  claim if succeeds {
+    last add_replaced(_, whose) returned _ and identical(whose, office)
+  }
+
+  claim if succeeds { lists_replaced(office, result.replaced) }
+
   renumbering = Renumbering.new(office.redrawn, merged)
   var outcome = Outcome { office: office.set.name, new_codes: renumbering.new_codes }
   outcome.replaced = add_replaced(edit tree, office)
   held_folder = "held/{office.set.name}"
   folder = open_documents(office)
   for name in list_files(folder) {
+    invariant if outcome.held.is_empty() and destination.starts_with("documents") {
+      saved_nothing_held()
+    }
+
     file = folder.read(name)
     (new_name, rewritten) = renumbering.rewrite_file(name, file) catch hold {
       add_document(edit tree, "{held_folder}/documents/{name}", file)
@@ -255,12 +302,27 @@ fn add_documents(
 
 // Saves an office's replaced characters, and returns their codes, each with no uses yet.
 fn add_replaced(edit tree: TreeWriter, office: Office) -> Map<Code, Int> {
+  claim if succeeds { lists_replaced(office, result) }
+  claim if succeeds and not result.is_empty() {
+    last add(_, path, saved) returned _
+      and path == "replaced/{office.set.name}.gjc"
+      and saved == character_file.encode(replacing.replaced(office.set, office.redrawn))
+  }
+
+  claim saved_nothing_held()
+
   replaced = replacing.replaced(office.set, office.redrawn)
   if not replaced.characters.is_empty() {
     add(edit tree, "replaced/{office.set.name}.gjc", character_file.encode(replaced))
   }
 
   Map.of(replaced.characters.keys(), code => (code, 0))
+}
+
+spec fn lists_replaced(office: Office, uses: Map<Code, Int>) -> Bool {
+  every code: Code {
+    uses.has(code) == replacing.is_replaced(office.set, office.redrawn, code)
+  }
 }
 
 // Opens each folder in the offices' held/ that isn't one of those offices. A held folder is read as

@@ -1,10 +1,18 @@
 // Replaces a branch's shapes with the ones that `same` decisions keep.
 import ./characters { CharacterSet }
-import ./decisions { Decisions, Group }
+import ./codes { Code }
+import ./decisions { Decision, Decisions, Group }
 import ./marks
 import ./shapes { Shape }
 
-pub type KeptShapes { decided: read Decisions, by_group: Map<Group, Shape> }
+pub type KeptShapes {
+  pub readonly decided: read Decisions,
+  pub readonly sets: [CharacterSet],
+  by_group: Map<Group, Shape>,
+}
+  claim every group, shape in @by_group {
+    @decided.group_of(marks.of(shape)) == group and decisions.is_drawn(@sets, shape)
+  }
 
 // Each group keeps its first shape in these sets, so the head office's has to come first.
 pub fn KeptShapes.new(decided: Decisions, sets: [CharacterSet]) -> KeptShapes {
@@ -16,13 +24,20 @@ pub fn KeptShapes.new(decided: Decisions, sets: [CharacterSet]) -> KeptShapes {
     }
   }
 
-  KeptShapes { decided, by_group }
+  KeptShapes { decided, sets, by_group }
 }
 
 // Returns a branch's characters as if it had drawn the kept shapes.
 pub fn KeptShapes.redraw(self, set: CharacterSet) -> CharacterSet {
+  proved require decisions.has_one_bitmap_per_mark(@decided.list, @sets)
+  proved require every _, character in set.characters { decisions.is_drawn(@sets, character.shape) }
+
+  claim has_same_codes(set, result) and follows(@decided.list, set, result)
+
   var redrawn = set
   for code, character in set.characters {
+    invariant has_same_codes(set, redrawn) and follows(@decided.list, set, redrawn)
+
     group = @decided.group_of(marks.of(character.shape)) else continue
     redrawn.set_shape(code, @by_group[group])
   }
@@ -32,6 +47,12 @@ pub fn KeptShapes.redraw(self, set: CharacterSet) -> CharacterSet {
 
 // Returns just the characters that were redrawn, as they were before.
 pub fn replaced(set: CharacterSet, redrawn: CharacterSet) -> CharacterSet {
+  claim result.name == set.name and result.ranges == set.ranges
+  claim every code: Code {
+    result.characters.get(code)
+      == if is_replaced(set, redrawn, code) { set.characters.get(code) } else { none }
+  }
+
   var found = set.without_characters()
   for code, character in set.characters {
     if redrawn.shape_of(code) == character.shape { continue }
@@ -39,4 +60,30 @@ pub fn replaced(set: CharacterSet, redrawn: CharacterSet) -> CharacterSet {
   }
 
   found
+}
+
+// ## What the claims mean
+
+pub spec fn has_same_codes(set: CharacterSet, redrawn: CharacterSet) -> Bool {
+  redrawn.name == set.name
+    and every code: Code { redrawn.characters.has(code) == set.characters.has(code) }
+}
+
+// Whether each character keeps its readings, and has its shape or one that `same` joins to it.
+pub spec fn follows(list: [Decision], set: CharacterSet, redrawn: CharacterSet) -> Bool {
+  every code, before in set.characters {
+    redrawn.characters.get(code) is some(after)
+      and after.readings == before.readings
+      and may_become(list, before.shape, after.shape)
+  }
+}
+
+// It isn't enough that two bitmaps have one mark.
+spec fn may_become(list: [Decision], before: Shape, after: Shape) -> Bool {
+  (old_mark, new_mark) = (marks.of(before), marks.of(after))
+  after == before or new_mark != old_mark and decisions.joins(list, old_mark, new_mark)
+}
+
+pub spec fn is_replaced(set: CharacterSet, redrawn: CharacterSet, code: Code) -> Bool {
+  set.shape_of(code) is some(shape) and redrawn.shape_of(code) != shape
 }

@@ -269,6 +269,8 @@ fn Renumbering.unknown_codes(self, path: [u8], document: Document) -> List<Code>
 
 // Adds a rewritten document's uses of the codes that `uses` has. It takes the old path and file.
 pub fn count_uses(edit uses: Map<Code, Int>, path: Str, file: [u8]) {
+  claim every code: Code { uses.has(code) == (old uses).has(code) }
+
   if uses.is_empty() { return }
 
   document = documents.decode(file) catch _ { panic("a file that was rewritten is a document") }
