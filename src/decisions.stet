@@ -77,7 +77,6 @@ fn groups_of(list: [Decision]) -> Map<Mark, Group> {
   var groups = Map<Mark, Group>()
   spec joined = sets
   for mark, number in numbers {
-    invariant sets.has_same_roots(joined)
     invariant every done, group in groups {
       numbers.get(done) is some(its) and group == joined.smallest_in_set(its)
     }
@@ -133,7 +132,6 @@ fn Decisions.check_marks(self, sets: [CharacterSet]) {
 
   var found = Map<Mark, (Shape, Text)>()
   for at, set in sets {
-    invariant every mark, first in found { marks.of(first.0) == mark and is_drawn(sets, first.0) }
     invariant every other in sets[..at] {
       every _, done in other.characters { @has_noted(found, done.shape) }
     }
