@@ -2,8 +2,8 @@
 
 Merges branch offices' custom Japanese characters (*gaiji*) into the head office's, and rewrites
 their documents so that every customer's name keeps its shape. Characters merge only if their
-bitmaps are identical, and shapes that are merely alike are printed side by side for review. A
-document that uses a code with no known shape is held back.
+bitmaps are identical, or a reviewer has decided that they're the same. Shapes that are merely alike
+are printed side by side for review. A document that uses a code with no known shape is held back.
 
 `stet build` writes the program to tmp/main. Put it on your PATH as `gaiji`.
 
@@ -11,6 +11,8 @@ document that uses a code with no known shape is held back.
     gaiji show FILE                        print either as text that build can read
     gaiji merge HEAD BRANCH... -o FOLDER   merge offices' folders into a new one
     gaiji review FILE                      print a character file's similar shapes
+
+`merge` and `review` also take `--within PERCENT` and `--decisions FILE`.
 
 It exits with 0 if all was done, 1 if a merge held documents back or carried any over, 2 if the
 command was refused or failed, and 3 if a merge was saved but couldn't be printed.
@@ -40,6 +42,7 @@ The merge prints this:
     6 dots differ
       left:  E001 つち, tokyo's E001
       right: E003 つち ど, osaka's E002
+      undecided 34e0a5131bbe 705e5eb8db4c
       ................  ................  ................
       .......#........  .......#...#....  .......+...R....
       .......#........  .......#....#...  .......+....R...
@@ -63,7 +66,9 @@ The merge prints this:
 | documents/ | The head office's documents, with each branch's in a folder of its name |
 | held/OFFICE/ | The documents that were held back or carried over, unchanged, with that office's characters |
 | codes.tsv | Each office's old and new codes |
-| report.txt | The summary, with the reason that each document was held back |
+| report.txt | The summary, with each replaced character, and why each document was held back |
+| decisions.txt | Each decision that was read, once, if there were any |
+| replaced/OFFICE.gjc | That office's replaced characters as they were, if it had any |
 
 A private code in the name of a file or a folder below documents/ counts as one in a record does: it's
 renumbered, or holds the document back. A held document keeps its old path, whose codes the summary
@@ -92,10 +97,51 @@ Offices that have each drawn more shapes on a copy of a merged file share its na
 new codes differ. Never move documents between those. Merge each by itself first, as in
 `gaiji merge kobe -o kobe-alone`, which names it for its own shapes, and then merge the results.
 
-**Reviewing.** Two shapes are similar if at most 20% of their inked dots are in only one of them,
+## Reviewing and deciding
+
+Two shapes are similar if at most 20% of their inked dots are in only one of them,
 allowing for a slide of one dot. A dot that's inked in both counts twice. `--within PERCENT` changes
-the limit for `merge` or `review`. Similar shapes always keep separate codes. If you decide that two
-are one character, copy one bitmap over the other in the branch's file, and redo the merge.
+the limit for `merge` or `review`. Similar shapes keep separate codes until you decide otherwise.
+
+A pair's `undecided` line has its two shapes' *marks*. A mark is the first 12 lowercase hex digits of
+the SHA-256 of a shape's width, height and dots, as a character file stores them.
+
+1. Make a trial merge, and copy those lines into a file.
+
+       gaiji merge tokyo osaka -o trial > review.txt
+       grep '^  undecided' review.txt > seen.txt
+
+2. Look at each pair in review.txt, and change its `undecided` in seen.txt to `same` or `different`.
+   Extra white space, blank lines, and lines that start with `//` or `undecided` are skipped.
+
+       same 34e0a5131bbe 705e5eb8db4c
+
+3. Merge again from the offices' folders. The trial's folder won't do as the head, since both shapes
+   already have codes there.
+
+       gaiji merge tokyo osaka -o decided --decisions seen.txt
+
+The summary now has this line below osaka's. It gives osaka's code, the merged code, and how often the
+code occurs in the records and paths of osaka's rewritten documents.
+
+      E002 replaced by E001: 0 uses
+
+Marks that `same` joins, directly or through others, form a group, even by way of a mark that no office
+has. A group keeps the head office's shape, or else its first in the order of the branches and of their
+files. Its other shapes are replaced, as if the branch had drawn the kept one. Held folders keep their
+own bitmaps. A review leaves out a pair within one group, or whose groups have a `different` between them.
+
+A merge first reads any decisions.txt in the head office's folder, but never a branch's. So with
+`decided` as the head, later merges and releases go by the same decisions. They don't carry its
+replaced/ over, so keep that for the old bitmaps.
+
+A command is refused if its decisions can't be read. It's also refused, naming the first line by which
+they're wrong, if:
+
+- a line has any other form
+- a `different` has both marks in one group
+- a decision's mark fits two different bitmaps among those being merged or reviewed
+- in a merge, one group has two different shapes of the head office's
 
 ## The text that `build` reads
 
@@ -137,7 +183,20 @@ a varint, and then UTF-8. A *list* is its count as a varint, and then its items.
 
 These are proved for every input on which the work finishes.
 
-**Merging characters**
+**Decisions**
+
+- A list of decisions is accepted exactly when it has none of the three conflicts above.
+- Before a merge, each branch is *redrawn* with the kept shapes. That changes a shape only into one that
+  `same` decisions join to it, and changes no code or reading. The head office isn't redrawn.
+- Shapes that were decided `different`, or whose groups were, never get the same code.
+- If any of an office's characters are replaced, just those are saved as they were, with its name and
+  ranges, in replaced/OFFICE.gjc.
+
+Only tested: working out marks, reading decisions from the right files, the line that a refusal names,
+that a group's shapes do get one code and which shape is kept, the `replaced by` lines and their
+counts, decisions.txt, and which pairs a review leaves out.
+
+**Merging characters,** once the branches are redrawn
 
 - It succeeds exactly when the head office's ranges have a free code for each new shape, and the
   new shapes take the lowest of those codes.
@@ -158,8 +217,9 @@ of readings, the counts in a refusal, and making the merged name.
   and the bytes that are saved are those that were read.
 - The bytes of a rewritten one read back as a document with as many records. Drawn with the merged
   characters that are saved beside it, each has the standard characters and the custom shapes that
-  it had in its own office, in the same order. The head office's records don't change at all.
-- Each name in a rewritten one's path looks as it did too, or keeps its bytes if it isn't UTF-8.
+  it had in its own office, in the same order, except where `same` decisions join an old shape to its
+  new one. The head office's records don't change at all.
+- The same goes for each name in a rewritten one's path. One that isn't UTF-8 keeps its bytes.
 - Each held folder that's found for carrying over has each of its listed documents saved once, with
   the same bytes and the same path below documents/.
 - A merge exits with 0 only if it saved no file under held/.
@@ -194,4 +254,5 @@ or folder beside it.
 
 On four cores, merging 7,000 shapes of 24 by 24 dots takes under a second, and so does merging 2,000
 that have 44 to 64 dots a side. Using all 137,468 private codes takes about 90 seconds, since the
-review compares every pair. Each document is held in memory while it's rewritten.
+review compares every pair. 20,000 decisions add less than a tenth of a second. Each document is held
+in memory while it's rewritten.
