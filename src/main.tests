@@ -998,6 +998,17 @@ test "a replaced shape is reported and saved, and a held folder keeps its own" w
   })
 }
 
+test "a folder's name counts as a use for each document in it, unless it isn't UTF-8"
+    with scenarios {
+  with_reviewed_offices(() => {
+    odd = system.decode_file_name(concat(["\u{100000}", [0x8D]]))
+    write_office("kobe", "kobe", [solid_taka], [("\u{100000}/a", ""), ("\u{100000}/{odd}", "")])
+    remove_file("kobe/documents/order.gjd")
+    expect run_command("merge tokyo kobe -o out --decisions seen.txt").stdout
+      .contains("\n  100000 replaced by 100000: 2 uses\n")
+  })
+}
+
 test "a replaced shape takes no room, and may bring two documents to one path" with scenarios {
   with_reviewed_offices(() => {
     edit_characters("tokyo", text => text.replace("-100027", "-100000"))
