@@ -1,8 +1,9 @@
 # Notes
 
 ## Open questions
-- **Should a later merge carry over an earlier one's replaced/?** Here it doesn't: replaced/ tells of
-  one merge, as report.txt and codes.tsv do. So the old bitmaps last only while that folder is kept.
+- **Should a `keep` be able to replace the head office's own drawing?** Here it can't, by rule 3, so
+  that merge is refused. That includes a saved `keep` whose shape first arrives in a later merge,
+  when the merged head already has another shape of its group.
 
 ## What must always hold
 1. Every name in a rewritten document, or in its path, looks just as it did in the office that
@@ -20,6 +21,8 @@
 7. A merge leaves the offices' files alone, and its result appears whole or not at all.
 8. `show`, an edit and `build` leave every bitmap that wasn't edited as it was.
 9. A merge exits with 0 only if the new folder holds nothing back.
+10. If an office that's merged has a `keep`'s shape, its whole group comes out with that shape, or
+    the merge is refused. A `keep` joins no marks, and settles no pair.
 
 ## Other rules
 - A document is a whole file, so one unknown code holds back all of its records.
@@ -67,6 +70,10 @@
 - `same` with one mark twice is a decision that joins nothing. `different` with one mark twice is refused.
 - Two bitmaps that have one mark stay apart, and are reviewed as a pair, while no decision names it.
 - If `--decisions` is given more than once, all of those files are read, in order.
+- A `keep` whose mark fits two different bitmaps is refused, in a review too, as any decision is.
+- A shape that only a carried folder has is in no office, so its `keep` has no effect until that
+  folder is released.
+- A later merge doesn't carry replaced/ over. It tells of one merge, as report.txt and codes.tsv do.
 - `review` reads only the decisions that its command line names.
 - `build` replaces its output, unless that's its source.
 - A name or a reading is one word of standard, printable characters. A name has no slash or
