@@ -1,6 +1,6 @@
 // Decisions as text that a reviewer edits. README.md describes the lines.
 import ./character_text { Mistake }
-import ./decisions { Conflict, Decision, Decisions, Subject, Verdict }
+import ./decisions { Conflict, Decision, Decisions, Subject }
 import ./marks { Mark }
 import ./words
 
@@ -35,11 +35,10 @@ fn is_skipped(whole_line: Str) -> Bool {
 }
 
 fn parse_line(line: Str) -> Decision? {
-  [verdict, left, right] = words.split(line) else return none
-  Decision {
-    verdict: try Verdict.from_name(verdict),
-    left: try Mark.of(left),
-    right: try Mark.of(right),
+  match words.split(line) {
+    ["same", left, right] => Decision.same(try Mark.of(left), try Mark.of(right))
+    ["different", left, right] => Decision.different(try Mark.of(left), try Mark.of(right))
+    else => none
   }
 }
 
@@ -61,12 +60,14 @@ fn conflict_in(list: [Decision], subject: Subject) -> Conflict? {
 pub fn print(list: [Decision]) -> Text {
   var text = "", printed = Set<Decision>()
   for decision in list {
-    Decision { verdict, left, right } = decision
-    if printed.has(decision) or printed.has(Decision { verdict, left: right, right: left }) {
-      continue
+    (line, swapped) = match decision {
+      :same(left, right) => ("same {left} {right}\n", Decision.same(right, left))
+      :different(left, right) => ("different {left} {right}\n", Decision.different(right, left))
     }
 
-    text.add("{verdict.name} {left} {right}\n")
+    if printed.has(decision) or printed.has(swapped) { continue }
+
+    text.add(line)
     printed.add(decision)
   }
 

@@ -6,7 +6,7 @@ fn parsed(text: Str) -> List<Decision> { parse(text, Decisions.new(), Subject { 
 
 test "white space, blank lines, comments and undecided pairs are skipped" {
   text = "\u{FEFF}// a\r\n \r\n\u{3000}same \t{pair} \r\n  undecided {pair}\nundecided?\n\t//same"
-  expect parsed(text) == [Decision { verdict: :same, left: "0123456789ab", right: "ba9876543210" }]
+  expect parsed(text) == [Decision.same("0123456789ab", "ba9876543210")]
 }
 
 test "a line of any other form is refused" {
@@ -32,7 +32,7 @@ test "a mistake names the first line by which the decisions are wrong" (
   lines = first.map(one => SampleLine.decision(one)) + rest
   text = lines
     .map(line => match line {
-      :decision(one) => "{one.verdict.name} {samples.mark(one.left)} {samples.mark(one.right)}\n"
+      :decision(one) => samples.line_of(samples.decided([one])[0])
       :comment => "//\n"
       :malformed => "same\n"
     })
@@ -56,16 +56,15 @@ test "a mistake names the first line by which the decisions are wrong" (
   expect parse(text, Decisions.new(), subject).list == list
 }
 
+fn words_of(decision: Decision) -> Set<Text> {
+  Set.of(samples.line_of(decision).words().map(word => Text(word)))
+}
+
 test "what's printed reads back as the first of each decision" (drawn: List<SampleDecision>) {
   list = samples.decided(drawn)
   var firsts = List<Decision>()
   for one in list {
-    is_repeat = firsts.any(other => {
-      other.verdict == one.verdict
-        and Set.of([other.left, other.right]) == Set.of([one.left, one.right])
-    })
-
-    if not is_repeat { firsts.push(one) }
+    if not firsts.any(other => words_of(other) == words_of(one)) { firsts.push(one) }
   }
 
   expect print(list).lines().map(line => parse_line(line)) == firsts.map(one => some(one))

@@ -5,9 +5,13 @@ import ./codes { Code }
 import ./marks { Mark }
 import ./shapes { Shape }
 
-pub type Verdict = same | different
+pub type Decision = same(Mark, Mark) | different(Mark, Mark)
 
-pub data Decision { verdict: Verdict, left: Mark, right: Mark }
+fn Decision.named_marks(self) -> List<Mark> {
+  match self {
+    :same(left, right) | :different(left, right) => [left, right]
+  }
+}
 
 // The marks that `same` decisions join have one number.
 pub type Group = Size
@@ -47,11 +51,13 @@ fn Decisions.of(list: [Decision]) -> Decisions {
   groups = groups_of(list)
   var apart = Set<(Group, Group)>()
   for decision in list {
-    if decision.verdict is :same { continue }
-
-    (left, right) = (groups[decision.left], groups[decision.right])
-    if left == right { fail Conflict.contradiction(decision.left, decision.right) }
-    apart.add((left, right))
+    match decision {
+      :same(_, _) => {}
+      :different(left, right) => {
+        if groups[left] == groups[right] { fail Conflict.contradiction(left, right) }
+        apart.add((groups[left], groups[right]))
+      }
+    }
   }
 
   Decisions { list, groups, apart }
@@ -69,9 +75,7 @@ fn groups_of(list: [Decision]) -> Map<Mark, Group> {
       }
     }
 
-    if decision.verdict is :same {
-      _ = sets.union(numbers[decision.left], numbers[decision.right])
-    }
+    if decision is :same(left, right) { _ = sets.union(numbers[left], numbers[right]) }
   }
 
   var groups = Map<Mark, Group>()
@@ -97,8 +101,9 @@ fn number_marks(list: [Decision]) -> Map<Mark, Size> {
   for decision in list {
     invariant every _, number in numbers { number < numbers.size }
 
-    if not numbers.has(decision.left) { numbers[decision.left] = numbers.size }
-    if not numbers.has(decision.right) { numbers[decision.right] = numbers.size }
+    for mark in decision.named_marks() {
+      if not numbers.has(mark) { numbers[mark] = numbers.size }
+    }
   }
 
   numbers
@@ -193,16 +198,16 @@ pub spec fn joins(list: [Decision], a: Mark, b: Mark) -> Bool {
   last = list.last() else return a == b
   earlier = list[..list.size - 1]
   joins(earlier, a, b)
-    or last.verdict is :same
-      and (joins(earlier, a, last.left) and joins(earlier, last.right, b)
-        or joins(earlier, a, last.right) and joins(earlier, last.left, b))
+    or last is :same(left, right)
+      and (joins(earlier, a, left) and joins(earlier, right, b)
+        or joins(earlier, a, right) and joins(earlier, left, b))
 }
 
 pub spec fn Decisions.calls_different(self, a: Shape, b: Shape) -> Bool {
   any decision in @list {
-    decision.verdict is :different
-      and joins(@list, marks.of(a), decision.left)
-      and joins(@list, marks.of(b), decision.right)
+    decision is :different(left, right)
+      and joins(@list, marks.of(a), left)
+      and joins(@list, marks.of(b), right)
   }
 }
 
@@ -214,7 +219,7 @@ pub spec fn Subject.allows(self, list: [Decision]) -> Bool {
 
 spec fn is_contradictory(list: [Decision]) -> Bool {
   any decision in list {
-    decision.verdict is :different and joins(list, decision.left, decision.right)
+    decision is :different(left, right) and joins(list, left, right)
   }
 }
 
@@ -246,7 +251,7 @@ pub spec fn is_drawn(sets: [CharacterSet], shape: Shape) -> Bool {
 }
 
 spec fn names(list: [Decision], mark: Mark) -> Bool {
-  any decision in list { decision.left == mark or decision.right == mark }
+  any decision in list { decision.named_marks().has(mark) }
 }
 
 spec fn are_groups_of(list: [Decision], groups: Map<Mark, Group>) -> Bool {

@@ -6,10 +6,6 @@ const b: Mark = "bbbbbbbbbbbb"
 const c: Mark = "cccccccccccc"
 const d: Mark = "dddddddddddd"
 
-fn same(left: Mark, right: Mark) -> Decision { Decision { verdict: :same, left, right } }
-
-fn different(left: Mark, right: Mark) -> Decision { Decision { verdict: :different, left, right } }
-
 // Its codes start at E000.
 fn office(name: Str, pictures: [Str]) -> CharacterSet {
   var text = "characters {name}\nrange E000-E0FF\n"
@@ -18,22 +14,24 @@ fn office(name: Str, pictures: [Str]) -> CharacterSet {
 }
 
 test "`different` settles two whole groups, but says nothing of a third" {
-  decisions = Decisions.of([different(c, b), different(c, d), same(a, b)])
+  decisions = Decisions.of([:different(c, b), :different(c, d), :same(a, b)])
   expect decisions.settles(b, a) and decisions.settles(a, c) and decisions.settles(c, a)
   expect not decisions.settles(b, d)
 }
 
 test "a `different` within one group is refused, whichever came first" {
-  expect Decisions.of([different(a, c), same(a, b), same(c, b)]) fails Conflict.contradiction(a, c)
-  expect Decisions.of([same(a, b), different(b, a)]) fails Conflict.contradiction(b, a)
-  expect Decisions.of([different(a, a)]) fails Conflict.contradiction(a, a)
+  expect Decisions.of([:different(a, c), :same(a, b), :same(c, b)]) fails Conflict.contradiction(
+    a, c,
+  )
+  expect Decisions.of([:same(a, b), :different(b, a)]) fails Conflict.contradiction(b, a)
+  expect Decisions.of([:different(a, a)]) fails Conflict.contradiction(a, a)
 }
 
 test "a mark that fits two bitmaps is refused only if a decision names it" {
   (tokyo, osaka) = (office("tokyo", [twins[0]]), office("osaka", [twins[0], twins[1]]))
-  Decisions.of([same(a, b)]).check_marks([tokyo, osaka])
+  Decisions.of([:same(a, b)]).check_marks([tokyo, osaka])
 
-  decisions = Decisions.of([each(same(a, twins_mark), different(twins_mark, a))])
+  decisions = Decisions.of([each(:same(a, twins_mark), :different(twins_mark, a))])
   decisions.check_marks([tokyo, tokyo])
   expect decisions.check_marks([tokyo, osaka]) fails Conflict.shared_mark(
     twins_mark,

@@ -1188,9 +1188,7 @@ test "whatever fails, a merged folder has its decisions and replaced shapes, or 
 
 type SampleDecisions = List<SampleDecision> where it.size <= 6
 
-fn decisions_text(list: [Decision]) -> Text {
-  list.map(one => "{one.verdict.name} {one.left} {one.right}\n").join("")
-}
+fn decisions_text(list: [Decision]) -> Text { list.map(one => samples.line_of(one)).join("") }
 
 // The office's drawings, with the first shape of each one's group among all the offices'.
 fn redrawn_by_hand(office: SampleOffice, all: [SampleOffice], list: [Decision]) -> List<Drawing> {

@@ -1,7 +1,7 @@
 // Small sets of characters for the tests.
 import ./characters { Character, CharacterSet, Name, Reading }
 import ./codes { Code, Range }
-import ./decisions { Decision, Verdict }
+import ./decisions { Decision }
 import ./marks { Mark }
 import ./shapes { Shape }
 
@@ -71,13 +71,23 @@ pub const twins: [Str; 2] = [
 
 pub const twins_mark: Mark = "65330b6256b8"
 
-pub data SampleDecision { verdict: Verdict, left: SampleShape?, right: SampleShape? }
+pub type SampleDecision = same(SampleShape?, SampleShape?) | different(SampleShape?, SampleShape?)
 
 // None stands for a mark that no office has.
 pub fn mark(sample: SampleShape?) -> Mark { marks.of(shape(sample?.picture else "####")) }
 
 pub fn decided(list: [SampleDecision]) -> List<Decision> {
-  list.map(one => Decision { verdict: one.verdict, left: mark(one.left), right: mark(one.right) })
+  list.map(one => match one {
+    :same(left, right) => Decision.same(mark(left), mark(right))
+    :different(left, right) => Decision.different(mark(left), mark(right))
+  })
+}
+
+pub fn line_of(decision: Decision) -> Text {
+  match decision {
+    :same(left, right) => "same {left} {right}\n"
+    :different(left, right) => "different {left} {right}\n"
+  }
 }
 
 // A slow model: the marks that `same` joins to this one, directly or through others.
@@ -85,8 +95,8 @@ pub fn group(list: [Decision], start: Mark) -> Set<Mark> {
   var found = Set.of([start])
   for _ in list {
     for one in list {
-      if one.verdict is :same and (found.has(one.left) or found.has(one.right)) {
-        found.extend([one.left, one.right])
+      if one is :same(left, right) and (found.has(left) or found.has(right)) {
+        found.extend([left, right])
       }
     }
   }
@@ -95,13 +105,13 @@ pub fn group(list: [Decision], start: Mark) -> Set<Mark> {
 }
 
 pub fn is_contradictory(list: [Decision]) -> Bool {
-  list.any(one => one.verdict is :different and group(list, one.left).has(one.right))
+  list.any(one => one is :different(left, right) and group(list, left).has(right))
 }
 
 pub fn is_settled(list: [Decision], left: Mark, right: Mark) -> Bool {
   (lefts, rights) = (group(list, left), group(list, right))
-  lefts.has(right) or list.filter(one => one.verdict is :different).any(one => {
-    lefts.has(one.left) and rights.has(one.right) or lefts.has(one.right) and rights.has(one.left)
+  lefts.has(right) or list.any(one => {
+    one is :different(a, b) and (lefts.has(a) and rights.has(b) or lefts.has(b) and rights.has(a))
   })
 }
 
