@@ -15,8 +15,7 @@ pub fn parse(text: Str, earlier: Decisions, subject: Subject) -> Decisions {
     if is_skipped(line) { continue }
 
     decision = parse_line(line) else {
-      message = "expected `same` or `different`, and then two marks of 12 lowercase hex digits"
-      malformed = Mistake { line_number: index + 1, message }
+      malformed = Mistake { line_number: index + 1, message: expected_form(line) }
       break
     }
 
@@ -38,7 +37,15 @@ fn parse_line(line: Str) -> Decision? {
   match words.split(line) {
     ["same", left, right] => Decision.same(try Mark.of(left), try Mark.of(right))
     ["different", left, right] => Decision.different(try Mark.of(left), try Mark.of(right))
+    ["keep", mark] => Decision.keep(try Mark.of(mark))
     else => none
+  }
+}
+
+fn expected_form(line: Str) -> Text {
+  match words.split(line) {
+    ["keep", ..] => "expected `keep`, and then one mark of 12 lowercase hex digits"
+    else => "expected `same` or `different`, and then two marks of 12 lowercase hex digits"
   }
 }
 
@@ -63,6 +70,7 @@ pub fn print(list: [Decision]) -> Text {
     (line, swapped) = match decision {
       :same(left, right) => ("same {left} {right}\n", Decision.same(right, left))
       :different(left, right) => ("different {left} {right}\n", Decision.different(right, left))
+      :keep(mark) => ("keep {mark}\n", decision)
     }
 
     if printed.has(decision) or printed.has(swapped) { continue }

@@ -18,6 +18,11 @@ test "a line of any other form is refused" {
     "Same {pair}",
     "different {pair.upper_ascii()}",
     "{pair}",
+    "keep",
+    "keep {pair}",
+    "keep 0123456789a",
+    "keep 0123456789AB",
+    "keep 0123456789ab // sure",
   )
   expect parsed("\nsame {pair}\n{line}\ndifferent {pair}") fails Mistake { line_number: 3, .. }
 }
@@ -43,7 +48,10 @@ test "a mistake names the first line by which the decisions are wrong" (
   var list = List<Decision>()
   for index, line in lines {
     if line is :decision(one) { list.append(samples.decided([one])) }
-    if line is :malformed or samples.is_contradictory(list) or samples.joins_head(list, sets[0]) {
+    if line is :malformed
+        or samples.is_contradictory(list)
+        or samples.joins_keeps(list)
+        or samples.joins_head(list, sets[0]) {
       _ = parse(text, Decisions.new(), subject) catch mistake {
         expect mistake.line_number == index + 1
         return

@@ -1,15 +1,16 @@
-// What a reviewer has decided about pairs of shapes, and the groups that those decisions make.
+// What a reviewer has decided about shapes, and the groups that those decisions make.
 import graph { UnionFind }
 import ./characters { CharacterSet }
 import ./codes { Code }
 import ./marks { Mark }
 import ./shapes { Shape }
 
-pub type Decision = same(Mark, Mark) | different(Mark, Mark)
+pub type Decision = same(Mark, Mark) | different(Mark, Mark) | keep(Mark)
 
 fn Decision.named_marks(self) -> List<Mark> {
   match self {
     :same(left, right) | :different(left, right) => [left, right]
+    :keep(mark) => [mark]
   }
 }
 
@@ -20,11 +21,13 @@ pub type Decisions {
   pub readonly list: List<Decision> = [],
   groups: Map<Mark, Group> = Map(),    // has just the marks that a decision names
   apart: Set<(Group, Group)> = Set(),  // the groups that have a `different` between them
+  kept: Map<Group, Mark> = Map(),      // the groups that have a `keep`
 }
   claim are_groups_of(@list, @groups) and not is_contradictory(@list)
 
 pub type Conflict =
   | contradiction(Mark, Mark)
+  | two_keeps(Mark, Mark)
   | shared_mark(Mark, first_place: Text, second_place: Text)
   | joined_head(Code, Code)
 
@@ -33,6 +36,9 @@ pub Conflict is Shown {
     match self {
       :contradiction(left, right) => {
         "{left} and {right} were decided different, but `same` decisions join them"
+      }
+      :two_keeps(first, second) => {
+        "{first} and {second} can't both be kept, since `same` decisions join them"
       }
       :shared_mark(mark, first, second) => "{mark} fits two different bitmaps, {first} and {second}"
       :joined_head(first, second) => {
@@ -45,11 +51,11 @@ pub Conflict is Shown {
 pub fn Decisions.new() -> Decisions { Decisions {} }
 
 fn Decisions.of(list: [Decision]) -> Decisions {
-  claim fails == is_contradictory(list)
+  claim fails == (is_contradictory(list) or not has_one_keep_per_group(list))
   claim if succeeds { result.list == list }
 
   groups = groups_of(list)
-  var apart = Set<(Group, Group)>()
+  var apart = Set<(Group, Group)>(), kept = Map<Group, Mark>()
   for decision in list {
     match decision {
       :same(_, _) => {}
@@ -57,10 +63,14 @@ fn Decisions.of(list: [Decision]) -> Decisions {
         if groups[left] == groups[right] { fail Conflict.contradiction(left, right) }
         apart.add((groups[left], groups[right]))
       }
+      :keep(mark) => {
+        first = kept.get_or_insert(groups[mark], mark)
+        if first != mark { fail Conflict.two_keeps(first, mark) }
+      }
     }
   }
 
-  Decisions { list, groups, apart }
+  Decisions { list, groups, apart, kept }
 }
 
 fn groups_of(list: [Decision]) -> Map<Mark, Group> {
@@ -213,6 +223,7 @@ pub spec fn Decisions.calls_different(self, a: Shape, b: Shape) -> Bool {
 
 pub spec fn Subject.allows(self, list: [Decision]) -> Bool {
   not is_contradictory(list)
+    and has_one_keep_per_group(list)
     and has_one_bitmap_per_mark(list, @sets)
     and if @head is some(head) { has_one_shape_per_group(list, head) }
 }
@@ -220,6 +231,14 @@ pub spec fn Subject.allows(self, list: [Decision]) -> Bool {
 spec fn is_contradictory(list: [Decision]) -> Bool {
   any decision in list {
     decision is :different(left, right) and joins(list, left, right)
+  }
+}
+
+spec fn has_one_keep_per_group(list: [Decision]) -> Bool {
+  every first in list {
+    every second in list {
+      if first is :keep(a) and second is :keep(b) and joins(list, a, b) { a == b }
+    }
   }
 }
 

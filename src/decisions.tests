@@ -27,11 +27,26 @@ test "a `different` within one group is refused, whichever came first" {
   expect Decisions.of([:different(a, a)]) fails Conflict.contradiction(a, a)
 }
 
+test "a group can't keep two marks, wherever the decisions stand" {
+  for list in [
+    [Decision.keep(a), :keep(c), :same(a, b), :same(c, b)],
+    [:same(a, b), :same(c, b), :keep(a), :keep(c)],
+  ] {
+    expect Decisions.of(list) fails Conflict.two_keeps(a, c)
+  }
+}
+
+test "a `keep` may be repeated, and settles no pair" {
+  decisions = Decisions.of([:keep(a), :same(a, b), :keep(c), :keep(a)])
+  expect not decisions.settles(each(a, b), c)
+}
+
 test "a mark that fits two bitmaps is refused only if a decision names it" {
   (tokyo, osaka) = (office("tokyo", [twins[0]]), office("osaka", [twins[0], twins[1]]))
   Decisions.of([:same(a, b)]).check_marks([tokyo, osaka])
 
-  decisions = Decisions.of([each(:same(a, twins_mark), :different(twins_mark, a))])
+  decisions =
+    Decisions.of([each(:same(a, twins_mark), :different(twins_mark, a), :keep(twins_mark))])
   decisions.check_marks([tokyo, tokyo])
   expect decisions.check_marks([tokyo, osaka]) fails Conflict.shared_mark(
     twins_mark,
@@ -44,9 +59,19 @@ test "matches a plain model" (drawn: List<SampleDecision>, top: List<Drawing>) {
   (all, head) = (samples.decided(drawn), samples.set_of("head", top))
   for count in 0..=all.size {
     list = all[..count]
-    if samples.is_contradictory(list) {
-      expect Decisions.of(list) fails Conflict.contradiction(_, _)
-      return
+
+    // One `same` can cause both conflicts. Then the earlier decision that it breaks is named.
+    joined = list.filter(one => one is :same(_, _))
+    for end in 0..=count {
+      if samples.is_contradictory(joined + list[..end]) {
+        expect Decisions.of(list) fails Conflict.contradiction(_, _)
+        return
+      }
+
+      if samples.joins_keeps(joined + list[..end]) {
+        expect Decisions.of(list) fails Conflict.two_keeps(_, _)
+        return
+      }
     }
 
     decisions = Decisions.of(list)

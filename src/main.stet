@@ -35,12 +35,12 @@ data Build {
 data Merge {
   out: cli.File,                     // the folder to create
   within: Percent = default_within,  // how much of two similar shapes' ink may differ
-  decisions: List<cli.File>,         // a reviewer's `same` and `different` lines
+  decisions: List<cli.File>,         // a reviewer's `same`, `different` and `keep` lines
 }
 
 data Review {
   within: Percent = default_within,  // how much of two similar shapes' ink may differ
-  decisions: List<cli.File>,         // a reviewer's `same` and `different` lines
+  decisions: List<cli.File>,         // a reviewer's `same`, `different` and `keep` lines
 }
 
 Command is cli.Cli

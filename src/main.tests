@@ -1184,9 +1184,85 @@ test "whatever fails, a merged folder has its decisions and replaced shapes, or 
   with_reviewed_offices(() => check_all_or_nothing("merge tokyo kobe -o out --decisions seen.txt"))
 }
 
+// ## Choosing the shape that a group keeps
+
+test "a `keep` settles no pair in a review, and two in one group refuse it" with scenarios {
+  with_tool(() => {
+    write_office("osaka", "osaka", [kou, taka], [])
+    command = "review osaka/characters.gjc --decisions seen.txt"
+    keeps = "keep {taka_mark}\nkeep {kou_mark}\n"
+    write_file("seen.txt", keeps)
+    stdout = """
+      1 pair of similar shapes to review
+      The third picture lays one over the other: + is ink in both, and L or R in just one.
+
+      1 dot differs
+        left:  100000 こう
+        right: 100001 たか
+        undecided {kou_mark} {taka_mark}
+        .##.  .##.  .++.
+        ####  ####  ++++
+        .##.  .##.  .++.
+        #.##  #..#  +.L+
+
+      """
+    expect run_command(command) == CommandResult { stdout }
+
+    write_file("seen.txt", "{keeps}\nsame {kou_mark} {taka_mark}\nkeep {taka_mark}\n")
+    expect run_command(command) == refused(
+      "seen.txt: line 4: {taka_mark} and {kou_mark} can't both be kept, since `same` decisions join them"
+    )
+  })
+}
+
+const absent_mark = "0123456789ab"
+
+// Each branch has its own drawing of one character, which the head office doesn't have.
+fn with_three_drawings(scene: fn()) {
+  with_tool(() => {
+    write_office("tokyo", "tokyo", [saki], [("account.gjd", "口座 1012\n山\{100000}")])
+    edit_characters("tokyo", text => text.replace("-100027", "-10000F"))
+    paper = "口座 1004\n\{100000}田 \{100001}\{100000}"
+    write_office("osaka", "osaka", [kou, tsuchi], [("\u{100000}田.gjd", paper)])
+    write_office("kobe", "kobe", [saki, taka], [("order.gjd", "口座 1001\n\{100001}\{100000}")])
+    write_office("nara", "nara", [daka], [("letter.gjd", "口座 1012\n\{100000}木")])
+    scene()
+  })
+}
+
+test "a `keep` with two marks is refused" with scenarios {
+  with_three_drawings(() => {
+    write_file("seen.txt", "same {kou_mark} {taka_mark}\nkeep {kou_mark} {taka_mark}\n")
+    expect_refusal(
+      "tokyo osaka kobe -o merged --decisions seen.txt",
+      "seen.txt: line 2: expected `keep`, and then one mark of 12 lowercase hex digits",
+    )
+  })
+}
+
+test "two `keep`s in one group are refused, though no office has their shapes" with scenarios {
+  with_three_drawings(() => {
+    write_file("seen.txt", "keep {yoshi_mark}\nsame {yoshi_mark} {absent_mark}\nkeep {absent_mark}")
+    message = "seen.txt: line 3: {yoshi_mark} and {absent_mark} can't both be kept, since `same` decisions join them"
+    expect_refusal("tokyo osaka -o merged --decisions seen.txt", message)
+    expect run_command("review tokyo/characters.gjc --decisions seen.txt") == refused(message)
+  })
+}
+
+test "each `keep` is saved once in its place, used or not" with scenarios {
+  with_three_drawings(() => {
+    (first, second) = ("same {kou_mark} {taka_mark}\n", "same {kou_mark} {kou_mark}\n")
+    write_file("tokyo/decisions.txt", " keep\t {absent_mark} \n{first}")
+    write_file("seen.txt", "keep {kou_mark}\nkeep {absent_mark}\n{second}keep {kou_mark}")
+    expect run_command("merge tokyo osaka kobe -o merged --decisions seen.txt").exit_code == 0
+    expect read_file("merged/decisions.txt")
+      == "keep {absent_mark}\n{first}keep {kou_mark}\n{second}"
+  })
+}
+
 // ## Decisions that are drawn at random
 
-type SampleDecisions = List<SampleDecision> where it.size <= 6
+type SampleDecisions = List<SampleDecision> where it.size <= 9
 
 fn decisions_text(list: [Decision]) -> Text { list.map(one => samples.line_of(one)).join("") }
 
@@ -1248,7 +1324,9 @@ test "a merge by decisions comes out as if the branches had drawn the kept shape
     var list = List<Decision>()
     for wish in samples.decided(wishes) {
       longer = list + [wish]
-      if not samples.is_contradictory(longer) and not samples.joins_head(longer, set_in("tokyo")) {
+      if not samples.is_contradictory(longer)
+          and not samples.joins_keeps(longer)
+          and not samples.joins_head(longer, set_in("tokyo")) {
         list = longer
       }
     }

@@ -71,7 +71,10 @@ pub const twins: [Str; 2] = [
 
 pub const twins_mark: Mark = "65330b6256b8"
 
-pub type SampleDecision = same(SampleShape?, SampleShape?) | different(SampleShape?, SampleShape?)
+pub type SampleDecision =
+  | same(SampleShape?, SampleShape?)
+  | different(SampleShape?, SampleShape?)
+  | keep(SampleShape?)
 
 // None stands for a mark that no office has.
 pub fn mark(sample: SampleShape?) -> Mark { marks.of(shape(sample?.picture else "####")) }
@@ -80,6 +83,7 @@ pub fn decided(list: [SampleDecision]) -> List<Decision> {
   list.map(one => match one {
     :same(left, right) => Decision.same(mark(left), mark(right))
     :different(left, right) => Decision.different(mark(left), mark(right))
+    :keep(kept) => Decision.keep(mark(kept))
   })
 }
 
@@ -87,6 +91,7 @@ pub fn line_of(decision: Decision) -> Text {
   match decision {
     :same(left, right) => "same {left} {right}\n"
     :different(left, right) => "different {left} {right}\n"
+    :keep(kept) => "keep {kept}\n"
   }
 }
 
@@ -108,6 +113,12 @@ pub fn is_contradictory(list: [Decision]) -> Bool {
   list.any(one => one is :different(left, right) and group(list, left).has(right))
 }
 
+pub fn kept_marks(list: [Decision]) -> List<Mark> {
+  Set.of(list.filter_map(one => if one is :keep(kept) { some(kept) } else { none })).keys()
+}
+
+pub fn joins_keeps(list: [Decision]) -> Bool { joins_two_of(list, kept_marks(list)) }
+
 pub fn is_settled(list: [Decision], left: Mark, right: Mark) -> Bool {
   (lefts, rights) = (group(list, left), group(list, right))
   lefts.has(right) or list.any(one => {
@@ -116,6 +127,9 @@ pub fn is_settled(list: [Decision], left: Mark, right: Mark) -> Bool {
 }
 
 pub fn joins_head(list: [Decision], head: CharacterSet) -> Bool {
-  all = head.characters.map((_, character) => marks.of(character.shape))
+  joins_two_of(list, head.characters.map((_, character) => marks.of(character.shape)))
+}
+
+fn joins_two_of(list: [Decision], all: [Mark]) -> Bool {
   all.any(one => all.any(other => other != one and group(list, one).has(other)))
 }
