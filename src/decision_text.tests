@@ -33,6 +33,7 @@ test "a mistake names the first line by which the decisions are wrong" (
   first: List<SampleDecision>,
   rest: List<SampleLine>,
   top: List<Drawing>,
+  branch: List<Drawing>,
 ) {
   lines = first.map(one => SampleLine.decision(one)) + rest
   text = lines
@@ -43,15 +44,12 @@ test "a mistake names the first line by which the decisions are wrong" (
     })
     .join("")
 
-  sets = [samples.set_of("head", top)]
+  sets = [samples.set_of("head", top), samples.set_of("branch", branch)]
   subject = Subject { sets, head: sets[0] }
   var list = List<Decision>()
   for index, line in lines {
     if line is :decision(one) { list.append(samples.decided([one])) }
-    if line is :malformed
-        or samples.is_contradictory(list)
-        or samples.joins_keeps(list)
-        or samples.joins_head(list, sets[0]) {
+    if line is :malformed or samples.refuses_merge(list, sets) {
       _ = parse(text, Decisions.new(), subject) catch mistake {
         expect mistake.line_number == index + 1
         return

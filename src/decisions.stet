@@ -30,6 +30,7 @@ pub type Conflict =
   | two_keeps(Mark, Mark)
   | shared_mark(Mark, first_place: Text, second_place: Text)
   | joined_head(Code, Code)
+  | replaced_head(Code, kept: Mark, place: Text)
 
 pub Conflict is Shown {
   fn text(self) -> Text {
@@ -43,6 +44,9 @@ pub Conflict is Shown {
       :shared_mark(mark, first, second) => "{mark} fits two different bitmaps, {first} and {second}"
       :joined_head(first, second) => {
         "the head office's {codes.hex(first)} and {codes.hex(second)} would be in one group"
+      }
+      :replaced_head(code, kept, place) => {
+        "keeping {kept}, {place}, would change the head office's {codes.hex(code)}"
       }
     }
   }
@@ -122,6 +126,10 @@ fn number_marks(list: [Decision]) -> Map<Mark, Size> {
 // Returns none for a mark that no decision names.
 pub fn Decisions.group_of(self, mark: Mark) -> Group? { @groups.get(mark) }
 
+pub fn Decisions.keeps(self, mark: Mark) -> Bool {
+  @group_of(mark) is some(group) and @kept.get(group) == mark
+}
+
 // Whether a pair of shapes needs no more review.
 pub fn Decisions.settles(self, left_mark: Mark, right_mark: Mark) -> Bool {
   (some(left), some(right)) = (@group_of(left_mark), @group_of(right_mark)) else return false
@@ -136,13 +144,17 @@ pub fn Subject.accept(self, list: [Decision]) -> Decisions {
   claim if succeeds { result.list == list }
 
   decisions = Decisions.of(list)
-  decisions.check_marks(@sets)
-  if @head is some(head) { decisions.check_head(head) }
+  found = decisions.check_marks(@sets)
+  if @head is some(head) {
+    decisions.check_keeps(head, decisions.check_head(head), found)
+  }
+
   decisions
 }
 
 // Fails if a decision's mark fits two different bitmaps, since nothing says which one was meant.
-fn Decisions.check_marks(self, sets: [CharacterSet]) {
+// Returns the bitmap, and its first place, for each of their marks that the sets have.
+fn Decisions.check_marks(self, sets: [CharacterSet]) -> Map<Mark, (Shape, Text)> {
   claim succeeds == has_one_bitmap_per_mark(@list, sets)
 
   var found = Map<Mark, (Shape, Text)>()
@@ -169,6 +181,8 @@ fn Decisions.check_marks(self, sets: [CharacterSet]) {
       if shape != character.shape { fail Conflict.shared_mark(mark, first_place, place) }
     }
   }
+
+  found
 }
 
 spec fn Decisions.has_noted(self, found: Map<Mark, (Shape, Text)>, shape: Shape) -> Bool {
@@ -178,7 +192,8 @@ spec fn Decisions.has_noted(self, found: Map<Mark, (Shape, Text)>, shape: Shape)
 }
 
 // Fails if a group has two different shapes of the head office's, since neither can be replaced.
-fn Decisions.check_head(self, head: CharacterSet) {
+// Returns the head office's first code in each group that has one.
+fn Decisions.check_head(self, head: CharacterSet) -> Map<Group, Code> {
   claim succeeds == has_one_shape_per_group(@list, head)
 
   var first_codes = Map<Group, Code>()
@@ -196,6 +211,23 @@ fn Decisions.check_head(self, head: CharacterSet) {
     group = @group_of(marks.of(character.shape)) else continue
     first = first_codes.get_or_insert(group, code)
     if head.shape_of(first) != character.shape { fail Conflict.joined_head(first, code) }
+  }
+
+  first_codes
+}
+
+// Fails if a `keep` would replace the head office's shape. One whose own shape wasn't found has no
+// effect, so it replaces nothing.
+fn Decisions.check_keeps(
+  self,
+  head: CharacterSet,
+  head_codes: Map<Group, Code>,
+  found: Map<Mark, (Shape, Text)>,
+) {
+  for group, mark in @kept {
+    code = head_codes.get(group) else continue
+    (shape, place) = found.get(mark) else continue
+    if head.shape_of(code) != shape { fail Conflict.replaced_head(code, mark, place) }
   }
 }
 
@@ -225,7 +257,9 @@ pub spec fn Subject.allows(self, list: [Decision]) -> Bool {
   not is_contradictory(list)
     and has_one_keep_per_group(list)
     and has_one_bitmap_per_mark(list, @sets)
-    and if @head is some(head) { has_one_shape_per_group(list, head) }
+    and if @head is some(head) {
+      has_one_shape_per_group(list, head) and has_kept_shapes(list, @sets, head)
+    }
 }
 
 spec fn is_contradictory(list: [Decision]) -> Bool {
@@ -261,6 +295,22 @@ spec fn has_one_shape_per_group(list: [Decision], head: CharacterSet) -> Bool {
       }
     }
   }
+}
+
+// Whether each of the set's shapes is the one that its group's `keep` names, if `sets` have that.
+pub spec fn has_kept_shapes(list: [Decision], sets: [CharacterSet], set: CharacterSet) -> Bool {
+  every _, character in set.characters {
+    every kept: Shape {
+      if is_kept_for(list, kept, character.shape) and is_drawn(sets, kept) {
+        character.shape == kept
+      }
+    }
+  }
+}
+
+// Whether a `keep` chooses `kept` for the group that `shape` is in.
+pub spec fn is_kept_for(list: [Decision], kept: Shape, shape: Shape) -> Bool {
+  list.has(:keep(marks.of(kept))) and joins(list, marks.of(shape), marks.of(kept))
 }
 
 pub spec fn is_drawn(sets: [CharacterSet], shape: Shape) -> Bool {

@@ -43,11 +43,11 @@ test "a `keep` may be repeated, and settles no pair" {
 
 test "a mark that fits two bitmaps is refused only if a decision names it" {
   (tokyo, osaka) = (office("tokyo", [twins[0]]), office("osaka", [twins[0], twins[1]]))
-  Decisions.of([:same(a, b)]).check_marks([tokyo, osaka])
+  _ = Decisions.of([:same(a, b)]).check_marks([tokyo, osaka])
 
   decisions =
     Decisions.of([each(:same(a, twins_mark), :different(twins_mark, a), :keep(twins_mark))])
-  decisions.check_marks([tokyo, tokyo])
+  _ = decisions.check_marks([tokyo, tokyo])
   expect decisions.check_marks([tokyo, osaka]) fails Conflict.shared_mark(
     twins_mark,
     "tokyo's E000",
@@ -85,7 +85,7 @@ test "matches a plain model" (drawn: List<SampleDecision>, top: List<Drawing>) {
     if samples.joins_head(list, head) {
       expect decisions.check_head(head) fails Conflict.joined_head(_, _)
     } else {
-      decisions.check_head(head)
+      _ = decisions.check_head(head)
     }
   }
 }

@@ -1260,22 +1260,124 @@ test "each `keep` is saved once in its place, used or not" with scenarios {
   })
 }
 
+const kept_summary = """
+  merged-8280bac73fd2: 3 characters
+  tokyo: 1 character, 0 renumbered; 1 document rewritten, 0 held back
+  osaka: 2 characters, 2 renumbered; 1 document rewritten, 0 held back
+    100000 replaced by 100001: 3 uses
+  kobe: 2 characters, 0 renumbered; 1 document rewritten, 0 held back
+  """
+
+test "a group keeps a later branch's shape, and a later merge remembers the `keep`" with scenarios {
+  with_three_drawings(() => {
+    write_file(
+      "seen.txt",
+      "same {kou_mark} {taka_mark}\nsame {daka_mark} {kou_mark}\nkeep {taka_mark}\n",
+    )
+    expect_summary("tokyo osaka kobe --decisions seen.txt", "merged", 0, kept_summary)
+    expect shown("merged/characters.gjc")
+      == "range 100000-10000F\n\ncode 100000 {saki}\n\ncode 100001 こう {taka}\n\ncode 100002 {tsuchi}\n"
+    expect shown("merged/documents/osaka/\u{100001}田.gjd")
+      == "口座 1004\n\{100001}田 \{100002}\{100001}\n"
+    expect files_below("merged/replaced") == ["osaka.gjc"]
+    expect shown("merged/replaced/osaka.gjc") == "range 100000-100027\n\ncode 100000 {kou}\n"
+
+    write_file(
+      "more.txt",
+      "// second thoughts\nkeep {absent_mark}\nsame {absent_mark} {daka_mark}\n",
+    )
+    expect_refusal(
+      "merged nara -o again --decisions more.txt",
+      "more.txt: line 3: {taka_mark} and {absent_mark} can't both be kept, since `same` decisions join them",
+    )
+  })
+}
+
+test "a `keep` may come before the decisions that make its group" with scenarios {
+  with_three_drawings(() => {
+    write_file("tokyo/decisions.txt", "  keep   {taka_mark}\n")
+    write_file(
+      "seen.txt",
+      """
+        same {kou_mark} {absent_mark}
+        same {daka_mark} {taka_mark}
+        keep {taka_mark}
+        same {absent_mark} {daka_mark}
+        """,
+    )
+    expect_summary("tokyo osaka kobe nara --decisions seen.txt", "merged", 0, """
+      {kept_summary}
+      nara: 1 character, 1 renumbered; 1 document rewritten, 0 held back
+        100000 replaced by 100001: 1 use
+      """)
+  })
+}
+
+test "a `keep` has no effect until an office has its shape" with scenarios {
+  with_three_drawings(() => {
+    write_file(
+      "seen.txt",
+      "same {kou_mark} {taka_mark}\nsame {daka_mark} {taka_mark}\nkeep {taka_mark}\n",
+    )
+    expect_summary("tokyo osaka nara --decisions seen.txt", "merged", 0, """
+      merged-11c7f75c8e1b: 3 characters
+      tokyo: 1 character, 0 renumbered; 1 document rewritten, 0 held back
+      osaka: 2 characters, 2 renumbered; 1 document rewritten, 0 held back
+      nara: 1 character, 1 renumbered; 1 document rewritten, 0 held back
+        100000 replaced by 100001: 1 use
+      """)
+    expect run_command("merge merged -o again").exit_code == 0
+    expect set_in("again") == set_in("merged")
+
+    // By now osaka's drawing is the head office's.
+    expect_refusal(
+      "merged kobe -o last",
+      "merged/decisions.txt: line 3: keeping {taka_mark}, kobe's 100001, would change the head office's 100001",
+    )
+  })
+}
+
+test "a `keep` may name the head office's shape, but never replaces it" with scenarios {
+  with_three_drawings(() => {
+    joining = "same {kou_mark} {absent_mark}\nsame {absent_mark} {taka_mark}\n"
+    write_file("seen.txt", "keep {taka_mark}\n{joining}keep {kou_mark}")
+    expect_refusal(
+      "osaka kobe -o out --decisions seen.txt",
+      "seen.txt: line 3: keeping {taka_mark}, kobe's 100001, would change the head office's 100000",
+    )
+
+    write_file("seen.txt", "keep {taka_mark}\n{joining}")
+    expect run_command("merge kobe osaka -o out --decisions seen.txt").exit_code == 0
+    expect files_below("out/replaced") == ["osaka.gjc"]
+  })
+}
+
+test "a `keep` of a held folder's shape counts only when that's released" with scenarios {
+  with_three_drawings(() => {
+    write_office("osaka/held/kobe", "kobe", [taka], [("a", "\{100000}")])
+    write_file("osaka/decisions.txt", "same {kou_mark} {taka_mark}\nkeep {taka_mark}")
+    expect run_command("merge osaka -o first").exit_code == 1
+    expect set_in("first").characters == set_in("osaka").characters
+    expect_refusal(
+      "osaka osaka/held/kobe -o second",
+      "osaka/decisions.txt: line 2: keeping {taka_mark}, kobe's 100000, would change the head office's 100000",
+    )
+  })
+}
+
 // ## Decisions that are drawn at random
 
 type SampleDecisions = List<SampleDecision> where it.size <= 9
 
 fn decisions_text(list: [Decision]) -> Text { list.map(one => samples.line_of(one)).join("") }
 
-// The office's drawings, with the first shape of each one's group among all the offices'.
+// The office's drawings, with the shape that each one's group keeps among all the offices'.
 fn redrawn_by_hand(office: SampleOffice, all: [SampleOffice], list: [Decision]) -> List<Drawing> {
-  in_order = all.flat_map(other => {
-    samples.set_of("any", other.drawings).characters
-      .map((_, character) => marks.of(character.shape))
-  })
-
+  in_order = all.flat_map(other => samples.marks_in(samples.set_of("any", other.drawings)))
+  chosen = samples.kept_marks(list).filter(mark => in_order.has(mark))
   office.drawings.map(drawing => {
     group = samples.group(list, samples.mark(drawing.shape))
-    kept = in_order.first_where(mark => group.has(mark)) else return drawing
+    kept = (chosen + in_order).first_where(mark => group.has(mark)) else return drawing
     Drawing { ..drawing, shape: SampleShape.all.filter(shape => samples.mark(shape) == kept)[0] }
   })
 }
@@ -1321,14 +1423,11 @@ test "a merge by decisions comes out as if the branches had drawn the kept shape
 ) with scenarios {
   with_tool(() => {
     write_offices(drawn)
+    sets = office_names.map(name => set_in(name))
     var list = List<Decision>()
     for wish in samples.decided(wishes) {
       longer = list + [wish]
-      if not samples.is_contradictory(longer)
-          and not samples.joins_keeps(longer)
-          and not samples.joins_head(longer, set_in("tokyo")) {
-        list = longer
-      }
+      if not samples.refuses_merge(longer, sets) { list = longer }
     }
 
     split = at_head % (list.size + 1)

@@ -14,13 +14,15 @@ pub type KeptShapes {
     @decided.group_of(marks.of(shape)) == group and decisions.is_drawn(@sets, shape)
   }
 
-// Each group keeps its first shape in these sets, so the head office's has to come first.
+// Each group keeps the shape that its `keep` names, if these sets have it. Otherwise it keeps its
+// first in them, so the head office's has to come first.
 pub fn KeptShapes.new(decided: Decisions, sets: [CharacterSet]) -> KeptShapes {
   var by_group = Map<Group, Shape>()
   for set in sets {
     for _, character in set.characters {
-      group = decided.group_of(marks.of(character.shape)) else continue
-      if not by_group.has(group) { by_group[group] = character.shape }
+      mark = marks.of(character.shape)
+      group = decided.group_of(mark) else continue
+      if decided.keeps(mark) or not by_group.has(group) { by_group[group] = character.shape }
     }
   }
 

@@ -127,7 +127,26 @@ pub fn is_settled(list: [Decision], left: Mark, right: Mark) -> Bool {
 }
 
 pub fn joins_head(list: [Decision], head: CharacterSet) -> Bool {
-  joins_two_of(list, head.characters.map((_, character) => marks.of(character.shape)))
+  joins_two_of(list, marks_in(head))
+}
+
+// The first set is the head office's.
+fn replaces_head(list: [Decision], sets: [CharacterSet]) -> Bool {
+  drawn_marks = sets.flat_map(set => marks_in(set))
+  kept_marks(list).filter(kept => drawn_marks.has(kept)).any(kept => {
+    marks_in(sets[0]).any(own => own != kept and group(list, kept).has(own))
+  })
+}
+
+pub fn refuses_merge(list: [Decision], sets: [CharacterSet]) -> Bool {
+  is_contradictory(list)
+    or joins_keeps(list)
+    or joins_head(list, sets[0])
+    or replaces_head(list, sets)
+}
+
+pub fn marks_in(set: CharacterSet) -> List<Mark> {
+  set.characters.map((_, character) => marks.of(character.shape))
 }
 
 fn joins_two_of(list: [Decision], all: [Mark]) -> Bool {
