@@ -1421,6 +1421,25 @@ test "a merge by decisions comes out as if the branches had drawn the kept shape
   wishes: SampleDecisions,
   at_head: u8,
 ) with scenarios {
+  expect_as_if_redrawn(drawn, wishes, at_head)
+}
+
+// Random decisions seldom make a group in which a `keep` matters, so this starts with one.
+test "so does a merge that keeps any one of the branches' new shapes" (
+  drawn: [SampleOffice; 3],
+  wishes: SampleDecisions,
+  at_head: u8,
+  choice: u8,
+) with scenarios {
+  own = samples.marks_in(samples.set_of("tokyo", drawn[0].drawings))
+  new = SampleShape.all.filter(shape => not own.has(samples.mark(shape)))
+  joining = new.map(shape => SampleDecision.same(shape, none))
+  keep = SampleDecision.keep(new.get(choice % (new.size + 1)))
+  expect_as_if_redrawn(drawn, joining + [keep] + wishes, at_head)
+}
+
+// The wishes that would refuse the merge are left out.
+fn expect_as_if_redrawn(drawn: [SampleOffice], wishes: [SampleDecision], at_head: u8) {
   with_tool(() => {
     write_offices(drawn)
     sets = office_names.map(name => set_in(name))

@@ -37,7 +37,7 @@ def write_office(name, shapes):
     for code, bits in zip(codes, shapes):
         lines += [f"code {code}", *(f"{row:08b}".replace("0", ".").replace("1", "#") for row in bits)]
     build(f"{name}/characters.gjc", lines)
-    build(f"{name}/documents/a", [f"document {name}", *(f"{{{code}}}" * 2 for code in codes)])
+    build(f"{name}/documents/a", [f"document {name}", *(f"{{{code}}}" * 2 for code in codes[: len(shapes)])])
 
 
 def mark(bits):
@@ -68,5 +68,21 @@ Path("seen.txt").write_text(f"{text}same {absent[0]} {absent[2]}\n{text}")
 run, refused_time = gaiji("merge tokyo osaka -o refused --decisions seen.txt", 2)
 assert f"seen.txt: line {len(lines) + 1}: the head office's F0000 and F0002 " in run.stderr
 
+# Now osaka's shapes are kept. That's refused while tokyo is the head office, but not when it's a branch.
+keeps = "".join(f"keep {mark(bits)}\n" for bits in replaced)
+Path("seen.txt").write_text(text + keeps * 2)
+run, unkept_time = gaiji("merge tokyo osaka -o refused --decisions seen.txt", 2)
+assert f"seen.txt: line {len(lines) + 1}: keeping {mark(replaced[0])}, osaka's {codes[-1]}, " in run.stderr
+
+write_office("nara", [])
+run, kept_time = gaiji("merge nara tokyo osaka -o kept --within 0 --decisions seen.txt")
+_, alone_time = gaiji("merge nara osaka -o alone --within 0")
+assert run.stdout.splitlines()[3:-3] == [f"  {code} replaced by {code}: 2 uses" for code in codes]
+assert Path("kept/decisions.txt").read_text() == text + keeps
+assert os.listdir("kept/replaced") == ["tokyo.gjc"]
+assert Path("kept/replaced/tokyo.gjc").read_bytes() == Path("tokyo/characters.gjc").read_bytes()
+
 print(f"{plain_time:.2f} s with no decisions, {decided_time:.2f} s with {len(lines)}, {refused_time:.2f} s to refuse")
-assert max(decided_time, refused_time) < 2 * plain_time + 1
+print(f"{alone_time:.2f} s with just the kept shapes, {kept_time:.2f} s to keep them, {unkept_time:.2f} s to refuse")
+assert max(decided_time, refused_time, unkept_time) < 2 * plain_time + 1
+assert kept_time < 2 * alone_time + 1
