@@ -24,6 +24,7 @@ pub type Decisions {
   kept: Map<Group, Mark> = Map(),      // the groups that have a `keep`
 }
   claim are_groups_of(@list, @groups) and not is_contradictory(@list)
+  claim are_keeps_of(@list, @groups, @kept)
 
 pub type Conflict =
   | contradiction(Mark, Mark)
@@ -60,7 +61,9 @@ fn Decisions.of(list: [Decision]) -> Decisions {
 
   groups = groups_of(list)
   var apart = Set<(Group, Group)>(), kept = Map<Group, Mark>()
-  for decision in list {
+  for at, decision in list {
+    invariant are_keeps_of(list[..at], groups, kept)
+
     match decision {
       :same(_, _) => {}
       :different(left, right) => {
@@ -127,6 +130,8 @@ fn number_marks(list: [Decision]) -> Map<Mark, Size> {
 pub fn Decisions.group_of(self, mark: Mark) -> Group? { @groups.get(mark) }
 
 pub fn Decisions.keeps(self, mark: Mark) -> Bool {
+  claim result == @list.has(:keep(mark))
+
   @group_of(mark) is some(group) and @kept.get(group) == mark
 }
 
@@ -156,6 +161,7 @@ pub fn Subject.accept(self, list: [Decision]) -> Decisions {
 // Returns the bitmap, and its first place, for each of their marks that the sets have.
 fn Decisions.check_marks(self, sets: [CharacterSet]) -> Map<Mark, (Shape, Text)> {
   claim succeeds == has_one_bitmap_per_mark(@list, sets)
+  claim if succeeds { @are_found_in(sets, result) }
 
   var found = Map<Mark, (Shape, Text)>()
   for at, set in sets {
@@ -185,6 +191,17 @@ fn Decisions.check_marks(self, sets: [CharacterSet]) -> Map<Mark, (Shape, Text)>
   found
 }
 
+spec fn Decisions.are_found_in(
+  self,
+  sets: [CharacterSet],
+  found: Map<Mark, (Shape, Text)>,
+) -> Bool {
+  (every mark, first in found { marks.of(first.0) == mark and is_drawn(sets, first.0) })
+    and every shape: Shape {
+      if is_drawn(sets, shape) { @has_noted(found, shape) }
+    }
+}
+
 spec fn Decisions.has_noted(self, found: Map<Mark, (Shape, Text)>, shape: Shape) -> Bool {
   if @groups.has(marks.of(shape)) {
     found.get(marks.of(shape)) is some(first) and first.0 == shape
@@ -195,6 +212,19 @@ spec fn Decisions.has_noted(self, found: Map<Mark, (Shape, Text)>, shape: Shape)
 // Returns the head office's first code in each group that has one.
 fn Decisions.check_head(self, head: CharacterSet) -> Map<Group, Code> {
   claim succeeds == has_one_shape_per_group(@list, head)
+  claim if succeeds {
+    every group, first in result {
+      head.shape_of(first) is some(shape) and @group_of(marks.of(shape)) == group
+    }
+  }
+
+  claim if succeeds {
+    every _, character in head.characters {
+      if @group_of(marks.of(character.shape)) is some(group) {
+        result.get(group) is some(first) and head.shape_of(first) == character.shape
+      }
+    }
+  }
 
   var first_codes = Map<Group, Code>()
   for code, character in head.characters {
@@ -224,6 +254,12 @@ fn Decisions.check_keeps(
   head_codes: Map<Group, Code>,
   found: Map<Mark, (Shape, Text)>,
 ) {
+  claim succeeds == every group, mark in @kept {
+    if head_codes.get(group) is some(code) and found.get(mark) is some(first) {
+      head.shape_of(code) == first.0
+    }
+  }
+
   for group, mark in @kept {
     code = head_codes.get(group) else continue
     (shape, place) = found.get(mark) else continue
@@ -297,20 +333,34 @@ spec fn has_one_shape_per_group(list: [Decision], head: CharacterSet) -> Bool {
   }
 }
 
-// Whether each of the set's shapes is the one that its group's `keep` names, if `sets` have that.
 pub spec fn has_kept_shapes(list: [Decision], sets: [CharacterSet], set: CharacterSet) -> Bool {
-  every _, character in set.characters {
-    every kept: Shape {
-      if is_kept_for(list, kept, character.shape) and is_drawn(sets, kept) {
-        character.shape == kept
-      }
-    }
+  every _, character in set.characters { not is_overruled(list, sets, character.shape) }
+}
+
+// Whether a `keep` chooses another shape for this one's group, and the sets have that shape.
+pub spec fn is_overruled(list: [Decision], sets: [CharacterSet], shape: Shape) -> Bool {
+  opaque
+
+  any kept: Shape {
+    kept != shape and is_kept_for(list, kept, shape) and is_drawn(sets, kept)
   }
 }
 
 // Whether a `keep` chooses `kept` for the group that `shape` is in.
 pub spec fn is_kept_for(list: [Decision], kept: Shape, shape: Shape) -> Bool {
   list.has(:keep(marks.of(kept))) and joins(list, marks.of(shape), marks.of(kept))
+}
+
+pub proof fn joining_shares_keeps(decided: Decisions) {
+  claim every kept: Shape {
+    every a: Shape {
+      every b: Shape {
+        if is_kept_for(decided.list, kept, a) and joins(decided.list, marks.of(a), marks.of(b)) {
+          is_kept_for(decided.list, kept, b)
+        }
+      }
+    }
+  }
 }
 
 pub spec fn is_drawn(sets: [CharacterSet], shape: Shape) -> Bool {
@@ -321,6 +371,13 @@ pub spec fn is_drawn(sets: [CharacterSet], shape: Shape) -> Bool {
 
 spec fn names(list: [Decision], mark: Mark) -> Bool {
   any decision in list { decision.named_marks().has(mark) }
+}
+
+spec fn are_keeps_of(list: [Decision], groups: Map<Mark, Group>, kept: Map<Group, Mark>) -> Bool {
+  (every group, mark in kept { list.has(:keep(mark)) and groups.get(mark) == group })
+    and every decision in list {
+      if decision is :keep(mark) { groups.get(mark) is some(group) and kept.get(group) == mark }
+    }
 }
 
 spec fn are_groups_of(list: [Decision], groups: Map<Mark, Group>) -> Bool {

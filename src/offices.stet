@@ -28,6 +28,7 @@ pub type Office {
 // The first folder is the head office's. Its own decisions come first, and it's never redrawn.
 pub fn open_all(folders: [Path], decision_files: [Path]) -> (List<Office>, Decisions) {
   claim if succeeds { follow_decisions(result.0, result.1) }
+  claim if succeeds { follow_keeps(result.0, result.1) }
 
   sets = folders.map(folder => read_characters("{folder}/{characters_name}"))
   earlier: Path = "{folders[0]}/{decisions_name}"
@@ -37,11 +38,16 @@ pub fn open_all(folders: [Path], decision_files: [Path]) -> (List<Office>, Decis
   var offices = List<Office>()
   for at, set in sets {
     invariant offices.size == at and (at == 0 or follow_decisions(offices, decided))
+    invariant every index, office in offices {
+      identical(office.set, sets[index])
+        and decisions.has_kept_shapes(decided.list, sets, office.redrawn)
+    }
 
     redrawn = if at == 0 { copy set } else { kept.redraw(set) }
     offices.push(Office { folder: folders[at], set, redrawn })
   }
 
+  proof keeps_are_followed(offices, decided, sets)
   (offices, decided)
 }
 
@@ -50,6 +56,37 @@ spec fn follow_decisions(offices: [Office], decided: Decisions) -> Bool {
   offices.size > 0
     and identical(offices[0].redrawn, offices[0].set)
     and every office in offices { replacing.follows(decided.list, office.set, office.redrawn) }
+}
+
+// If any office has a `keep`'s shape, every office's characters in that group are merged with it.
+spec fn follow_keeps(offices: [Office], decided: Decisions) -> Bool {
+  every source in offices {
+    every _, kept in source.set.characters {
+      every office in offices {
+        every code, character in office.set.characters {
+          if decisions.is_kept_for(decided.list, kept.shape, character.shape) {
+            office.redrawn.shape_of(code) == kept.shape
+          }
+        }
+      }
+    }
+  }
+}
+
+proof fn keeps_are_followed(offices: [Office], decided: Decisions, sets: [CharacterSet]) {
+  require offices.size == sets.size, follow_decisions(offices, decided)
+  require every index, office in offices {
+    identical(office.set, sets[index])
+      and decisions.has_kept_shapes(decided.list, sets, office.redrawn)
+  }
+
+  claim follow_keeps(offices, decided)
+
+  prove every source in offices {
+    every _, kept in source.set.characters { decisions.is_drawn(sets, kept.shape) }
+  }
+
+  decisions.joining_shares_keeps(decided)
 }
 
 // Shapes that were decided different never get one code, in one office or in two.

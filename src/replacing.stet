@@ -13,13 +13,28 @@ pub type KeptShapes {
   claim every group, shape in @by_group {
     @decided.group_of(marks.of(shape)) == group and decisions.is_drawn(@sets, shape)
   }
+  claim every set in @sets {
+    every _, character in set.characters { follows_keep(@decided, @by_group, character.shape) }
+  }
 
 // Each group keeps the shape that its `keep` names, if these sets have it. Otherwise it keeps its
 // first in them, so the head office's has to come first.
 pub fn KeptShapes.new(decided: Decisions, sets: [CharacterSet]) -> KeptShapes {
   var by_group = Map<Group, Shape>()
-  for set in sets {
+  for at, set in sets {
+    invariant every other in sets[..at] {
+      every _, done in other.characters { follows_keep(decided, by_group, done.shape) }
+    }
+
     for _, character in set.characters {
+      invariant every other in sets[..at] {
+        every _, done in other.characters { follows_keep(decided, by_group, done.shape) }
+      }
+
+      invariant every code, done in set.characters {
+        _rest.has(code) or follows_keep(decided, by_group, done.shape)
+      }
+
       mark = marks.of(character.shape)
       group = decided.group_of(mark) else continue
       if decided.keeps(mark) or not by_group.has(group) { by_group[group] = character.shape }
@@ -35,16 +50,38 @@ pub fn KeptShapes.redraw(self, set: CharacterSet) -> CharacterSet {
   proved require every _, character in set.characters { decisions.is_drawn(@sets, character.shape) }
 
   claim has_same_codes(set, result) and follows(@decided.list, set, result)
+  claim decisions.has_kept_shapes(@decided.list, @sets, result)
 
   var redrawn = set
   for code, character in set.characters {
     invariant has_same_codes(set, redrawn) and follows(@decided.list, set, redrawn)
+    invariant every other, done in redrawn.characters {
+      if _rest.has(other) {
+        set.shape_of(other) == done.shape
+      } else {
+        not decisions.is_overruled(@decided.list, @sets, done.shape)
+      }
+    }
 
+    proof no_keep_overrules(self, character.shape)
     group = @decided.group_of(marks.of(character.shape)) else continue
     redrawn.set_shape(code, @by_group[group])
   }
 
   redrawn
+}
+
+// No `keep` overrules the shape that a character is redrawn with, or is left with.
+proof fn no_keep_overrules(kept: KeptShapes, shape: Shape) {
+  require decisions.has_one_bitmap_per_mark(kept.decided.list, kept.sets)
+
+  claim if kept.decided.group_of(marks.of(shape)) is some(group) {
+    if kept.by_group.get(group) is some(redrawn) {
+      not decisions.is_overruled(kept.decided.list, kept.sets, redrawn)
+    }
+  } else {
+    not decisions.is_overruled(kept.decided.list, kept.sets, shape)
+  }
 }
 
 // Returns just the characters that were redrawn, as they were before.
@@ -77,6 +114,14 @@ pub spec fn follows(list: [Decision], set: CharacterSet, redrawn: CharacterSet) 
     redrawn.characters.get(code) is some(after)
       and after.readings == before.readings
       and may_become(list, before.shape, after.shape)
+  }
+}
+
+// If a `keep` names this shape's mark, the shape that its group keeps has that mark.
+spec fn follows_keep(decided: Decisions, by_group: Map<Group, Shape>, shape: Shape) -> Bool {
+  mark = marks.of(shape)
+  if decided.list.has(:keep(mark)) and decided.group_of(mark) is some(group) {
+    by_group.get(group) is some(kept) and marks.of(kept) == mark
   }
 }
 
