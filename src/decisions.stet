@@ -165,10 +165,6 @@ fn Decisions.check_marks(self, sets: [CharacterSet]) -> Map<Mark, (Shape, Text)>
 
   var found = Map<Mark, (Shape, Text)>()
   for at, set in sets {
-    invariant every other in sets[..at] {
-      every _, done in other.characters { @has_noted(found, done.shape) }
-    }
-
     for code, character in set.characters {
       invariant every mark, first in found { marks.of(first.0) == mark and is_drawn(sets, first.0) }
       invariant every other in sets[..at] {
