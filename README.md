@@ -131,17 +131,29 @@ has. A group keeps the head office's shape, or else its first in the order of th
 files. Its other shapes are replaced, as if the branch had drawn the kept one. Held folders keep their
 own bitmaps. A review leaves out a pair within one group, or whose groups have a `different` between them.
 
+To choose which branch's drawing a group keeps, add a line with that one mark, anywhere among the decisions:
+
+    same ba9876543210 0123456789ab
+    keep 0123456789ab
+
+A `keep` joins no marks, and settles no pair in a review. It has no effect on a merge in which no office
+has its shape, but is still saved in decisions.txt. It can't replace a shape of the head office's.
+
 A merge first reads any decisions.txt in the head office's folder, but never a branch's. So with
 `decided` as the head, later merges and releases go by the same decisions. They don't carry its
-replaced/ over, so keep that for the old bitmaps.
+replaced/ over, so keep that for the old bitmaps. If a saved `keep`'s shape first arrives when the merged
+head already has another of its group, that merge is refused. Then take the `keep` out of the head's
+decisions.txt, or merge again from all the offices' folders.
 
 A command is refused if its decisions can't be read. It's also refused, naming the first line by which
 they're wrong, if:
 
 - a line has any other form
 - a `different` has both marks in one group
+- two different marks of one group each have a `keep`, whether or not any office has those shapes
 - a decision's mark fits two different bitmaps among those being merged or reviewed
 - in a merge, one group has two different shapes of the head office's
+- in a merge, an office has a `keep`'s shape, and the head office has another shape of that group
 
 ## The text that `build` reads
 
@@ -185,16 +197,18 @@ These are proved for every input on which the work finishes.
 
 **Decisions**
 
-- A list of decisions is accepted exactly when it has none of the three conflicts above.
+- A list of decisions is accepted exactly when it has none of the five conflicts above.
 - Before a merge, each branch is *redrawn* with the kept shapes. That changes a shape only into one that
   `same` decisions join to it, and changes no code or reading. The head office isn't redrawn.
+- If any office that's merged has a `keep`'s shape, then after redrawing, every office's characters in
+  that group have that shape.
 - Shapes that were decided `different`, or whose groups were, never get the same code.
 - If any of an office's characters are replaced, just those are saved as they were, with its name and
   ranges, in replaced/OFFICE.gjc.
 
 Only tested: working out marks, reading decisions from the right files, the line that a refusal names,
-that a group's shapes do get one code and which shape is kept, the `replaced by` lines and their
-counts, decisions.txt, and which pairs a review leaves out.
+that a group's shapes do get one code, which shape a group keeps if it has no `keep` or no office has
+that shape, the `replaced by` lines and their counts, decisions.txt, and which pairs a review leaves out.
 
 **Merging characters,** once the branches are redrawn
 
