@@ -55,23 +55,28 @@ test "a mark that fits two bitmaps is refused only if a decision names it" {
   )
 }
 
+// One `same` can cause both conflicts. Then the earlier decision that it breaks is named.
+fn expect_conflict(list: [Decision]) {
+  var broken = list.filter(one => one is :same(_, _))
+  for one in list {
+    broken.push(one)
+    if samples.joins_keeps(broken) { break }
+  }
+
+  if samples.is_contradictory(broken) {
+    expect Decisions.of(list) fails Conflict.contradiction(_, _)
+  } else {
+    expect Decisions.of(list) fails Conflict.two_keeps(_, _)
+  }
+}
+
 test "matches a plain model" (drawn: List<SampleDecision>, top: List<Drawing>) {
   (all, head) = (samples.decided(drawn), samples.set_of("head", top))
   for count in 0..=all.size {
     list = all[..count]
-
-    // One `same` can cause both conflicts. Then the earlier decision that it breaks is named.
-    joined = list.filter(one => one is :same(_, _))
-    for end in 0..=count {
-      if samples.is_contradictory(joined + list[..end]) {
-        expect Decisions.of(list) fails Conflict.contradiction(_, _)
-        return
-      }
-
-      if samples.joins_keeps(joined + list[..end]) {
-        expect Decisions.of(list) fails Conflict.two_keeps(_, _)
-        return
-      }
+    if samples.is_contradictory(list) or samples.joins_keeps(list) {
+      expect_conflict(list)
+      return
     }
 
     decisions = Decisions.of(list)

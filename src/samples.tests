@@ -97,8 +97,9 @@ pub fn line_of(decision: Decision) -> Text {
 
 // A slow model: the marks that `same` joins to this one, directly or through others.
 pub fn group(list: [Decision], start: Mark) -> Set<Mark> {
-  var found = Set.of([start])
-  for _ in list {
+  var found = Set.of([start]), earlier_size = 0
+  while found.size > earlier_size {
+    earlier_size = found.size
     for one in list {
       if one is :same(left, right) and (found.has(left) or found.has(right)) {
         found.extend([left, right])
