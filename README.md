@@ -197,18 +197,25 @@ These are proved for every input on which the work finishes.
 
 **Decisions**
 
-- A list of decisions is accepted exactly when it has none of the five conflicts above.
+These rules cover the decisions that a command has read. A merge doesn't read a branch's decisions.txt
+unless `--decisions` names it, so a `different` that's only there protects nothing.
+
+- Well-formed decisions are accepted exactly when they have none of the five conflicts that
+  "Reviewing and deciding" lists.
 - Before a merge, each branch is *redrawn* with the kept shapes. That changes a shape only into one that
   `same` decisions join to it, and changes no code or reading. The head office isn't redrawn.
-- If any office that's merged has a `keep`'s shape, then after redrawing, every office's characters in
-  that group have that shape.
+- If any office in the merge has a `keep`'s shape, every office's characters in that group have that
+  shape once the branches are redrawn. Held folders keep their own bitmaps.
 - Shapes that were decided `different`, or whose groups were, never get the same code.
 - If any of an office's characters are replaced, just those are saved as they were, with its name and
   ranges, in replaced/OFFICE.gjc.
 
-Only tested: working out marks, reading decisions from the right files, the line that a refusal names,
-that a group's shapes do get one code, which shape a group keeps if it has no `keep` or no office has
-that shape, the `replaced by` lines and their counts, decisions.txt, and which pairs a review leaves out.
+Only tested:
+
+- that the right files are read, and each line is taken for the decision that it states
+- working out marks, and the line that a refusal names
+- that a group's shapes do get one code, and which shape it keeps when no `keep` applies
+- the `replaced by` lines and their counts, saving decisions.txt, and which pairs a review leaves out
 
 **Merging characters,** once the branches are redrawn
 
@@ -239,26 +246,29 @@ of readings, the counts in a refusal, and making the merged name.
 - A merge exits with 0 only if it saved no file under held/.
 
 The proof starts at the bytes that were read, and stops at the path and the bytes that are handed
-over to be written. Only tested: when saving is refused, opening the right folder, listing all of
-its files, writing them, finding the held folders and giving each its own name, and saving the right
-characters beside held or carried documents. That includes a merged folder being whole or missing
-after a kill, a power cut or a failing disk, and two merges at once. Offices that are drawn at random
-are also taken through chains of merges, with releases and both kinds of redrawing above.
+over to be written. Only tested:
+
+- that every office on the command line is merged, with its own characters and all of its files
+- finding the held folders, giving each its own name, and saving the right characters beside their documents
+- when saving is refused, and writing the files
+- that a merged folder is whole or missing after a kill, a power cut, a failing disk or two merges at once
+
+The tests also take random offices through chains of merges, in which missing shapes are drawn and held
+documents are released.
 
 **Files and their text**
 
 - Documents and character files decode to what was encoded. If one byte of either is changed, it's
   refused.
-- `show` draws every bitmap dot for dot, at every size up to 255 by 255. If an edited text builds a
-  character file, each code whose `code` line and rows were left as `show` printed them has the
-  bitmap that it had. The line right below those rows, if there is one, has to be empty, or an
-  unindented comment, `code` line or `range` line. Anything may come after that.
+- `show` draws every bitmap dot for dot, at every size up to 255 by 255.
+- If you edit `show`'s text and it builds, a character keeps its bitmap so long as you left its `code`
+  line and rows alone. Any line right below those rows has to be empty, or an unindented comment,
+  `code` line or `range` line.
 
 Only tested: that such a text does build, keeps its name, ranges and readings, and gains no other
 codes; that rows with no `code` line are refused; a document's text; reading, printing and saving in
-`show` and `build`; and other kinds of damage, such as a file that's cut short. So is that the files
-have the layouts above, which separate Python scripts check for a large merge and for bitmaps of
-every width and height.
+`show` and `build`; and other kinds of damage, such as a file that's cut short. The layouts above are
+only tested too, by separate Python scripts, for a large merge and for bitmaps of every width and height.
 
 **The rest** is only tested: which codes count as private, the reports, codes.tsv, the other exit
 codes, that a merge which holds nothing back does exit with 0, and finding and printing similar shapes.
