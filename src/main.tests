@@ -186,42 +186,6 @@ test "a document is merged however deep it lies" with scenarios {
   })
 }
 
-test "a merged office's own document is released at home, if the merge kept its name"
-    with scenarios {
-  with_offices(() => {
-    _ = run_command("merge tokyo osaka -o first")
-    name = set_in("first").name
-    write_file("first/documents/new", file_from("document {name}\n\{E002}辺"))
-    held = expect_merge(["first"], "second")
-    expect held == ["second/held/{name}", "second/held/osaka", "second/held/tokyo"]
-    expect_refusal("second {held[0]} -o third", "two offices are named {name}")
-
-    edit_characters("second", text => text + "code E002\n.#\n..")
-    write_file("second/documents/new", bytes_at("{held[0]}/documents/new"))
-    remove_file("{held[0]}/documents/new")
-    expect expect_merge(["second"], "third") == ["third/held/osaka", "third/held/tokyo"]
-    expect shown("third/documents/new") == "\{E002}辺\n"
-  })
-}
-
-test "offices that drew on copies of one merged file are merged alone, and then together"
-    with scenarios {
-  with_offices(() => {
-    _ = run_command("merge tokyo osaka -o first")
-    name = set_in("first").name
-    for (office, rows) in [("kobe", ".#"), ("nara", "#.")] {
-      write_file("{office}/characters.gjc", bytes_at("first/characters.gjc"))
-      edit_characters(office, text => "{text}code E002\n{rows}")
-      write_file("{office}/documents/a", file_from("document {name}\n\{E002}辺"))
-      expect expect_merge([office], "{office}-alone").is_empty()
-    }
-
-    expect_refusal("first kobe nara -o second", "two offices are named {name}")
-    expect expect_merge(["first", "kobe-alone", "nara-alone"], "second")
-      == ["second/held/osaka", "second/held/tokyo"]
-  })
-}
-
 // Expects a merge to be refused, and to leave every file as it was.
 fn expect_refusal(arguments: Str, message: Str) {
   before = main_host().edit_disk(disk => copy disk.files)
@@ -433,6 +397,108 @@ test "carried characters keep their bytes, even ones that build wouldn't write" 
 
 test "whatever fails, a merged folder has all that it carries over, or is missing" with scenarios {
   with_earlier_merge(() => check_all_or_nothing("merge merged -o again"))
+}
+
+// ## Offices that share a merged name
+
+const shared_name = "merged-cd5c1057728b"  // is what a merge calls tsuchi and yoshi
+const shared_account: (Str, Str) = ("account.gjd", "口座 1002\n\{100000}井")
+const shared_note: (Str, Str) = ("note.gjd", "口座 1020\n\{100002}橋")
+
+test "held folders that have the head's name are released, each by its own characters"
+    with scenarios {
+  with_tool(() => {
+    (first, second) = ("merged/held/{shared_name}", "merged/held/{shared_name}-2")
+    write_office("merged", shared_name, [tsuchi, yoshi], [shared_account])
+    write_office(first, shared_name, [tsuchi, yoshi, taka], [shared_note])
+    write_office(
+      second,
+      shared_name,
+      [tsuchi, yoshi, kichi, saki],
+      [("letter.gjd", "口座 1005\n\{100002}田 \{100003}")],
+    )
+    write_file("merged/decisions.txt", "same {yoshi_mark} {kichi_mark}\n")
+    expect_summary("merged {first} {second}", "again", 0, """
+      merged-27bbfa2b2b44: 4 characters
+      {shared_name}: 2 characters, 0 renumbered; 1 document rewritten, 0 held back
+      {shared_name}-2: 3 characters, 0 renumbered; 1 document rewritten, 0 held back
+      {shared_name}-3: 4 characters, 1 renumbered; 1 document rewritten, 0 held back
+        100002 replaced by 100001: 1 use
+      """)
+    expect run_command("show again/documents/{shared_name}-3/letter.gjd") == CommandResult {
+      stdout: "document merged-27bbfa2b2b44\n口座 1005\n\{100001}田 \{100003}\n",
+    }
+
+    expect files_below("again/replaced") == ["{shared_name}-3.gjc"]
+    expect run_command("show again/replaced/{shared_name}-3.gjc").stdout
+      == "characters {shared_name}\nrange 100000-100027\n\ncode 100002 {kichi}\n"
+  })
+}
+
+fn with_copies(scene: fn()) {
+  with_tool(() => {
+    write_office("merged", shared_name, [tsuchi, yoshi], [shared_account, shared_note])
+    write_office(
+      "kobe",
+      shared_name,
+      [tsuchi, yoshi],
+      [("order.gjd", "口座 1020\n\{100001}田"), ("note.gjd", "口座 1011\n\{100002}川")],
+    )
+    write_office(
+      "nara",
+      shared_name,
+      [tsuchi, yoshi, saki],
+      [("order.gjd", "口座 1006\n山\{100002}")],
+    )
+    scene()
+  })
+}
+
+test "offices that took up the merged characters are merged, and borrow no shape" with scenarios {
+  with_copies(() => {
+    expect_summary("merged kobe nara", "again", 1, """
+      merged-c698580e754a: 3 characters
+      {shared_name}: 2 characters, 0 renumbered; 1 document rewritten, 1 held back
+        held back note.gjd: no shape is known for 100002
+      {shared_name}-2: 2 characters, 0 renumbered; 1 document rewritten, 1 held back
+        held back note.gjd: no shape is known for 100002
+      {shared_name}-3: 3 characters, 0 renumbered; 1 document rewritten, 0 held back
+      """)
+    expect run_command("merge merged kobe nara -o wide --within 100").stdout
+      .contains("\n  right: 100002 さき, {shared_name}-3's 100002\n")
+  })
+}
+
+test "a merged office's own document is released, though the merge kept its name" with scenarios {
+  with_offices(() => {
+    _ = run_command("merge tokyo osaka -o first")
+    name = set_in("first").name
+    write_file("first/documents/new", file_from("document {name}\n\{E002}辺"))
+    held = expect_merge(["first"], "second")
+    expect held == ["second/held/{name}", "second/held/osaka", "second/held/tokyo"]
+
+    edit_characters(held[0], text => text + "code E002\n.#\n..")
+    expect expect_merge(["second", held[0]], "third") == ["third/held/osaka", "third/held/tokyo"]
+    expect shown("third/documents/{name}-2/new") == "\{E002}辺\n"
+  })
+}
+
+test "offices that drew on copies of one merged file are merged, at once or each alone first"
+    with scenarios {
+  with_offices(() => {
+    _ = run_command("merge tokyo osaka -o first")
+    name = set_in("first").name
+    for (office, rows) in [("kobe", ".#"), ("nara", "#.")] {
+      write_file("{office}/characters.gjc", bytes_at("first/characters.gjc"))
+      edit_characters(office, text => "{text}code E002\n{rows}")
+      write_file("{office}/documents/a", file_from("document {name}\n\{E002}辺"))
+      expect expect_merge([office], "{office}-alone").is_empty()
+    }
+
+    suffix = each("", "-alone")
+    expect expect_merge(["first", "kobe{suffix}", "nara{suffix}"], "second")
+      == ["second/held/osaka", "second/held/tokyo"]
+  })
 }
 
 // ## Private codes in paths
