@@ -469,6 +469,58 @@ test "offices that took up the merged characters are merged, and borrow no shape
   })
 }
 
+test "just a name of `merged-` and 12 lowercase hex digits may be shared" with scenarios {
+  name = each(
+    "merged-",
+    "merged-0123456789a",
+    "merged-0123456789abc",
+    "merged-0123456789AB",
+    "merged-0123456789ag",
+    "merged-0123456789ab-2",
+    "Merged-0123456789ab",
+    "0123456789ab",
+  )
+  with_tool(() => {
+    for folder in ["kobe", "nara"] { write_office(folder, name, [], []) }
+    expect_refusal("kobe nara -o out", "two offices are named {name}")
+  })
+}
+
+test "one folder isn't merged twice, by whatever path" with scenarios {
+  again = each("kobe", "./kobe/", "nara/../kobe")
+  with_copies(() => {
+    expect_refusal(
+      "merged kobe nara {again} -o twice",
+      "{again}: its documents are also among those of kobe",
+    )
+  })
+}
+
+test "an office among another's documents isn't merged as part of both" with scenarios {
+  inner = "{each("merged", "merged/held/osaka")}/documents/2026/kobe"
+  with_copies(() => {
+    write_office("merged/held/osaka", "osaka", [], [])
+    write_office(inner, each(shared_name, "kobe"), [yoshi], [("order.gjd", "\{100000}田")])
+    expect_refusal(
+      "{each("merged {inner}", "{inner} merged")} -o twice",
+      "{inner}: its documents are also among those of {inner.cut_text("/documents").0}",
+    )
+  })
+}
+
+test "a refusal tells apart the offices that share a name" with scenarios {
+  with_copies(() => {
+    expect_refusal("merged kobe -o kobe/out", "kobe/out: it's inside the folder of {shared_name}-2")
+
+    write_office("kobe", shared_name, [tsuchi, yoshi, kichi], [])
+    write_file("seen.txt", "same {yoshi_mark} {kichi_mark}\nkeep {kichi_mark}")
+    expect_refusal(
+      "merged kobe -o out --decisions seen.txt",
+      "seen.txt: line 2: keeping {kichi_mark}, {shared_name}-2's 100002, would change the head office's 100001",
+    )
+  })
+}
+
 test "a merged office's own document is released, though the merge kept its name" with scenarios {
   with_offices(() => {
     _ = run_command("merge tokyo osaka -o first")
@@ -665,6 +717,24 @@ fn held_line_start(path: Str) -> Text {
   "  held back {names.join("/")}: "
 }
 
+fn first_choice(name: Str, is_free: fn(Str) -> Bool) -> Text {
+  choices = List.filled_by(99, at => if at == 0 { "{name}" } else { "{name}-{at + 1}" })
+  choices.filter(choice => is_free(choice))[0]
+}
+
+// What each office goes by in a merge of these folders.
+fn labels_in(folders: [Text]) -> List<Text> {
+  names = folders.map(folder => Text(set_in(folder).name))
+  var labels = List<Text>()
+  for at, name in names {
+    others = names + labels
+    is_first = names.find(name) == at
+    labels.push(if is_first { name } else { first_choice(name, choice => not others.has(choice)) })
+  }
+
+  labels
+}
+
 // Runs a merge, and expects each of the folders' documents, held or not, to be in exactly one
 // place, where it looks as it did or is held back unchanged. Returns the new held folders.
 fn expect_merge(folders: [Text], out: Str) -> List<Text> {
@@ -675,13 +745,14 @@ fn expect_merge(folders: [Text], out: Str) -> List<Text> {
   merged = set_in(out)
   var expected: List<Text> = ["characters.gjc", "codes.tsv", "report.txt"]
   var held_folders = List<Text>()
+  labels = labels_in(folders)
   for index, folder in folders {
-    set = set_in(folder)
+    (set, label) = (set_in(folder), labels[index])
     var rewritten_count = 0, held_count = 0
     for name in files_below("{folder}/documents") {
       original = "{folder}/documents/{name}"
       if seen("{folder}/documents", name, set) is some(looks) {
-        place = if index == 0 { "documents" } else { "documents/{set.name}" }
+        place = if index == 0 { "documents" } else { "documents/{label}" }
         saved = files_below("{out}/{place}")
           .filter(other => seen("{out}/{place}", other, merged) == looks)
         expect saved.size == 1
@@ -693,7 +764,7 @@ fn expect_merge(folders: [Text], out: Str) -> List<Text> {
         expected.push(path)
         rewritten_count += 1
       } else {
-        path = "held/{set.name}/documents/{name}"
+        path = "held/{label}/documents/{name}"
         expect bytes_at("{out}/{path}") == bytes_at(original)
         expect result.stdout.contains("\n{held_line_start(name)}")
         expected.push(path)
@@ -702,13 +773,13 @@ fn expect_merge(folders: [Text], out: Str) -> List<Text> {
     }
 
     summary = result.stdout.lines()
-      .first_where(line => line.starts_with("{set.name}: ") and line.contains(";"))
+      .first_where(line => line.starts_with("{label}: ") and line.contains(";"))
     expect summary?.cut(';').1
       == " {rewritten_count.with_noun("document", "documents")} rewritten, {held_count} held back"
     if held_count > 0 {
-      expect set_in("{out}/held/{set.name}") == set
-      expected.push("held/{set.name}/characters.gjc")
-      held_folders.push("{out}/held/{set.name}")
+      expect set_in("{out}/held/{label}") == set
+      expected.push("held/{label}/characters.gjc")
+      held_folders.push("{out}/held/{label}")
     }
   }
 
@@ -717,8 +788,7 @@ fn expect_merge(folders: [Text], out: Str) -> List<Text> {
     if folders.has(folder) or names.is_empty() { continue }
 
     set = set_in(folder)
-    choices = List.filled_by(99, at => if at == 0 { "{set.name}" } else { "{set.name}-{at + 1}" })
-    place = "held/{choices.filter(name => not held_folders.has("{out}/held/{name}"))[0]}"
+    place = "held/{first_choice(set.name, name => not held_folders.has("{out}/held/{name}"))}"
     held_folders.push("{out}/{place}")
     for name in files_below(folder) {
       expect bytes_at("{out}/{place}/{name}") == bytes_at("{folder}/{name}")
@@ -756,10 +826,10 @@ fn expect_code_table(folders: [Text], out: Str) {
   merged = set_in(out)
   rows = bytes_at("{out}/codes.tsv").utf8_lossy().lines().map(line => Text(line))
   var count = 1
-  for set in folders.map(folder => set_in(folder)) {
-    for code, character in set.characters {
+  for index, label in labels_in(folders) {
+    for code, character in set_in(folders[index]).characters {
       (old_part, new_code) = (rows[count].cut_last('\t').0, rows[count].cut_last('\t').1 else "")
-      expect old_part == "{set.name}\t{codes.hex(code)}"
+      expect old_part == "{label}\t{codes.hex(code)}"
       expect codes.code_from_hex(new_code) is some(found)
         and merged.shape_of(found) == character.shape
       count += 1
@@ -835,10 +905,40 @@ test "every document comes through a merge, the drawing of missing shapes and a 
   })
 }
 
-// The second is also the name that a carried folder of the first may get.
-table BranchName | text: Str {
-  plain          | "osaka"
-  numbered       | "osaka-2"
+// A numbered name is also one that a carried folder, or an office that shares a name, may go by.
+table BranchName | text: Str               | may_be_shared: Bool {
+  plain          | "osaka"                 | false
+  numbered       | "osaka-2"               | false
+  merged         | "merged-0123456789ab"   | true
+  merged_second  | "merged-0123456789ab-2" | false
+  merged_third   | "merged-0123456789ab-3" | false
+  merged_other   | "merged-cdef01234567"   | true
+}
+
+// An office that has no name here has the merged one, so that most merges have several of those.
+test "whatever the offices are named, each document is saved once, and keeps its shapes" (
+  drawn: [(BranchName?, SampleOffice); 4],
+) with scenarios {
+  with_tool(() => {
+    var folders = List<Text>(), names = List<BranchName>()
+    for number, (chosen, office) in drawn {
+      name = chosen else BranchName.merged
+      folders.push("office-{number}")
+      names.push(name)
+      write_sample(folders[number], Name(name.text), office)
+    }
+
+    repeated =
+      names.filter(name => not name.may_be_shared and names.count(other => other == name) > 1)
+    if repeated.is_empty() {
+      _ = expect_merge(folders, "first")
+      _ = expect_merge(["first"], "second")
+    } else {
+      printed = run_command("merge {folders.join(" ")} -o first")
+      expect repeated.any(name => printed == refused("two offices are named {name.text}"))
+      expect files_below("first").is_empty()
+    }
+  })
 }
 
 data Round {
@@ -860,7 +960,7 @@ test "no document is lost or doubled in a chain of merges" (first: SampleOffice,
       count += round.branch.papers.size
       if round.is_merged_alone_first {
         _ = expect_merge([branch], "{branch}-alone")
-        if set_in("{branch}-alone").name != set_in(head).name { branch.add("-alone") }
+        branch.add("-alone")
       }
 
       held = held_in(head)
@@ -872,7 +972,9 @@ test "no document is lost or doubled in a chain of merges" (first: SampleOffice,
       }
 
       var folders: List<Text> = [head, branch]
-      releasable = held.filter(folder => set_in(folder).name != set_in(branch).name)
+      may_be_shared = round.name.may_be_shared or round.is_merged_alone_first
+      releasable =
+        held.filter(folder => may_be_shared or set_in(folder).name != set_in(branch).name)
       if round.released is some(pick) and not releasable.is_empty() {
         folders.push(releasable[pick % releasable.size])
       }
