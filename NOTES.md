@@ -16,7 +16,7 @@
    whatever is decided.
 5. No character and no document is lost. Each document of an office that's merged, including any that
    it held, is in the new folder exactly once: rewritten, or unchanged beside the characters that it
-   came with.
+   came with. That holds whatever the offices are named.
 6. A damaged file is never taken for a good one.
 7. A merge leaves the offices' files alone, and its result appears whole or not at all.
 8. `show`, an edit and `build` leave every bitmap that wasn't edited as it was.
@@ -29,7 +29,9 @@
 - A branch never borrows the head office's shape. Its document is held back even if the head office
   has drawn the missing code.
 - The standard set is all of Unicode but its private use areas.
-- Two offices that are merged can't share a name.
+- A refusal calls an office that shares a merged name by its number too, as NAME-2.
+- An office that lies inside the documents folder of another, merged or carried, refuses the merge,
+  since its documents would be saved twice.
 - A name like `.partial-tree-of-x` among the documents refuses the merge.
 - A new shape gets the lowest free code in the head office's ranges, in the order of the branches on
   the command line, and then of their files. The branches' ranges aren't carried over.
@@ -42,7 +44,8 @@
 - The head office's documents are checked, and held back, just as a branch's are.
 - The merged characters are named by a fingerprint of their codes and shapes, and every rewritten
   document takes that name. A document that names other characters than its office's is held back.
-  So none is rewritten twice, and no unknown code picks up a shape in a later merge.
+  So none is rewritten twice, and no unknown code picks up a shape in a later merge. Between offices
+  that share a name, only a document's folder says whose it is.
 - A file among the documents that's damaged, or isn't a document, is held back too.
 - A document has one reason: damage, or else another office's characters, or else its unknown codes.
   Those are listed once each, the path's first.

@@ -79,10 +79,6 @@ documents, draw the missing shapes in their characters.gjc (`show`, edit, `build
 
     gaiji merge merged merged/held/osaka -o merged-again
 
-That command is refused if the held office has the new folder's own name, which happens when a merge
-adds no shape to an earlier merge's. Then draw the shapes in the new folder's characters.gjc instead,
-move the held documents into its documents folder, and merge that.
-
 A held folder that you don't name is carried over, unchanged, even if its shapes have been drawn. So
 `gaiji merge merged -o again` exits with 1, and its summary ends like this:
 
@@ -91,11 +87,17 @@ A held folder that you don't name is carried over, unchanged, even if its shapes
 
 Once nothing is missing, the reason is `it's ready to be released`. If held/osaka is taken, the folder
 becomes held/osaka-2, held/osaka-3 and so on. Those still have osaka's name inside, so release them
-one merge at a time. A held folder with no documents left is dropped.
+one merge at a time, unless that's a merged name. A held folder with no documents left is dropped.
 
-Offices that have each drawn more shapes on a copy of a merged file share its name too, though their
-new codes differ. Never move documents between those. Merge each by itself first, as in
-`gaiji merge kobe -o kobe-alone`, which names it for its own shapes, and then merge the results.
+Offices that take up the merged characters share their name, `merged-` and 12 hex digits, and so may
+a held folder. Merge those like any others, whether or not they've drawn more shapes since. Each one's
+documents are read with its own characters. The first on the command line goes by that name, and the
+others by NAME-2, NAME-3 and so on, skipping any that another of the offices has. That applies in the
+summary, the review, codes.tsv, documents/, held/ and replaced/, while the name inside a held or replaced
+file stays as it was. Any other shared name is refused, as is one folder given twice, by whatever path.
+
+Never move a document from one office to another, even if they have one name. Its codes may mean other
+shapes there, and a merge can't tell.
 
 ## Reviewing and deciding
 

@@ -142,14 +142,18 @@ pub fn Decisions.settles(self, left_mark: Mark, right_mark: Mark) -> Bool {
 }
 
 // The characters that are being merged or reviewed. In a merge, one set is the head office's.
-pub data Subject { sets: [CharacterSet], head: read CharacterSet? = none }
+pub data Subject {
+  sets: [CharacterSet],
+  labels: [Text] = [],  // what a conflict calls each set, if not just by its name
+  head: read CharacterSet? = none,
+}
 
 pub fn Subject.accept(self, list: [Decision]) -> Decisions {
   claim succeeds == @allows(list)
   claim if succeeds { result.list == list }
 
   decisions = Decisions.of(list)
-  found = decisions.check_marks(@sets)
+  found = decisions.check_marks(@sets, @labels)
   if @head is some(head) {
     decisions.check_keeps(head, decisions.check_head(head), found)
   }
@@ -159,7 +163,11 @@ pub fn Subject.accept(self, list: [Decision]) -> Decisions {
 
 // Fails if a decision's mark fits two different bitmaps, since nothing says which one was meant.
 // Returns the bitmap, and its first place, for each of their marks that the sets have.
-fn Decisions.check_marks(self, sets: [CharacterSet]) -> Map<Mark, (Shape, Text)> {
+fn Decisions.check_marks(
+  self,
+  sets: [CharacterSet],
+  labels: [Text] = [],
+) -> Map<Mark, (Shape, Text)> {
   claim succeeds == has_one_bitmap_per_mark(@list, sets)
   claim if succeeds { @are_found_in(sets, result) }
 
@@ -178,7 +186,7 @@ fn Decisions.check_marks(self, sets: [CharacterSet]) -> Map<Mark, (Shape, Text)>
       mark = marks.of(character.shape)
       if not @groups.has(mark) { continue }
 
-      place = "{set.name}'s {codes.hex(code)}"
+      place = "{labels.get(at) else set.name}'s {codes.hex(code)}"
       (shape, first_place) = found.get_or_insert(mark, (character.shape, place))
       if shape != character.shape { fail Conflict.shared_mark(mark, first_place, place) }
     }

@@ -159,6 +159,11 @@ fn name_for(set: CharacterSet) -> Name {
   Name("merged-{codec.hex(hash.digest()[..6])}")
 }
 
+pub fn is_merged_name(name: Str) -> Bool {
+  digits = name.strip_prefix("merged-") else return false
+  digits.size == 12 and digits.bytes.all(digit => digit is '0'..='9' | 'a'..='f')
+}
+
 // Returns the merged code for a shape that an office had at `old_code`. The code stays as it was if
 // it can, which matters where the head office has one shape at two codes.
 pub fn Merged.code_for(self, shape: Shape, old_code: Code) -> Code? {

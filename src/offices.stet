@@ -20,6 +20,7 @@ const decisions_name = "decisions.txt"
 
 pub type Office {
   folder: Path,
+  label: Text,  // what it goes by in the new folder, since offices may share their set's name
   pub readonly set: CharacterSet,
   pub readonly redrawn: CharacterSet,  // as it's merged, with the shapes that decisions keep
 }
@@ -29,26 +30,43 @@ pub type Office {
 pub fn open_all(folders: [Path], decision_files: [Path]) -> (List<Office>, Decisions) {
   claim if succeeds { follow_decisions(result.0, result.1) }
   claim if succeeds { follow_keeps(result.0, result.1) }
+  claim if succeeds { result.0.all_distinct(office => office.label) }
 
   sets = folders.map(folder => read_characters("{folder}/{characters_name}"))
+  labels = labels_for(sets)
   earlier: Path = "{folders[0]}/{decisions_name}"
   paths = if io.exists(earlier) { [earlier] + decision_files } else { copy decision_files }
-  decided = read_decisions(paths, Subject { sets, head: sets[0] })
+  decided = read_decisions(paths, Subject { sets, labels, head: sets[0] })
   kept = KeptShapes.new(decided, sets)
   var offices = List<Office>()
   for at, set in sets {
     invariant offices.size == at and (at == 0 or follow_decisions(offices, decided))
     invariant every index, office in offices {
       identical(office.set, sets[index])
+        and office.label == labels[index]
         and decisions.has_kept_shapes(decided.list, sets, office.redrawn)
     }
 
     redrawn = if at == 0 { copy set } else { kept.redraw(set) }
-    offices.push(Office { folder: folders[at], set, redrawn })
+    offices.push(Office { folder: folders[at], label: labels[at], set, redrawn })
   }
 
   proof keeps_are_followed(offices, decided, sets)
   (offices, decided)
+}
+
+// The first office with a name goes by it. The others get numbers, and never another office's name.
+fn labels_for(sets: [CharacterSet]) -> List<Text> {
+  claim result.size == sets.size and result.all_distinct(label => label)
+
+  var labels = List<Text>(), taken = Set.of(sets.map(set => Text(set.name)))
+  for set in sets {
+    label = if labels.has(set.name) { free_name(set.name, taken) } else { Text(set.name) }
+    taken.add(label)
+    labels.push(label)
+  }
+
+  labels
 }
 
 // Whether the head office is as it was, and only `same` decisions have changed a branch's shapes.
@@ -108,7 +126,7 @@ pub proof fn different_shapes_stay_apart(decided: Decisions, a: Office, b: Offic
 
 fn open(folder: Path) -> Office {
   set = read_characters("{folder}/{characters_name}")
-  Office { folder, set, redrawn: set }
+  Office { folder, label: set.name, set, redrawn: set }
 }
 
 pub fn read_characters(path: Path) -> CharacterSet {
@@ -175,7 +193,7 @@ pub fn save_merged(
     offices.get(add_documents.calls.size) is some(next)
       and identical(office, next)
       and destination
-        == if add_documents.calls.size == 0 { "documents" } else { "documents/{office.set.name}" }
+        == if add_documents.calls.size == 0 { "documents" } else { "documents/{office.label}" }
   }
 
   // So does each held folder that's found.
@@ -194,6 +212,7 @@ pub fn save_merged(
   check_names(offices)
   check_destination(out, offices)
   held_offices = open_held(offices)
+  check_overlap(folders_of(offices) + folders_of(held_offices))
 
   var outcomes = List<Outcome>(), carried = List<Carried>()
   no_limits = system.TreeOptions {
@@ -225,11 +244,12 @@ pub spec fn saved_nothing_held() -> Bool {
   every add(_, path, _) returned _ { not path.starts_with("held/") }
 }
 
-// A document's only tie to its office's characters is their name.
+// A document's only tie to its office's characters is their name. A merged name may be shared,
+// since every office that takes up those characters has it.
 fn check_names(offices: [Office]) {
   var names = Set<Text>()
   for office in offices {
-    if names.has(office.set.name) {
+    if names.has(office.set.name) and not merging.is_merged_name(office.set.name) {
       fail Refusal { message: "two offices are named {office.set.name}" }
     }
 
@@ -237,10 +257,28 @@ fn check_names(offices: [Office]) {
   }
 }
 
+// A document that's in two offices would be saved twice, and read with another office's shapes.
+fn check_overlap(folders: [Path]) {
+  places = folders.map(folder => {
+    path: Path = "{folder}/documents"
+    (stat_of(path), "{io.real_path(path)}/")
+  })
+
+  for at, (stat, path) in places {
+    for other, (other_stat, other_path) in places {
+      is_repeat = other < at and stat.is_same_file(other_stat)
+      if is_repeat or path.size > other_path.size and path.starts_with(other_path) {
+        reason = "its documents are also among those of {folders[other]}"
+        fail refusal.about("{folders[at]}", reason)
+      }
+    }
+  }
+}
+
 fn check_destination(out: Path, offices: [Office]) {
   for office in offices {
     if io.is_within(out, office.folder) {
-      fail refusal.about("{out}", "it's inside the folder of {office.set.name}")
+      fail refusal.about("{out}", "it's inside the folder of {office.label}")
     }
   }
 }
@@ -254,7 +292,7 @@ fn add_offices(edit tree: TreeWriter, offices: [Office], merged: Merged) -> List
   for index, office in offices {
     invariant if outcomes.all(outcome => outcome.held.is_empty()) { saved_nothing_held() }
 
-    destination = if index == 0 { "documents" } else { "documents/{office.set.name}" }
+    destination = if index == 0 { "documents" } else { "documents/{office.label}" }
     outcomes.push(add_documents(edit tree, office, merged, destination))
   }
 
@@ -293,7 +331,7 @@ fn add_documents(
                 system.raw_name_bytes(new_name),
               )
           } else {
-            path == "held/{office.set.name}/documents/{name}"
+            path == "held/{office.label}/documents/{name}"
           }
   }
 
@@ -309,9 +347,9 @@ fn add_documents(
   claim if succeeds { lists_replaced(office, result.replaced) }
 
   renumbering = Renumbering.new(office.redrawn, merged)
-  var outcome = Outcome { office: office.set.name, new_codes: renumbering.new_codes }
+  var outcome = Outcome { office: office.label, new_codes: renumbering.new_codes }
   outcome.replaced = add_replaced(edit tree, office)
-  held_folder = "held/{office.set.name}"
+  held_folder = "held/{office.label}"
   folder = open_documents(office)
   for name in list_files(folder) {
     invariant if outcome.held.is_empty() and destination.starts_with("documents") {
@@ -342,7 +380,7 @@ fn add_replaced(edit tree: TreeWriter, office: Office) -> Map<Code, Int> {
   claim if succeeds { lists_replaced(office, result) }
   claim if succeeds and not result.is_empty() {
     last add(_, path, saved) returned _
-      and path == "replaced/{office.set.name}.gjc"
+      and path == "replaced/{office.label}.gjc"
       and saved == character_file.encode(replacing.replaced(office.set, office.redrawn))
   }
 
@@ -350,7 +388,7 @@ fn add_replaced(edit tree: TreeWriter, office: Office) -> Map<Code, Int> {
 
   replaced = replacing.replaced(office.set, office.redrawn)
   if not replaced.characters.is_empty() {
-    add(edit tree, "replaced/{office.set.name}.gjc", character_file.encode(replaced))
+    add(edit tree, "replaced/{office.label}.gjc", character_file.encode(replaced))
   }
 
   Map.of(replaced.characters.keys(), code => (code, 0))
@@ -365,7 +403,7 @@ spec fn lists_replaced(office: Office, uses: Map<Code, Int>) -> Bool {
 // Opens each folder in the offices' held/ that isn't one of those offices. A held folder is read as
 // an office, so any that it holds itself are opened too, after the others.
 fn open_held(offices: [Office]) -> List<Office> {
-  var folders = offices.map(office => office.folder)
+  var folders = folders_of(offices)
   var seen = folders.map(folder => stat_of(folder)), at = 0
   while at < folders.size {
     held: Path = "{folders[at]}/held"
@@ -388,6 +426,8 @@ fn open_held(offices: [Office]) -> List<Office> {
   folders[offices.size..].map(folder => open(folder))
 }
 
+fn folders_of(offices: [Office]) -> List<Path> { offices.map(office => office.folder) }
+
 fn stat_of(path: Path) -> io.Stat { io.stat(path) else fail io.error(path, :missing) }
 
 // This merge's own held folders, which `outcomes` tell of, have already taken their names.
@@ -408,7 +448,7 @@ fn add_held(edit tree: TreeWriter, held_offices: [Office], outcomes: [Outcome]) 
   carried
 }
 
-// Two held folders never become one, since their codes may mean different shapes.
+// Two offices' folders never become one, since their codes may mean different shapes.
 fn free_name(office: Str, taken: Set<Text>) -> Text {
   claim not taken.has(result)
 

@@ -1,11 +1,11 @@
 // What a merge tells its user about each office.
 import system
-import ./characters { CharacterSet, Name }
+import ./characters { CharacterSet }
 import ./codes { Code }
 import ./rewriting { Hold }
 
 pub data Outcome {
-  office: Name,
+  office: Text,  // what it goes by in this merge
   new_codes: Map<Code, Code>,
   rewritten: Int = 0,
   replaced: Map<Code, Int> = Map(),  // each replaced character's uses in the rewritten documents

@@ -70,6 +70,16 @@ for path in alias "$PWD/again/held/osaka" again/held/osaka/documents/..; do
   rm -r released
 done
 
+# Offices may share a merged name, but one folder isn't merged twice, by whatever path.
+cp -R again twin
+expect_exit 1 "$PROGRAM" merge again twin -o both
+ln -s twin twin-alias
+for path in twin-alias "$PWD/twin" twin/documents/..; do
+  expect_exit 2 "$PROGRAM" merge again twin "$path" -o refused
+  expect_text err 'its documents are also among those of twin'
+  test ! -e refused
+done
+
 # A link in held/ that can't be followed may stand for documents, so it isn't passed over.
 for target in nowhere ../../merged/held/osaka; do
   ln -s "$target" again/held/odd
