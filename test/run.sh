@@ -93,6 +93,20 @@ mv again/held/osaka moved
 ln -s ../../moved again/held/osaka
 expect_exit 0 "$PROGRAM" merge again again/held/osaka -o released
 
+# An office is swapped for a fresh copy in mid-merge. Decisions are read after the characters and
+# before the documents, so a pipe of them holds the merge at that point.
+cp -R osaka swapped
+cp -R osaka fresh
+printf 'characters osaka\nrange E000-E0FF\ncode E000\n#\n' > fresh.txt
+"$PROGRAM" build fresh.txt -o fresh/characters.gjc
+mkfifo pause
+timeout 60 sh -c 'exec > pause; mv swapped stale; mv fresh swapped' &
+expect_exit 2 "$PROGRAM" merge tokyo swapped -o refused --decisions pause
+wait
+expect_text err 'gaiji: swapped/characters.gjc: it changed during the merge'
+test ! -e refused
+test ! -e .partial-tree-of-refused
+
 # Losing the output doesn't pass for a merge that was refused.
 if [ -w /dev/full ]; then
   expect_exit 3 sh -c '"$PROGRAM" merge tokyo osaka -o unprinted > /dev/full'
