@@ -3,6 +3,7 @@ import server/scenarios {
   CommandResult, check_all_or_nothing, check_concurrent, main_host, read_file, read_file_bytes,
   remove_file, run_command, write_file,
 }
+import sim
 import ./characters { CharacterSet, Name }
 import ./decisions { Decision }
 import ./documents { Document }
@@ -550,6 +551,77 @@ test "offices that drew on copies of one merged file are merged, at once or each
     suffix = each("", "-alone")
     expect expect_merge(["first", "kobe{suffix}", "nara{suffix}"], "second")
       == ["second/held/osaka", "second/held/tokyo"]
+  })
+}
+
+// ## Offices that change during a merge
+
+fn contents_below(folder: Str) -> List<(Text, List<u8>)> {
+  files_below(folder).map(path => (path, bytes_at("{folder}/{path}")))
+}
+
+// The last folder is carried over. A fresh copy has another bitmap, or just another reading.
+test "whenever an office is replaced, the merge has all the old one or all the new, or is refused"
+    with scenarios {
+  set_time_limit(120s)
+  folders: List<Text> = ["tokyo", "osaka", "osaka/held/kobe"]
+  changed = folders[each(0..3)]
+  fresh = each(kichi, yoshi.replace("よし", "きち"))
+  with_tool(() => {
+    write_version(changed, fresh)
+    for folder in folders.filter(folder => folder != changed) { write_version(folder, yoshi) }
+    after = run_command("merge tokyo osaka -o after")
+    write_version(changed, yoshi)
+    before = run_command("merge tokyo osaka -o before")
+
+    var operation = 0, refusals = 0
+    loop {
+      operation += 1
+      out = "out-{operation}"
+      write_version(changed, yoshi)
+      (printed, replaced) = sim.pause_at_file_operation(
+        operation,
+        1m,
+        () => run_command("merge tokyo osaka -o {out}"),
+        _ => write_version(changed, fresh),
+      )
+
+      if printed.exit_code == 2 {
+        expect printed == refused("{changed}/characters.gjc: it changed during the merge")
+        expect files_below(out).is_empty() and files_below(".partial-tree-of-{out}").is_empty()
+        refusals += 1
+      } else if refusals == 0 {
+        expect printed == after and contents_below(out) == contents_below("after")
+      } else {
+        expect printed == before and contents_below(out) == contents_below("before")
+      }
+
+      if replaced is none { break }
+    }
+  })
+}
+
+fn write_version(folder: Str, character: Str) {
+  name = folder.cut_last('/').1 else folder
+  write_office(folder, name, [character], [("a", "\{100000}{character.cut('\n').0}")])
+}
+
+test "characters that are saved again with the same bytes don't refuse a merge" with scenarios {
+  with_offices(() => {
+    expected = run_command("merge tokyo osaka -o still")
+    var operation = 0
+    loop {
+      operation += 1
+      (printed, replaced) = sim.pause_at_file_operation(
+        operation,
+        1m,
+        () => run_command("merge tokyo osaka -o out-{operation}"),
+        _ => write_file("osaka/characters.gjc", file_from(osaka)),
+      )
+
+      expect printed == expected
+      if replaced is none { break }
+    }
   })
 }
 
