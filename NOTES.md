@@ -61,6 +61,8 @@
 - A carried folder's own held/ is carried too, after all the others.
 - A held folder with no documents folder at all refuses the merge, as an office would. So do damaged
   characters beside an empty documents folder.
+- A characters.gjc that's gone at the end of a merge refuses it, as one that has changed does. That
+  goes for a held folder with no documents left, too.
 - If renumbering makes a name too long for the disk, the merge is refused, and names the file.
 - The merged folder has to be new, and outside every office's. Only its owner can read it, since it
   has customers' names.

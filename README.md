@@ -74,6 +74,10 @@ A private code in the name of a file or a folder below documents/ counts as one 
 renumbered, or holds the document back. A held document keeps its old path, whose codes the summary
 writes like `{E000}`. A name that isn't valid UTF-8 has no codes, and stays as it is.
 
+Leave the offices alone during a merge. If the characters.gjc of one that's merged or carried over has
+changed by the time that all documents are read, the merge is refused, and names that file. Other
+changes, such as a document that's added, may go unnoticed.
+
 The new folder is an office too, so use it as the head of any later merge. To release held
 documents, draw the missing shapes in their characters.gjc (`show`, edit, `build`), and merge again:
 

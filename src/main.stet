@@ -160,7 +160,7 @@ fn run(command: Command) -> u8 {
       return merge(folders, paths_of(options.decisions), options.out.path(), options.within)
     }
     :review(file, options) => {
-      sets = [offices.read_characters(file.path())]
+      sets = [offices.read_characters(file.path()).1]
       decided = offices.read_decisions(paths_of(options.decisions), Subject { sets })
       io.with_stdout(add => review.print(sets[0], 0, options.within, decided, [], add))
     }

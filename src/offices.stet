@@ -20,7 +20,8 @@ const decisions_name = "decisions.txt"
 
 pub type Office {
   folder: Path,
-  label: Text,  // what it goes by in the new folder, since offices may share their set's name
+  label: Text,     // what it goes by in the new folder, since offices may share their set's name
+  file: List<u8>,  // its characters.gjc, as it was first read
   pub readonly set: CharacterSet,
   pub readonly redrawn: CharacterSet,  // as it's merged, with the shapes that decisions keep
 }
@@ -32,7 +33,13 @@ pub fn open_all(folders: [Path], decision_files: [Path]) -> (List<Office>, Decis
   claim if succeeds { follow_keeps(result.0, result.1) }
   claim if succeeds { result.0.all_distinct(office => office.label) }
 
-  sets = folders.map(folder => read_characters("{folder}/{characters_name}"))
+  var files = List<List<u8>>(), sets = List<CharacterSet>()
+  for folder in folders {
+    (file, set) = read_characters(characters_path(folder))
+    files.push(file)
+    sets.push(set)
+  }
+
   labels = labels_for(sets)
   earlier: Path = "{folders[0]}/{decisions_name}"
   paths = if io.exists(earlier) { [earlier] + decision_files } else { copy decision_files }
@@ -48,7 +55,7 @@ pub fn open_all(folders: [Path], decision_files: [Path]) -> (List<Office>, Decis
     }
 
     redrawn = if at == 0 { copy set } else { kept.redraw(set) }
-    offices.push(Office { folder: folders[at], label: labels[at], set, redrawn })
+    offices.push(Office { folder: folders[at], label: labels[at], file: files[at], set, redrawn })
   }
 
   proof keeps_are_followed(offices, decided, sets)
@@ -125,17 +132,23 @@ pub proof fn different_shapes_stay_apart(decided: Decisions, a: Office, b: Offic
 }
 
 fn open(folder: Path) -> Office {
-  set = read_characters("{folder}/{characters_name}")
-  Office { folder, label: set.name, set, redrawn: set }
+  (file, set) = read_characters(characters_path(folder))
+  Office { folder, label: set.name, file, set, redrawn: set }
 }
 
-pub fn read_characters(path: Path) -> CharacterSet {
+fn characters_path(folder: Path) -> Path { "{folder}/{characters_name}" }
+
+// Returns the file's bytes, and the characters in them.
+pub fn read_characters(path: Path) -> (List<u8>, CharacterSet) {
   claim if succeeds {
-    last io.read(path, _) returned file and identical(result, character_file.decode(file))
+    last io.read(path, _) returned file
+      and result.0 == file
+      and identical(result.1, character_file.decode(file))
   }
 
   file = io.read(path)
-  character_file.decode(file) catch e { fail refusal.about("{path}", "{e}") }
+  set = character_file.decode(file) catch e { fail refusal.about("{path}", "{e}") }
+  (file, set)
 }
 
 pub fn read_decisions(paths: [Path], subject: Subject) -> Decisions {
@@ -233,6 +246,9 @@ pub fn save_merged(
     if not decided.list.is_empty() {
       add(edit tree, decisions_name, decision_text.print(decided.list))
     }
+
+    check_unchanged(offices)
+    check_unchanged(held_offices)
   }) catch error.Error(e) {
     fail Refusal { message: e.operator_message() }
   }
@@ -280,6 +296,15 @@ fn check_destination(out: Path, offices: [Office]) {
     if io.is_within(out, office.folder) {
       fail refusal.about("{out}", "it's inside the folder of {office.label}")
     }
+  }
+}
+
+// If an office's characters have changed, the documents that were read may be meant for the new
+// ones.
+fn check_unchanged(offices: [Office]) {
+  for office in offices {
+    path = characters_path(office.folder)
+    if io.read(path) != office.file { fail refusal.about("{path}", "it changed during the merge") }
   }
 }
 
@@ -478,7 +503,7 @@ fn carry_over(edit tree: TreeWriter, office: Office, new_name: Str) -> Carried? 
           and saved == file
           and path == "held/{new_name}/documents/{name}"
       } else {
-        last io.read returned file and saved == file and path == "held/{new_name}/{characters_name}"
+        saved == office.file and path == "held/{new_name}/{characters_name}"
       }
   }
 
@@ -496,8 +521,7 @@ fn carry_over(edit tree: TreeWriter, office: Office, new_name: Str) -> Carried? 
     carried.held.push((name, renumbering.hold_for(name, file)))
   }
 
-  characters_file = io.read("{office.folder}/{characters_name}")
-  add(edit tree, "held/{new_name}/{characters_name}", characters_file)
+  add(edit tree, "held/{new_name}/{characters_name}", office.file)
   carried
 }
 
