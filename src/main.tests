@@ -1334,7 +1334,7 @@ test "a later merge goes by the saved decisions, even those that weren't used" w
   })
 }
 
-test "a merge reads the head office's decisions, and not a branch's" with scenarios {
+test "a merge reads every office's decisions, and then the command line's" with scenarios {
   with_reviewed_offices(() => {
     write_office("osaka", "osaka", [kichi, kou], [("order.gjd", "口座 1005\n\{100000}田 花子")])
     remove_file("osaka/documents/letter.gjd")
@@ -1356,40 +1356,31 @@ test "a merge reads the head office's decisions, and not a branch's" with scenar
 
         """,
     )
-    stdout = """
-      merged-6f2f38cadbe4: 4 characters
+    expect_summary("tokyo osaka kobe --decisions seen.txt", "merged", 0, """
+      merged-bf0da21c5445: 3 characters
       tokyo: 1 character, 0 renumbered; 1 document rewritten, 0 held back
       osaka: 2 characters, 2 renumbered; 1 document rewritten, 0 held back
         100001 replaced by 100000: 0 uses
       kobe: 3 characters, 2 renumbered; 1 document rewritten, 0 held back
         100001 replaced by 100001: 1 use
-
-      2 pairs of similar shapes to review
-      The third picture lays one over the other: + is ink in both, and L or R in just one.
-
-      2 dots differ
-        left:  100000 たか こう, tokyo's 100000, osaka's 100001
-        right: 100003 たか, kobe's 100002
-        undecided {taka_mark} {solid_mark}
-        .##.  .##.  .++.
-        ####  ####  ++++
-        .##.  .##.  .++.
-        #..#  ####  +RR+
-
-      4 dots differ
-        left:  100001 きち よし, osaka's 100000, kobe's 100001
-        right: 100003 たか, kobe's 100002
-        undecided {kichi_mark} {solid_mark}
-        .#..  .##.  .+R.
-        ##..  ####  ++RR
-        .#..  .##.  .+R.
-        ####  ####  ++++
-
-      """
-    expect run_command("merge tokyo osaka kobe -o merged --decisions seen.txt")
-      == CommandResult { stdout }
+        100002 replaced by 100000: 0 uses
+      """)
     expect bytes_at("merged/decisions.txt")
-      == bytes_at("tokyo/decisions.txt") + bytes_at("seen.txt")
+      == bytes_at("tokyo/decisions.txt") + bytes_at("kobe/decisions.txt") + bytes_at("seen.txt")
+  })
+}
+
+test "shapes that a branch decided different can't be joined" with scenarios {
+  with_tool(() => {
+    write_office("tokyo", "tokyo", [tsuchi], [("account.gjd", "口座 1010\n\{100000}井")])
+    paper = ("order.gjd", "口座 1003\n\{100000}田 \{100001}川")
+    write_office("west", "merged-6759e55a2a31", [yoshi, kichi], [paper])
+    write_file("west/decisions.txt", "different {yoshi_mark} {kichi_mark}\n")
+    write_file("seen.txt", "// second pass\nsame {kichi_mark} {yoshi_mark}\n")
+    expect_refusal(
+      "tokyo west -o all --decisions seen.txt",
+      "seen.txt: line 2: {yoshi_mark} and {kichi_mark} were decided different, but `same` decisions join them",
+    )
   })
 }
 
