@@ -5,6 +5,7 @@ import server/scenarios {
 }
 import sim
 import ./characters { CharacterSet, Name }
+import ./decision_text
 import ./decisions { Decision }
 import ./documents { Document }
 import ./marks
@@ -1650,27 +1651,27 @@ fn expect_replaced(out: Str, set: CharacterSet, redrawn: CharacterSet) -> Text {
 test "a merge by decisions comes out as if the branches had drawn the kept shapes" (
   drawn: [SampleOffice; 3],
   wishes: SampleDecisions,
-  at_head: u8,
+  cuts: [u8; 3],
 ) with scenarios {
-  expect_as_if_redrawn(drawn, wishes, at_head)
+  expect_as_if_redrawn(drawn, wishes, cuts)
 }
 
 // Random decisions seldom make a group in which a `keep` matters, so this starts with one.
 test "so does a merge that keeps any one of the branches' new shapes" (
   drawn: [SampleOffice; 3],
   wishes: SampleDecisions,
-  at_head: u8,
+  cuts: [u8; 3],
   choice: u8,
 ) with scenarios {
   own = samples.marks_in(samples.set_of("tokyo", drawn[0].drawings))
   new = SampleShape.all.filter(shape => not own.has(samples.mark(shape)))
   joining = new.map(shape => SampleDecision.same(shape, none))
   keep = SampleDecision.keep(new.get(choice % (new.size + 1)))
-  expect_as_if_redrawn(drawn, joining + [keep] + wishes, at_head)
+  expect_as_if_redrawn(drawn, joining + [keep] + wishes, cuts)
 }
 
 // The wishes that would refuse the merge are left out.
-fn expect_as_if_redrawn(drawn: [SampleOffice], wishes: [SampleDecision], at_head: u8) {
+fn expect_as_if_redrawn(drawn: [SampleOffice], wishes: [SampleDecision], cuts: [u8; 3]) {
   with_tool(() => {
     write_offices(drawn)
     sets = office_names.map(name => set_in(name))
@@ -1680,16 +1681,21 @@ fn expect_as_if_redrawn(drawn: [SampleOffice], wishes: [SampleDecision], at_head
       if not samples.refuses_merge(longer, sets) { list = longer }
     }
 
-    split = at_head % (list.size + 1)
-    write_file("tokyo/decisions.txt", decisions_text(list[..split]))
-    write_file("seen.txt", decisions_text(list[split..]))
+    var start = 0
+    for index, name in office_names {
+      end = start + cuts[index] % (list.size - start + 1)
+      write_file("{name}/decisions.txt", decisions_text(list[start..end]))
+      start = end
+    }
+
+    write_file("seen.txt", decisions_text(list[start..]))
     command = "merge {office_names.join(" ")} --within 100"
     decided = run_command("{command} -o decided --decisions seen.txt")
     expect (read_file("decided/decisions.txt") is none) == list.is_empty()
 
-    remove_file("tokyo/decisions.txt")
     var replaced_lines = Map<Text, Text>()
     for index, name in office_names {
+      remove_file("{name}/decisions.txt")
       redrawn = samples.set_of(name, redrawn_by_hand(drawn[index], drawn, list))
       replaced_lines[name] = expect_replaced("decided", set_in(name), redrawn)
       if held_in("decided").has("decided/held/{name}") {
@@ -1716,6 +1722,56 @@ fn expect_as_if_redrawn(drawn: [SampleOffice], wishes: [SampleDecision], at_head
     expect read_file("decided/report.txt") == summary and decided.stdout.starts_with(summary)
     expect undecided_in(decided.stdout) == undecided_in(by_hand.stdout)
       .filter(((left, right)) => not samples.is_settled(list, left, right))
+  })
+}
+
+type FewDecisions = List<SampleDecision> where it.size <= 3
+
+// The last office is a held folder that's released. Another is carried, and its file isn't read.
+test "no office's decision is dropped, and its different shapes never share a code" (
+  drawn: [Drawings; 3],
+  written: [FewDecisions; 4],
+) with scenarios {
+  with_tool(() => {
+    folders: List<Text> = ["tokyo", "osaka", "tokyo/held/札幌"]
+    for index, folder in folders {
+      write_sample(folder, office_names[index], SampleOffice { drawings: drawn[index], papers: [] })
+    }
+
+    write_office("osaka/held/kobe", "kobe", [], [letter])
+    write_file("osaka/held/kobe/decisions.txt", "malformed")
+    sets = folders.map(folder => set_in(folder))
+    var list = List<Decision>(), first_wrong: Text? = none
+    for index, path in folders.map(folder => "{folder}/decisions.txt") + ["seen.txt"] {
+      own = samples.decided(written[index])
+      if not own.is_empty() or path == "seen.txt" { write_file(path, decisions_text(own)) }
+      for at, decision in own {
+        list.push(decision)
+        if first_wrong is none and samples.refuses_merge(list, sets) {
+          first_wrong = "gaiji: {path}: line {at + 1}: "
+        }
+      }
+    }
+
+    printed = run_command("merge {folders.join(" ")} -o out --decisions seen.txt")
+    if first_wrong is some(place) {
+      expect printed.exit_code == 2 and printed.stderr.starts_with(place)
+      expect files_below("out").is_empty()
+      return
+    }
+
+    expect printed.exit_code == 1
+    expect (read_file("out/decisions.txt") else "") == decision_text.print(list)
+
+    // codes.tsv has a row for each of these, in order.
+    all_marks = sets.flat_map(set => samples.marks_in(set))
+    rows =
+      bytes_at("out/codes.tsv").utf8_lossy().lines().map(row => Text(row.split('\t').list()[2]))
+    for left, left_mark in all_marks {
+      for right, right_mark in all_marks {
+        if list.has(:different(left_mark, right_mark)) { expect rows[left + 1] != rows[right + 1] }
+      }
+    }
   })
 }
 
