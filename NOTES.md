@@ -1,16 +1,15 @@
 # Notes
 
 ## Open questions
-- **Should a `keep` be able to replace the head office's own drawing?** Here it can't, by rule 3, so
-  that merge is refused. That includes a saved `keep` whose shape first arrives in a later merge,
-  when the merged head already has another shape of its group.
+None.
 
 ## What must always hold
 1. Every name in a rewritten document, or in its path, looks just as it did in the office that
    wrote it, except where `same` decisions join its old shape to its new one. Each such replacement
    is reported, and its old bitmap is saved.
 2. Two characters share a code only if their bitmaps are identical, dot for dot, or `same` decisions
-   join them. Shapes that were decided `different` never share one.
+   join them. Shapes that were decided `different`, in any merged office's decisions.txt or by
+   `--decisions`, never share one.
 3. A code in the head office's file keeps its shape, and its records don't change, whatever is decided.
 4. A document that uses a code with no known shape is held back, and never given a substitute,
    whatever is decided.
@@ -68,8 +67,10 @@
   has customers' names.
 - A merge leaves pairs of the head office's own characters out of its review, and `review` prints
   them all. Pairs that differ in the fewest dots come first.
-- A refusal names the first line at which the decisions so far are wrong, in any of the ways. The head
-  office's decisions.txt counts as coming before the file on the command line.
+- A refusal names the first line at which the decisions so far are wrong, in any of the ways. The
+  files count in the order that they're read.
+- A `keep` never replaces the head office's drawing, whichever office it comes from, so that merge is
+  refused. That includes a saved `keep` whose shape first arrives in a later merge.
 - A decisions.txt that's a folder, or a link that leads nowhere or out of the office, can't be read.
 - A mark in capitals, or a comment after a decision, is refused. A skipped line needn't be UTF-8.
 - `same` with one mark twice is a decision that joins nothing. `different` with one mark twice is refused.

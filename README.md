@@ -145,11 +145,12 @@ To choose which branch's drawing a group keeps, add a line with that one mark, a
 A `keep` joins no marks, and settles no pair in a review. It has no effect on a merge in which no office
 has its shape, but is still saved in decisions.txt. It can't replace a shape of the head office's.
 
-A merge first reads any decisions.txt in the head office's folder, but never a branch's. So with
-`decided` as the head, later merges and releases go by the same decisions. They don't carry its
-replaced/ over, so keep that for the old bitmaps. If a saved `keep`'s shape first arrives when the merged
-head already has another of its group, that merge is refused. Then take the `keep` out of the head's
-decisions.txt, or merge again from all the offices' folders.
+A merge reads the decisions.txt of each office on its command line that has one, in that order, and
+then any `--decisions` files. A carried folder's isn't read. So later merges and releases that name
+`decided`, as the head or as a branch, go by the same decisions. They don't carry its replaced/ over,
+so keep that for the old bitmaps. If a saved `keep`'s shape first arrives when the merged head already
+has another of its group, that merge is refused. Then take the `keep` out of the decisions.txt that the
+refusal names, or merge again from all the offices' folders.
 
 A command is refused if its decisions can't be read. It's also refused, naming the first line by which
 they're wrong, if:
@@ -203,8 +204,7 @@ These are proved for every input on which the work finishes.
 
 **Decisions**
 
-These rules cover the decisions that a command has read. A merge doesn't read a branch's decisions.txt
-unless `--decisions` names it, so a `different` that's only there protects nothing.
+These rules cover the decisions that a command has read.
 
 - Well-formed decisions are accepted exactly when they have none of the five conflicts that
   "Reviewing and deciding" lists.

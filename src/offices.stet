@@ -27,7 +27,8 @@ pub type Office {
 }
   claim replacing.has_same_codes(@set, @redrawn)
 
-// The first folder is the head office's. Its own decisions come first, and it's never redrawn.
+// The first folder is the head office's, which is never redrawn. The offices' own decisions come
+// before those in `decision_files`.
 pub fn open_all(folders: [Path], decision_files: [Path]) -> (List<Office>, Decisions) {
   claim if succeeds { follow_decisions(result.0, result.1) }
   claim if succeeds { follow_keeps(result.0, result.1) }
@@ -41,8 +42,7 @@ pub fn open_all(folders: [Path], decision_files: [Path]) -> (List<Office>, Decis
   }
 
   labels = labels_for(sets)
-  earlier: Path = "{folders[0]}/{decisions_name}"
-  paths = if io.exists(earlier) { [earlier] + decision_files } else { copy decision_files }
+  paths = own_decision_files(folders) + decision_files
   decided = read_decisions(paths, Subject { sets, labels, head: sets[0] })
   kept = KeptShapes.new(decided, sets)
   var offices = List<Office>()
@@ -60,6 +60,16 @@ pub fn open_all(folders: [Path], decision_files: [Path]) -> (List<Office>, Decis
 
   proof keeps_are_followed(offices, decided, sets)
   (offices, decided)
+}
+
+fn own_decision_files(folders: [Path]) -> List<Path> {
+  var paths = List<Path>()
+  for folder in folders {
+    path: Path = "{folder}/{decisions_name}"
+    if io.exists(path) { paths.push(path) }
+  }
+
+  paths
 }
 
 // The first office with a name goes by it. The others get numbers, and never another office's name.

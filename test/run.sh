@@ -47,13 +47,15 @@ expect_text out '0 pairs of similar shapes'
 expect_exit 0 "$PROGRAM" show decided/replaced/osaka.gjc
 expect_text out 'code E002 つち ど'
 
-# A head office's decisions.txt that can't be read isn't taken for a missing one.
+# An office's decisions.txt that can't be read isn't taken for a missing one.
 for make in 'ln -s nowhere' 'ln -s ../seen.txt' mkdir; do
-  $make tokyo/decisions.txt
-  expect_exit 2 "$PROGRAM" merge tokyo osaka -o refused
-  expect_text err 'gaiji: tokyo/decisions.txt: '
-  test ! -e refused
-  rm -r tokyo/decisions.txt
+  for office in tokyo osaka; do
+    $make $office/decisions.txt
+    expect_exit 2 "$PROGRAM" merge tokyo osaka -o refused
+    expect_text err "gaiji: $office/decisions.txt: "
+    test ! -e refused
+    rm -r $office/decisions.txt
+  done
 done
 
 # A later merge carries the held folder over, unless it's named, by whatever path.
