@@ -4,28 +4,40 @@ import ./decisions { Conflict, Decision, Decisions, Subject }
 import ./marks { Mark }
 import ./words
 
-// Adds a text's decisions to earlier ones that suit the same subject. A mistake names the first
-// line by which they're wrong in any way, so a conflict above a malformed line comes before it.
-pub fn parse(text: Str, earlier: Decisions, subject: Subject) -> Decisions {
+// `source` is the position of the text that has the mistake.
+pub data WrongLine { source: Size, mistake: Mistake }
+
+type Place { source: Size, line_number: Int }
+
+fn Place.wrong(self, message: Str) -> WrongLine {
+  WrongLine { source: @source, mistake: Mistake { line_number: @line_number, message } }
+}
+
+// Reads the texts as one list, since checking it takes a look at every shape. A failure names the
+// first line by which they're wrong in any way, so a conflict above a malformed line comes before
+// it.
+pub fn parse(texts: [Text], subject: Subject) -> Decisions {
   claim if succeeds { subject.allows(result.list) }
 
-  var list = copy earlier.list, line_numbers = List<Int>()
-  var malformed: Mistake? = none
-  for index, line in text.lines() {
-    if is_skipped(line) { continue }
+  (list, places, malformed) = read_until_malformed(texts)
+  all = subject.accept(list) catch _ { fail first_conflict(list, places, subject) }
+  if malformed is some(wrong) { fail wrong }
+  all
+}
 
-    decision = parse_line(line) else {
-      malformed = Mistake { line_number: index + 1, message: expected_form(line) }
-      break
+fn read_until_malformed(texts: [Text]) -> (List<Decision>, List<Place>, WrongLine?) {
+  var list = List<Decision>(), places = List<Place>()
+  for source, text in texts {
+    for index, line in text.lines() {
+      if is_skipped(line) { continue }
+
+      place = Place { source, line_number: index + 1 }
+      list.push(parse_line(line) else return (list, places, place.wrong(expected_form(line))))
+      places.push(place)
     }
-
-    list.push(decision)
-    line_numbers.push(index + 1)
   }
 
-  all = subject.accept(list) catch _ { fail first_conflict(list, line_numbers, subject) }
-  if malformed is some(mistake) { fail mistake }
-  all
+  (list, places, none)
 }
 
 fn is_skipped(whole_line: Str) -> Bool {
@@ -49,13 +61,11 @@ fn expected_form(line: Str) -> Text {
   }
 }
 
-// `line_numbers` are those of the list's last decisions, and the ones before those have no
-// conflict. No decision can mend an earlier conflict, so a binary search finds the first.
-fn first_conflict(list: [Decision], line_numbers: [Int], subject: Subject) -> Mistake {
-  start = list.size - line_numbers.size
-  first = line_numbers.size.partition_point(at => conflict_in(list[..=start + at], subject) is none)
-  conflict = conflict_in(list[..=start + first], subject) else panic("the list has a conflict")
-  Mistake { line_number: line_numbers[first], message: "{conflict}" }
+// No decision can mend an earlier conflict, so a binary search finds the first.
+fn first_conflict(list: [Decision], places: [Place], subject: Subject) -> WrongLine {
+  first = list.size.partition_point(at => conflict_in(list[..=at], subject) is none)
+  conflict = conflict_in(list[..=first], subject) else panic("the list has a conflict")
+  places[first].wrong("{conflict}")
 }
 
 fn conflict_in(list: [Decision], subject: Subject) -> Conflict? {

@@ -2,7 +2,10 @@ import ./samples { Drawing, SampleDecision }
 
 const pair = "0123456789ab ba9876543210"
 
-fn parsed(text: Str) -> List<Decision> { parse(text, Decisions.new(), Subject { sets: [] }).list }
+fn parsed(text: Str, subject: Subject = Subject { sets: [] }) -> List<Decision> {
+  decided = parse([text], subject) catch wrong { fail wrong.mistake }
+  decided.list
+}
 
 test "white space, blank lines, comments and undecided pairs are skipped" {
   text = "\u{FEFF}// a\r\n \r\n\u{3000}same \t{pair} \r\n  undecided {pair}\nundecided?\n\t//same"
@@ -50,7 +53,7 @@ test "a mistake names the first line by which the decisions are wrong" (
   for index, line in lines {
     if line is :decision(one) { list.append(samples.decided([one])) }
     if line is :malformed or samples.refuses_merge(list, sets) {
-      _ = parse(text, Decisions.new(), subject) catch mistake {
+      _ = parsed(text, subject) catch mistake {
         expect mistake.line_number == index + 1
         return
       }
@@ -59,7 +62,7 @@ test "a mistake names the first line by which the decisions are wrong" (
     }
   }
 
-  expect parse(text, Decisions.new(), subject).list == list
+  expect parsed(text, subject) == list
 }
 
 fn words_of(decision: Decision) -> Set<Text> {

@@ -53,8 +53,6 @@ pub Conflict is Shown {
   }
 }
 
-pub fn Decisions.new() -> Decisions { Decisions {} }
-
 fn Decisions.of(list: [Decision]) -> Decisions {
   claim fails == (is_contradictory(list) or not has_one_keep_per_group(list))
   claim if succeeds { result.list == list }

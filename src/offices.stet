@@ -164,15 +164,24 @@ pub fn read_characters(path: Path) -> (List<u8>, CharacterSet) {
 pub fn read_decisions(paths: [Path], subject: Subject) -> Decisions {
   claim if succeeds { subject.allows(result.list) }
 
-  var decided = Decisions.new()
+  var texts = List<Text>()
+  var unreadable: io.Error? = none
   for path in paths {
-    // A comment may be in any encoding. Stray bytes in a decision make its line malformed.
-    text = io.read(path).utf8_lossy()
-    decided = decision_text.parse(text, decided, subject) catch mistake {
-      fail refusal.about("{path}", "{mistake}")
+    file = io.read(path) catch e {
+      unreadable = e
+      break
     }
+
+    // A comment may be in any encoding. Stray bytes in a decision make its line malformed.
+    texts.push(file.utf8_lossy())
   }
 
+  // A wrong line is reported before a later file that can't be read.
+  decided = decision_text.parse(texts, subject) catch wrong {
+    fail refusal.about("{paths[wrong.source]}", "{wrong.mistake}")
+  }
+
+  if unreadable is some(failure) { fail failure }
   decided
 }
 

@@ -82,7 +82,20 @@ assert Path("kept/decisions.txt").read_text() == text + keeps
 assert os.listdir("kept/replaced") == ["tokyo.gjc"]
 assert Path("kept/replaced/tokyo.gjc").read_bytes() == Path("tokyo/characters.gjc").read_bytes()
 
+# Many offices that each have a decisions.txt don't have all their shapes checked once for each file.
+branches = [f"branch{number}" for number in range(150)]
+for name in branches:
+    write_office(name, kept[:1000])
+command = f"merge {' '.join(branches)} --within 0 -o"
+_, undecided_time = gaiji(f"{command} undecided")
+for name, line in zip(branches, lines):
+    Path(name, "decisions.txt").write_text(line)
+_, spread_time = gaiji(f"{command} spread")
+assert Path("spread/decisions.txt").read_text().splitlines() == lines[: len(branches)]
+
 print(f"{plain_time:.2f} s with no decisions, {decided_time:.2f} s with {len(lines)}, {refused_time:.2f} s to refuse")
 print(f"{alone_time:.2f} s with just the kept shapes, {kept_time:.2f} s to keep them, {unkept_time:.2f} s to refuse")
+print(f"{undecided_time:.2f} s for {len(branches)} offices, {spread_time:.2f} s with a decisions.txt in each")
+assert spread_time < 2 * undecided_time + 1
 assert max(decided_time, refused_time, unkept_time) < 2 * plain_time + 1
 assert kept_time < 2 * alone_time + 1
