@@ -1401,6 +1401,31 @@ test "a refusal names whichever file of decisions goes wrong first" with scenari
   })
 }
 
+test "a lone CR ends a line, and a decision that's joined to an undecided pair is refused"
+    with scenarios {
+  with_tool(() => {
+    write_office("tokyo", "tokyo", [tsuchi], [("account.gjd", "口座 1010\n\{100000}井")])
+    write_office("osaka", "osaka", [yoshi], [("order.gjd", "口座 1022\n\{100000}田")])
+    write_office("kobe", "kobe", [kichi], [("letter.gjd", "口座 1003\n\{100000}川")])
+    same = "same {yoshi_mark} {kichi_mark}"
+    (undecided, keep) = ("  undecided {taka_mark} {kou_mark}", "keep {kichi_mark}")
+    write_file("seen.txt", "// first pass\r{same}\r{undecided}\r{keep}\r")
+    expect_summary("tokyo osaka kobe --decisions seen.txt", "merged", 0, """
+      merged-081ac7deaaeb: 2 characters
+      tokyo: 1 character, 0 renumbered; 1 document rewritten, 0 held back
+      osaka: 1 character, 1 renumbered; 1 document rewritten, 0 held back
+        100000 replaced by 100001: 1 use
+      kobe: 1 character, 1 renumbered; 1 document rewritten, 0 held back
+      """)
+
+    write_file("joined.txt", "// first pass\r\n\r{same}\n{undecided}{keep}\n")
+    expect_refusal(
+      "tokyo osaka kobe -o other --decisions joined.txt",
+      "joined.txt: line 4: expected `undecided`, and then two marks of 12 lowercase hex digits",
+    )
+  })
+}
+
 test "a second --decisions doesn't drop the first" with scenarios {
   with_reviewed_offices(() => {
     write_file("first.txt", "different {taka_mark} {kou_mark}")
