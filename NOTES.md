@@ -72,7 +72,8 @@ None.
 - A `keep` never replaces the head office's drawing, whichever office it comes from, so that merge is
   refused. That includes a saved `keep` whose shape first arrives in a later merge.
 - A decisions.txt that's a folder, or a link that leads nowhere or out of the office, can't be read.
-- A mark in capitals, or a comment after a decision, is refused. A skipped line needn't be UTF-8.
+- A mark in capitals, or a comment after a decision or an undecided pair, is refused. A comment's own
+  line needn't be UTF-8.
 - `same` with one mark twice is a decision that joins nothing. `different` with one mark twice is refused.
 - Two bitmaps that have one mark stay apart, and are reviewed as a pair, while no decision names it.
 - If `--decisions` is given more than once, all of those files are read, in order.

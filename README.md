@@ -118,7 +118,8 @@ the SHA-256 of a shape's width, height and dots, as a character file stores them
        grep '^  undecided' review.txt > seen.txt
 
 2. Look at each pair in review.txt, and change its `undecided` in seen.txt to `same` or `different`.
-   Extra white space, blank lines, and lines that start with `//` or `undecided` are skipped.
+   Extra white space, blank lines, lines that start with `//`, and lines that have just `undecided` and
+   two marks are skipped. A line ends with LF, CRLF or a lone CR.
 
        same 34e0a5131bbe 705e5eb8db4c
 

@@ -28,7 +28,7 @@ pub fn parse(texts: [Text], subject: Subject) -> Decisions {
 fn read_until_malformed(texts: [Text]) -> (List<Decision>, List<Place>, WrongLine?) {
   var list = List<Decision>(), places = List<Place>()
   for source, text in texts {
-    for index, line in text.lines() {
+    for index, line in text.replace("\r\n", "\n").replace("\r", "\n").lines() {
       if is_skipped(line) { continue }
 
       place = Place { source, line_number: index + 1 }
@@ -42,7 +42,12 @@ fn read_until_malformed(texts: [Text]) -> (List<Decision>, List<Place>, WrongLin
 
 fn is_skipped(whole_line: Str) -> Bool {
   line = words.skip_spaces(whole_line)
-  line.is_empty() or line.starts_with("//") or line.starts_with("undecided")
+  line.is_empty() or line.starts_with("//") or is_undecided_pair(line)
+}
+
+fn is_undecided_pair(line: Str) -> Bool {
+  ["undecided", left, right] = words.split(line) else return false
+  Mark.of(left) is not none and Mark.of(right) is not none
 }
 
 fn parse_line(line: Str) -> Decision? {
@@ -57,6 +62,7 @@ fn parse_line(line: Str) -> Decision? {
 fn expected_form(line: Str) -> Text {
   match words.split(line) {
     ["keep", ..] => "expected `keep`, and then one mark of 12 lowercase hex digits"
+    ["undecided", ..] => "expected `undecided`, and then two marks of 12 lowercase hex digits"
     else => "expected `same` or `different`, and then two marks of 12 lowercase hex digits"
   }
 }

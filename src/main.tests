@@ -1193,6 +1193,9 @@ test "two bitmaps with one mark are reviewed, and a decision on that mark is ref
     write_file("seen.txt", "same {taka_mark} {kou_mark}")
     expect run_command(command).stdout.contains("\n  undecided {mark} {mark}\n")
 
+    write_file("seen.txt", "  undecided {mark} {mark}\n")
+    expect run_command(command).stdout.contains("\n  undecided {mark} {mark}\n")
+
     write_file("seen.txt", "same {taka_mark} {kou_mark}\nsame {mark} {mark}")
     expect run_command(command) == refused(
       "seen.txt: line 2: {mark} fits two different bitmaps, tokyo's 100000 and tokyo's 100001"
