@@ -38,6 +38,28 @@ test "build saves nothing from a source with a mistake" with scenarios {
   })
 }
 
+test "build refuses a comment on a `code` line" with scenarios {
+  with_tool(() => {
+    top = "characters osaka\nrange E000-E0FF\n\n// for 高橋様\n"
+    write_file("osaka.txt", "{top}code E000 たか // 高橋様 check\n.##.\n####\n.##.\n#..#\n")
+    expect run_command("build osaka.txt -o osaka.gjc")
+      == refused("osaka.txt: line 5: a `code` line can't have `//`: a comment needs its own line")
+    expect read_file_bytes("osaka.gjc") is none
+  })
+}
+
+test "a file that has a comment among its readings is still shown and merged" with scenarios {
+  with_offices(() => {
+    var set = set_in("osaka")
+    set.add_readings('\u{E000}', ["//", "高橋様", "a//b"])
+    write_file("osaka/characters.gjc", character_file.encode(set))
+    expect shown("osaka/characters.gjc").contains("\ncode E000 よし // 高橋様 a//b\n")
+
+    _ = expect_merge(["tokyo", "osaka"], "out")
+    expect shown("out/characters.gjc").contains("\ncode E001 よし // 高橋様 a//b\n")
+  })
+}
+
 test "build doesn't replace its source" with scenarios {
   with_tool(() => {
     write_file("in.txt", characters_source)
