@@ -51,6 +51,25 @@ test "a name or a reading that looks like another part of the text reads back" {
   expect_to_read_back(Name(word), '\u{E000}', Character { shape: samples.shape("#."), readings })
 }
 
+test "no comment gets into a set, at the end of whichever line it's written" (
+  drawings: List<samples.Drawing>,
+  choice: Size,
+) {
+  set = samples.set_of("大阪", drawings)
+  var lines = print(set).lines().map(line => Text(line))
+  at = choice % lines.size
+  lines[at].add(each("//", " // 高橋様 check", "//高橋様", "\u{3000}//高橋様"))
+  built = parse(lines.join("\n")) catch mistake {
+    if lines[at].starts_with("code ") {
+      expect mistake.line_number == at + 1 and mistake.message.ends_with("needs its own line")
+    }
+
+    return
+  }
+
+  expect built == set
+}
+
 test "rows that have lost their `code` line don't join the bitmap above" {
   gap = each("", " \u{3000}", "// code E001 よし", "  // code E001")
   expect mistake_in("{top}code E000 たか\n#.\n.#\n{gap}\n##\n##\n")
