@@ -168,7 +168,9 @@ they're wrong, if:
 Codes are Unicode's private ones: E000-F8FF, F0000-FFFFD and 100000-10FFFD. A character file's text
 has its name, the ranges that the office may use, and then each code with any readings and its
 bitmap, of up to 255 by 255 dots. Blank lines, and lines that start with `//`, are skipped, but can't
-come between a bitmap's rows.
+come between a bitmap's rows. A comment needs its own line, so a `code` line with `//` anywhere in it is
+refused. A file that already has `//` in a reading is still shown and merged, but take that out of
+`show`'s text before you build it.
 
     characters osaka
     range E000-E0FF

@@ -144,6 +144,11 @@ fn Entry.range(self) -> Range {
 }
 
 fn Entry.code(self) -> Code {
+  // The comment would become readings, which a merge spreads to every office.
+  if @words.any(word => word.contains("//")) {
+    fail @mistake("a `code` line can't have `//`: a comment needs its own line")
+  }
+
   [_, digits, ..] = @words else fail @mistake("expected `code CODE READING...`")
   codes.code_from_hex(digits) else fail @mistake("expected a private code, such as E000")
 }

@@ -47,7 +47,7 @@ test "the smallest and largest bitmaps read back, at the first and last codes" {
 
 test "a name or a reading that looks like another part of the text reads back" {
   word = each("code", "range", "document", "characters", "#", "#.", "E001", "𠮷")
-  readings = [Reading(word), Reading("//"), Reading("."), Reading(word)]
+  readings = [Reading(word), Reading("/"), Reading("."), Reading(word)]
   expect_to_read_back(Name(word), '\u{E000}', Character { shape: samples.shape("#."), readings })
 }
 
