@@ -221,7 +221,8 @@ These rules cover the decisions that a command has read.
 
 Only tested:
 
-- that the right files are read, and each line is taken for the decision that it states
+- that every office's decisions.txt and each `--decisions` file is read, that each line is taken for the
+  decision that it states, and that none is skipped wrongly
 - working out marks, and the line that a refusal names
 - that a group's shapes do get one code, and which shape it keeps when no `keep` applies
 - the `replaced by` lines and their counts, saving decisions.txt, and which pairs a review leaves out
@@ -252,18 +253,23 @@ of readings, the counts in a refusal, and making the merged name.
 - The same goes for each name in a rewritten one's path. One that isn't UTF-8 keeps its bytes.
 - Each held folder that's found for carrying over has each of its listed documents saved once, with
   the same bytes and the same path below documents/.
+- No two offices on the command line go by one name in the new folder.
+- A merge succeeds only if, after its last document was read, each merged or carried office's
+  characters.gjc was read again, and had the bytes that the merge had kept of it.
 - A merge exits with 0 only if it saved no file under held/.
 
 The proof starts at the bytes that were read, and stops at the path and the bytes that are handed
 over to be written. Only tested:
 
 - that every office on the command line is merged, with its own characters and all of its files
+- which name each office goes by, and refusing other shared names, or a folder that's given twice
+- that the bytes kept of a characters.gjc are those that its shapes were read from
 - finding the held folders, giving each its own name, and saving the right characters beside their documents
 - when saving is refused, and writing the files
 - that a merged folder is whole or missing after a kill, a power cut, a failing disk or two merges at once
 
 The tests also take random offices through chains of merges, in which missing shapes are drawn and held
-documents are released.
+documents are released, and replace an office at each of a merge's file operations.
 
 **Files and their text**
 
@@ -274,10 +280,11 @@ documents are released.
   line and rows alone. Any line right below those rows has to be empty, or an unindented comment,
   `code` line or `range` line.
 
-Only tested: that such a text does build, keeps its name, ranges and readings, and gains no other
-codes; that rows with no `code` line are refused; a document's text; reading, printing and saving in
-`show` and `build`; and other kinds of damage, such as a file that's cut short. The layouts above are
-only tested too, by separate Python scripts, for a large merge and for bitmaps of every width and height.
+Only tested: that such a text does build if no reading has `//`, keeps its name, ranges and readings,
+and gains no other codes; that rows with no `code` line, and comments on one, are refused; a document's
+text; reading, printing and saving in `show` and `build`; and other kinds of damage, such as a file
+that's cut short. The layouts above are only tested too, by separate Python scripts, for a large merge
+and for bitmaps of every width and height.
 
 **The rest** is only tested: which codes count as private, the reports, codes.tsv, the other exit
 codes, that a merge which holds nothing back does exit with 0, and finding and printing similar shapes.

@@ -142,6 +142,8 @@ pub proof fn different_shapes_stay_apart(decided: Decisions, a: Office, b: Offic
 }
 
 fn open(folder: Path) -> Office {
+  claim if succeeds { last io.read returned file and result.file == file }
+
   (file, set) = read_characters(characters_path(folder))
   Office { folder, label: set.name, file, set, redrawn: set }
 }
@@ -239,6 +241,12 @@ pub fn save_merged(
       and identical(office, next)
   }
 
+  // After the last document is read, every office's characters are found to be as they first were.
+  claim before io.Folder.read(_, _) { check_unchanged never called }
+  claim if succeeds {
+    last open_held returned found and were_unchanged(offices) and were_unchanged(found)
+  }
+
   claim if succeeds and report.holds_nothing(result.0, result.1) { saved_nothing_held() }
 
   check_names(offices)
@@ -277,6 +285,10 @@ pub fn save_merged(
 
 pub spec fn saved_nothing_held() -> Bool {
   every add(_, path, _) returned _ { not path.starts_with("held/") }
+}
+
+spec fn were_unchanged(offices: [Office]) -> Bool {
+  any check_unchanged(checked) returned _ { identical(checked, offices) }
 }
 
 // A document's only tie to its office's characters is their name. A merged name may be shared,
@@ -321,6 +333,14 @@ fn check_destination(out: Path, offices: [Office]) {
 // If an office's characters have changed, the documents that were read may be meant for the new
 // ones.
 fn check_unchanged(offices: [Office]) {
+  claim if succeeds {
+    every office in offices {
+      any io.read(path, _) returned file {
+        path == characters_path(office.folder) and file == office.file
+      }
+    }
+  }
+
   for office in offices {
     path = characters_path(office.folder)
     if io.read(path) != office.file { fail refusal.about("{path}", "it changed during the merge") }
