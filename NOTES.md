@@ -2,9 +2,9 @@
 
 ## Open questions
 - **Should an office's number also skip the folders that the head's documents/ already has?** Here it
-  skips only the other offices' names. So if a merge keeps its name, the next one's NAME-2 shares
-  documents/NAME-2 with the last one's, though it may be another branch. Two documents at one path
-  refuse that merge, and no shape changes.
+  skips only the other offices' names. So a later merge's NAME-2 shares documents/NAME-2 with an
+  earlier one's, though it may be another branch. No shape changes, but two documents at one path
+  refuse that merge.
 
 ## What must always hold
 1. Every name in a rewritten document, or in its path, looks just as it did in the office that

@@ -150,8 +150,8 @@ A merge reads the decisions.txt of each office on its command line that has one,
 then any `--decisions` files. A carried folder's isn't read. So later merges and releases that name
 `decided`, as the head or as a branch, go by the same decisions. They don't carry its replaced/ over,
 so keep that for the old bitmaps. If a saved `keep`'s shape first arrives when the merged head already
-has another of its group, that merge is refused. Then take the `keep` out of the decisions.txt that the
-refusal names, or merge again from all the offices' folders.
+has another of its group, that merge is refused. Then take the `keep` out of each decisions.txt that has
+it, or merge again from all the offices' folders.
 
 A command is refused if its decisions can't be read. It's also refused, naming the first line by which
 they're wrong, if:
