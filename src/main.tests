@@ -3,22 +3,24 @@ import server/scenarios {
   CommandResult, check_all_or_nothing, check_concurrent, main_host, read_file, read_file_bytes,
   remove_file, run_command, write_file,
 }
-import sim
 import ./characters { CharacterSet, Name }
 import ./decision_text
 import ./decisions { Decision }
 import ./documents { Document }
 import ./marks
 import ./samples { Drawing, SampleCode, SampleDecision, SampleShape }
+import ./testing/machine {
+  all_files, bytes_at, contents_below, edit_characters, entry_text, expect_refusal, expect_summary,
+  files_below, held_in, interfere_at_each_file_operation, nothing_to_review, refused, set_in, shown,
+}
 
 const characters_source = "characters osaka\nrange E000-E0FF\n\ncode E000 たか\n#.\n.#\n"
 const document_source = "document osaka\n\{E000}橋 太郎\n\n口座 1234\n"
 
-fn with_tool(scene: fn()) { scenarios.run(main, autostart: false, scene: scene) }
+pub fn with_tool(scene: fn()) { scenarios.run(main, autostart: false, scene: scene) }
 
-fn refused(message: Str) -> CommandResult {
-  CommandResult { exit_code: 2, stderr: "gaiji: {message}\n" }
-}
+// Returns the file that `build` makes of this text.
+pub fn built(source: Str) -> List<u8> { file_from(source) }
 
 test "show prints what build was given" with scenarios {
   source = each(characters_source, document_source)
@@ -79,7 +81,7 @@ test "whatever fails, build leaves the old file or the new one" with scenarios {
 test "show says why it can't read a file" with scenarios {
   with_tool(() => {
     write_file("text", characters_source)
-    write_file("short", file_from(document_source)[..20])
+    write_file("short", built(document_source)[..20])
     expect run_command("show missing") == refused("missing: no such file or folder")
     expect run_command("show text") == refused("text: it's neither a character file nor a document")
     expect run_command("show short") == refused("short: it's damaged: its checksum is wrong")
@@ -90,27 +92,18 @@ test "show says why it can't read a file" with scenarios {
 
 const tokyo = "characters tokyo\nrange E000-E003\ncode E000 たか\n##\n##"
 const osaka = "characters osaka\nrange E000-E0FF\ncode E000 よし\n#.\n..\ncode E001 こう\n##\n##"
-const nothing_to_review = "\n0 pairs of similar shapes to review\n"
 
 // Each office has one document that can be rewritten, and one that uses a code with no shape.
 fn with_offices(scene: fn()) {
   with_tool(() => {
-    write_file("tokyo/characters.gjc", file_from(tokyo))
-    write_file("tokyo/documents/a", file_from("document tokyo\n\{E000}橋"))
-    write_file("tokyo/documents/b", file_from("document tokyo\n\{E001}藤"))
-    write_file("osaka/characters.gjc", file_from(osaka))
-    write_file("osaka/documents/2026/a", file_from("document osaka\n\{E000}田\n\{E001}橋"))
-    write_file("osaka/documents/b", file_from("document osaka\n\{E000}田\n\{E002}辺"))
+    write_file("tokyo/characters.gjc", built(tokyo))
+    write_file("tokyo/documents/a", built("document tokyo\n\{E000}橋"))
+    write_file("tokyo/documents/b", built("document tokyo\n\{E001}藤"))
+    write_file("osaka/characters.gjc", built(osaka))
+    write_file("osaka/documents/2026/a", built("document osaka\n\{E000}田\n\{E001}橋"))
+    write_file("osaka/documents/b", built("document osaka\n\{E000}田\n\{E002}辺"))
     scene()
   })
-}
-
-// Returns what `show` prints below its heading.
-fn shown(path: Str) -> Text { run_command("show {path}").stdout.cut('\n').1 else "nothing" }
-
-fn files_below(folder: Str) -> List<Text> {
-  paths = main_host().edit_disk(disk => disk.files.keys())
-  paths.filter_map(path => Text(try path.strip_prefix("{folder}/"))).sorted()
 }
 
 test "a merge rewrites what it can, and holds back the rest unchanged" with scenarios {
@@ -138,14 +131,14 @@ test "a merge rewrites what it can, and holds back the rest unchanged" with scen
     expect shown("out/documents/a") == "\{E000}橋\n"
     expect shown("out/documents/osaka/2026/a") == "\{E001}田\n\{E000}橋\n"
     expect read_file_bytes("out/held/osaka/documents/b") == read_file_bytes("osaka/documents/b")
-    expect read_file_bytes("out/held/osaka/characters.gjc") == file_from(osaka)
+    expect read_file_bytes("out/held/osaka/characters.gjc") == built(osaka)
   })
 }
 
 test "a held document is merged later, once its shape is drawn" with scenarios {
   with_offices(() => {
     _ = run_command("merge tokyo osaka -o first")
-    write_file("first/held/osaka/characters.gjc", file_from(osaka + "\ncode E002\n.#\n.."))
+    write_file("first/held/osaka/characters.gjc", built(osaka + "\ncode E002\n.#\n.."))
     expect run_command("merge first first/held/osaka -o second").exit_code == 1
     expect files_below("second/held") == ["tokyo/characters.gjc", "tokyo/documents/b"]
     expect shown("second/documents/osaka/2026/a") == "\{E001}田\n\{E000}橋\n"
@@ -156,7 +149,7 @@ test "a held document is merged later, once its shape is drawn" with scenarios {
 test "the head office's unknown code never takes the shape that a merge gave it" with scenarios {
   with_offices(() => {
     _ = run_command("merge tokyo osaka -o first")
-    write_file("first/documents/b", file_from("document tokyo\n\{E001}藤"))
+    write_file("first/documents/b", built("document tokyo\n\{E001}藤"))
     expect run_command("merge first -o second").stdout.ends_with(
       """
         1 held back
@@ -175,7 +168,7 @@ test "the head office's unknown code never takes the shape that a merge gave it"
 
 test "a file that's damaged, or isn't a document, is held back" with scenarios {
   with_offices(() => {
-    write_file("osaka/documents/b", file_from("document osaka\n\{E000}田")[..15])
+    write_file("osaka/documents/b", built("document osaka\n\{E000}田")[..15])
     write_file("osaka/documents/c\n", "")
     expect run_command("merge tokyo osaka -o out").stdout.ends_with(
       """
@@ -205,16 +198,9 @@ test "the report tells apart held files whose names are in Shift JIS" with scena
 test "a document is merged however deep it lies" with scenarios {
   path = each("d/".repeat(130), "{"顧客".repeat(40)}/".repeat(18)) + "a"
   with_offices(() => {
-    write_file("osaka/documents/{path}", file_from("document osaka\n\{E000}田"))
+    write_file("osaka/documents/{path}", built("document osaka\n\{E000}田"))
     _ = expect_merge(["tokyo", "osaka"], "out")
   })
-}
-
-// Expects a merge to be refused, and to leave every file as it was.
-fn expect_refusal(arguments: Str, message: Str) {
-  before = main_host().edit_disk(disk => copy disk.files)
-  expect run_command("merge {arguments}") == refused(message)
-  expect main_host().edit_disk(disk => copy disk.files) == before
 }
 
 test "a merge that's refused changes nothing" with scenarios {
@@ -226,23 +212,23 @@ test "a merge that's refused changes nothing" with scenarios {
     write_file("used/file", "")
     expect_refusal("tokyo osaka -o used", "used: it already exists")
 
-    write_file("kobe/characters.gjc", file_from("characters kobe"))
+    write_file("kobe/characters.gjc", built("characters kobe"))
     expect_refusal("tokyo kobe -o out", "kobe/documents: no such file or folder")
     expect_refusal(
       "kobe osaka -o out",
       "the branches have 2 new shapes, but the head office's ranges have 0 free codes",
     )
 
-    write_file("tokyo/documents/osaka/2026/a", file_from("document tokyo"))
+    write_file("tokyo/documents/osaka/2026/a", built("document tokyo"))
     expect_refusal("tokyo osaka -o out", "two documents would be saved as documents/osaka/2026/a")
 
-    write_file("tokyo/documents/.partial-tree-of-x", file_from("document tokyo"))
+    write_file("tokyo/documents/.partial-tree-of-x", built("document tokyo"))
     expect_refusal(
       "tokyo -o out",
       "documents/.partial-tree-of-x: the path or the operation is invalid",
     )
 
-    write_file("osaka/characters.gjc", file_from(osaka)[..30])
+    write_file("osaka/characters.gjc", built(osaka)[..30])
     expect_refusal(
       "tokyo osaka -o out",
       "osaka/characters.gjc: it's damaged: its checksum is wrong",
@@ -271,10 +257,10 @@ const saki = "さき\n....\n#..#\n....\n#..#"
 fn write_office(folder: Str, name: Str, drawn: [Str], papers: [(Str, Str)]) {
   var source = "characters {name}\nrange 100000-100027\n"
   for index, character in drawn { source.add("code {(0x100000 + index).hex(6)} {character}\n") }
-  write_file("{folder}/characters.gjc", file_from(source))
+  write_file("{folder}/characters.gjc", built(source))
   main_host().edit_disk(disk => disk.folders["{folder}/documents"] = true)
   for (path, records) in papers {
-    write_file("{folder}/documents/{path}", file_from("document {name}\n{records}"))
+    write_file("{folder}/documents/{path}", built("document {name}\n{records}"))
   }
 }
 
@@ -287,12 +273,6 @@ fn with_earlier_merge(scene: fn()) {
     write_office("merged/held/osaka", "osaka", [yoshi], [letter])
     scene()
   })
-}
-
-fn expect_summary(folders: Str, out: Str, exit_code: u8, summary: Str) {
-  expect run_command("merge {folders} -o {out}")
-    == CommandResult { exit_code, stdout: "{summary}\n{nothing_to_review}" }
-  expect read_file("{out}/report.txt") == "{summary}\n"
 }
 
 test "a later merge carries over a held document" with scenarios {
@@ -363,7 +343,7 @@ test "what refuses a merge in an office's folder does so in a held one" with sce
       "held/osaka/documents/.partial-tree-of-x: the path or the operation is invalid",
     )
 
-    write_file("merged/held/kobe/characters.gjc", file_from("characters kobe"))
+    write_file("merged/held/kobe/characters.gjc", built("characters kobe"))
     expect_refusal("merged -o again", "merged/held/kobe/documents: no such file or folder")
   })
 }
@@ -549,7 +529,7 @@ test "a merged office's own document is released, though the merge kept its name
   with_offices(() => {
     _ = run_command("merge tokyo osaka -o first")
     name = set_in("first").name
-    write_file("first/documents/new", file_from("document {name}\n\{E002}辺"))
+    write_file("first/documents/new", built("document {name}\n\{E002}辺"))
     held = expect_merge(["first"], "second")
     expect held == ["second/held/{name}", "second/held/osaka", "second/held/tokyo"]
 
@@ -567,7 +547,7 @@ test "offices that drew on copies of one merged file are merged, at once or each
     for (office, rows) in [("kobe", ".#"), ("nara", "#.")] {
       write_file("{office}/characters.gjc", bytes_at("first/characters.gjc"))
       edit_characters(office, text => "{text}code E002\n{rows}")
-      write_file("{office}/documents/a", file_from("document {name}\n\{E002}辺"))
+      write_file("{office}/documents/a", built("document {name}\n\{E002}辺"))
       expect expect_merge([office], "{office}-alone").is_empty()
     }
 
@@ -578,10 +558,6 @@ test "offices that drew on copies of one merged file are merged, at once or each
 }
 
 // ## Offices that change during a merge
-
-fn contents_below(folder: Str) -> List<(Text, List<u8>)> {
-  files_below(folder).map(path => (path, bytes_at("{folder}/{path}")))
-}
 
 // The last folder is carried over. A fresh copy has another bitmap, or just another reading.
 test "whenever an office is replaced, the merge has all the old one or all the new, or is refused"
@@ -597,30 +573,23 @@ test "whenever an office is replaced, the merge has all the old one or all the n
     write_version(changed, yoshi)
     before = run_command("merge tokyo osaka -o before")
 
-    var operation = 0, refusals = 0
-    loop {
-      operation += 1
-      out = "out-{operation}"
-      write_version(changed, yoshi)
-      (printed, replaced) = sim.pause_at_file_operation(
-        operation,
-        1m,
-        () => run_command("merge tokyo osaka -o {out}"),
-        _ => write_version(changed, fresh),
-      )
-
-      if printed.exit_code == 2 {
-        expect printed == refused("{changed}/characters.gjc: it changed during the merge")
-        expect files_below(out).is_empty() and files_below(".partial-tree-of-{out}").is_empty()
-        refusals += 1
-      } else if refusals == 0 {
-        expect printed == after and contents_below(out) == contents_below("after")
-      } else {
-        expect printed == before and contents_below(out) == contents_below("before")
-      }
-
-      if replaced is none { break }
-    }
+    var refusals = 0
+    interfere_at_each_file_operation(
+      "tokyo osaka",
+      prepare: () => write_version(changed, yoshi),
+      interfere: () => write_version(changed, fresh),
+      check: (out, printed) => {
+        if printed.exit_code == 2 {
+          expect printed == refused("{changed}/characters.gjc: it changed during the merge")
+          expect files_below(out).is_empty() and files_below(".partial-tree-of-{out}").is_empty()
+          refusals += 1
+        } else if refusals == 0 {
+          expect printed == after and contents_below(out) == contents_below("after")
+        } else {
+          expect printed == before and contents_below(out) == contents_below("before")
+        }
+      },
+    )
   })
 }
 
@@ -632,19 +601,13 @@ fn write_version(folder: Str, character: Str) {
 test "characters that are saved again with the same bytes don't refuse a merge" with scenarios {
   with_offices(() => {
     expected = run_command("merge tokyo osaka -o still")
-    var operation = 0
-    loop {
-      operation += 1
-      (printed, replaced) = sim.pause_at_file_operation(
-        operation,
-        1m,
-        () => run_command("merge tokyo osaka -o out-{operation}"),
-        _ => write_file("osaka/characters.gjc", file_from(osaka)),
-      )
-
-      expect printed == expected
-      if replaced is none { break }
-    }
+    same_bytes = bytes_at("osaka/characters.gjc")
+    interfere_at_each_file_operation(
+      "tokyo osaka",
+      prepare: () => {},
+      interfere: () => write_file("osaka/characters.gjc", same_bytes),
+      check: (_, printed) => { expect printed == expected },
+    )
   })
 }
 
@@ -689,7 +652,7 @@ test "two documents that are renumbered onto one path refuse the merge" with sce
     _ = expect_merge(["tokyo", "osaka"], "first")
     expect files_below("first/documents/osaka") == ["\u{100000}/a", "\u{100000}/b"]
 
-    write_file("osaka/documents/\u{100001}/a", file_from("document osaka"))
+    write_file("osaka/documents/\u{100001}/a", built("document osaka"))
     expect_refusal(
       "tokyo osaka -o out",
       "two documents would be saved as documents/osaka/\u{100000}/a",
@@ -701,8 +664,8 @@ test "a path's unknown code comes after the other reasons, and is still given wh
     with scenarios {
   with_tool(() => {
     write_office("osaka", "osaka", [], [("\u{E001}/\u{E000}\u{E001}", "\{E002}\{E000}")])
-    write_file("osaka/documents/a\u{E000}", file_from("document osaka")[..12])
-    write_file("osaka/documents/b\u{E000}", file_from("document kobe"))
+    write_file("osaka/documents/a\u{E000}", built("document osaka")[..12])
+    write_file("osaka/documents/b\u{E000}", built("document kobe"))
     reasons = """
 
         held back a\{E000}: it's damaged: its checksum is wrong
@@ -722,7 +685,7 @@ test "a name that isn't UTF-8 has no codes, and the names beside it still do" wi
     odd = system.decode_file_name(concat(["\u{100000}\u{100001}", [0x8D]]))
     new_name = system.decode_file_name("\u{10FE8D}")
     write_office("tokyo", "tokyo", [], [])
-    write_file("tokyo/characters.gjc", file_from("characters tokyo\nrange 10FE8D-10FE8D"))
+    write_file("tokyo/characters.gjc", built("characters tokyo\nrange 10FE8D-10FE8D"))
     write_office("osaka", "osaka", [yoshi], [("\u{100000}/{odd}/\u{100000}", "")])
     expect expect_merge(["tokyo", "osaka"], "first").is_empty()
     expect expect_merge(["first"], "second").is_empty()
@@ -779,12 +742,6 @@ fn write_sample(folder: Str, name: Name, office: SampleOffice, prefix: Str = "")
   }
 }
 
-fn bytes_at(path: Str) -> List<u8> { read_file_bytes(path) else panic("{path} is missing") }
-
-fn set_in(folder: Str) -> CharacterSet {
-  character_file.decode(bytes_at("{folder}/characters.gjc"))
-}
-
 // What a reader with these characters sees of a document: its path below `folder`, and then its
 // records, with a picture for each private code. It's none if that can't be shown with them.
 fn seen(folder: Str, path: Str, set: CharacterSet) -> List<Text>? {
@@ -833,7 +790,7 @@ fn labels_in(folders: [Text]) -> List<Text> {
 // Runs a merge, and expects each of the folders' documents, held or not, to be in exactly one
 // place, where it looks as it did or is held back unchanged. Returns the new held folders.
 fn expect_merge(folders: [Text], out: Str) -> List<Text> {
-  before = main_host().edit_disk(disk => copy disk.files)
+  before = all_files()
   result = run_command("merge {folders.join(" ")} -o {out}")
   expect result.stderr == ""
 
@@ -904,16 +861,10 @@ fn expect_merge(folders: [Text], out: Str) -> List<Text> {
   expect result.exit_code == if held_folders.is_empty() { 0 } else { 1 }
   expect_code_table(folders, out)
 
-  var after = main_host().edit_disk(disk => copy disk.files)
+  var after = all_files()
   after.retain((path, _) => not path.starts_with("{out}/"))
   expect after == before
   held_folders
-}
-
-fn held_in(office: Str) -> List<Text> {
-  Set.of(files_below("{office}/held").map(path => "{office}/held/{path.cut('/').0}"))
-    .keys()
-    .sorted()
 }
 
 // Expects codes.tsv to give each of the offices' codes one that has the same shape.
@@ -932,16 +883,6 @@ fn expect_code_table(folders: [Text], out: Str) {
   }
 
   expect rows.size == count
-}
-
-// Changes a folder's characters as README.md advises, by `show`, an edit and `build`.
-fn edit_characters(folder: Str, change: fn(Str) -> Text) {
-  write_file("edited.txt", change(run_command("show {folder}/characters.gjc").stdout))
-  expect run_command("build edited.txt -o {folder}/characters.gjc") == CommandResult {}
-}
-
-fn entry_text(code: Code, shape: Shape) -> Text {
-  "\ncode {codes.hex(code)}\n{shape.rows().join("\n")}\n"
 }
 
 test "every document comes through a merge, the drawing of missing shapes and a second merge" (
@@ -1118,7 +1059,7 @@ test "copying one bitmap over another, and merging again, gives the two one code
 
 test "a merge prints the new similar pairs, and review prints them all" with scenarios {
   with_offices(() => {
-    write_file("tokyo/characters.gjc", file_from(tokyo + "\ncode E003\n##\n#."))
+    write_file("tokyo/characters.gjc", built(tokyo + "\ncode E003\n##\n#."))
     merged = run_command("merge tokyo osaka -o out --within 50").stdout
     expect merged.contains("\n1 pair of similar shapes to review\n")
     expect merged.ends_with("""
@@ -1281,7 +1222,7 @@ test "a replaced shape takes no room, and may bring two documents to one path" w
     write_office("kobe", "kobe", [solid_taka, kou], [("\u{100000}", "")])
     expect run_command("merge tokyo kobe -o first --decisions seen.txt").exit_code == 0
 
-    write_file("kobe/documents/\u{100001}", file_from("document kobe"))
+    write_file("kobe/documents/\u{100001}", built("document kobe"))
     expect_refusal(
       "tokyo kobe -o second --decisions seen.txt",
       "two documents would be saved as documents/kobe/\u{100000}",
