@@ -1,7 +1,7 @@
 // These tests run the real main on a simulated machine.
 import server/scenarios {
-  CommandResult, check_all_or_nothing, check_concurrent, main_host, read_file, read_file_bytes,
-  remove_file, run_command, write_file,
+  CommandResult, check_all_or_nothing, check_concurrent, read_file, read_file_bytes, remove_file,
+  run_command, write_file,
 }
 import ./characters { CharacterSet, Name }
 import ./decision_text
@@ -13,6 +13,7 @@ import ./testing/machine {
   all_files, bytes_at, contents_below, edit_characters, entry_text, expect_refusal, expect_summary,
   files_below, held_in, interfere_at_each_file_operation, nothing_to_review, refused, set_in, shown,
 }
+import ./testing/office_writer { Paper, TestOffice }
 
 const characters_source = "characters osaka\nrange E000-E0FF\n\ncode E000 たか\n#.\n.#\n"
 const document_source = "document osaka\n\{E000}橋 太郎\n\n口座 1234\n"
@@ -90,24 +91,20 @@ test "show says why it can't read a file" with scenarios {
 
 // ## Merging
 
-const tokyo = "characters tokyo\nrange E000-E003\ncode E000 たか\n##\n##"
-const osaka = "characters osaka\nrange E000-E0FF\ncode E000 よし\n#.\n..\ncode E001 こう\n##\n##"
-
 // Each office has one document that can be rewritten, and one that uses a code with no shape.
 fn with_offices(scene: fn()) {
   with_tool(() => {
-    write_file("tokyo/characters.gjc", built(tokyo))
-    write_file("tokyo/documents/a", built("document tokyo\n\{E000}橋"))
-    write_file("tokyo/documents/b", built("document tokyo\n\{E001}藤"))
-    write_file("osaka/characters.gjc", built(osaka))
-    write_file("osaka/documents/2026/a", built("document osaka\n\{E000}田\n\{E001}橋"))
-    write_file("osaka/documents/b", built("document osaka\n\{E000}田\n\{E002}辺"))
+    TestOffice("tokyo", ["たか\n##\n##"], [("a", "\{E000}橋"), ("b", "\{E001}藤")], "E000-E003")
+      .write()
+    papers: [Paper; 2] = [("2026/a", "\{E000}田\n\{E001}橋"), ("b", "\{E000}田\n\{E002}辺")]
+    TestOffice("osaka", ["よし\n#.\n..", "こう\n##\n##"], papers, "E000-E0FF").write()
     scene()
   })
 }
 
 test "a merge rewrites what it can, and holds back the rest unchanged" with scenarios {
   with_offices(() => {
+    osaka_characters = bytes_at("osaka/characters.gjc")
     summary = """
       merged-89fb4f9e5f3f: 2 characters
       tokyo: 1 character, 0 renumbered; 1 document rewritten, 1 held back
@@ -131,14 +128,14 @@ test "a merge rewrites what it can, and holds back the rest unchanged" with scen
     expect shown("out/documents/a") == "\{E000}橋\n"
     expect shown("out/documents/osaka/2026/a") == "\{E001}田\n\{E000}橋\n"
     expect read_file_bytes("out/held/osaka/documents/b") == read_file_bytes("osaka/documents/b")
-    expect read_file_bytes("out/held/osaka/characters.gjc") == built(osaka)
+    expect read_file_bytes("out/held/osaka/characters.gjc") == osaka_characters
   })
 }
 
 test "a held document is merged later, once its shape is drawn" with scenarios {
   with_offices(() => {
     _ = run_command("merge tokyo osaka -o first")
-    write_file("first/held/osaka/characters.gjc", built(osaka + "\ncode E002\n.#\n.."))
+    edit_characters("first/held/osaka", text => text + "code E002\n.#\n..")
     expect run_command("merge first first/held/osaka -o second").exit_code == 1
     expect files_below("second/held") == ["tokyo/characters.gjc", "tokyo/documents/b"]
     expect shown("second/documents/osaka/2026/a") == "\{E001}田\n\{E000}橋\n"
@@ -228,7 +225,7 @@ test "a merge that's refused changes nothing" with scenarios {
       "documents/.partial-tree-of-x: the path or the operation is invalid",
     )
 
-    write_file("osaka/characters.gjc", built(osaka)[..30])
+    write_file("osaka/characters.gjc", bytes_at("osaka/characters.gjc")[..30])
     expect_refusal(
       "tokyo osaka -o out",
       "osaka/characters.gjc: it's damaged: its checksum is wrong",
@@ -253,24 +250,13 @@ const yoshi = "よし\n.#..\n.#..\n.#..\n####"
 const tsuchi = "つち\n...#\n..#.\n.#..\n#..."
 const saki = "さき\n....\n#..#\n....\n#..#"
 
-// Its codes start at 100000. Each paper is a document's path and its records.
-fn write_office(folder: Str, name: Str, drawn: [Str], papers: [(Str, Str)]) {
-  var source = "characters {name}\nrange 100000-100027\n"
-  for index, character in drawn { source.add("code {(0x100000 + index).hex(6)} {character}\n") }
-  write_file("{folder}/characters.gjc", built(source))
-  main_host().edit_disk(disk => disk.folders["{folder}/documents"] = true)
-  for (path, records) in papers {
-    write_file("{folder}/documents/{path}", built("document {name}\n{records}"))
-  }
-}
-
-const letter: (Str, Str) = ("letter.gjd", "口座 1006\n\{100000}\{100001} 花子")
+const letter: Paper = ("letter.gjd", "口座 1006\n\{100000}\{100001} 花子")
 
 fn with_earlier_merge(scene: fn()) {
   with_tool(() => {
     account = "口座 1017\n\{100000}橋 太郎"
-    write_office("merged", "merged-22580a23422f", [taka, yoshi], [("account.gjd", account)])
-    write_office("merged/held/osaka", "osaka", [yoshi], [letter])
+    TestOffice("merged-22580a23422f", [taka, yoshi], [("account.gjd", account)]).write(at: "merged")
+    TestOffice("osaka", [yoshi], [letter]).write(at: "merged/held/osaka")
     scene()
   })
 }
@@ -290,13 +276,9 @@ test "a later merge carries over a held document" with scenarios {
 
 test "a held folder is released only when it's named, even if its shapes are drawn" with scenarios {
   with_earlier_merge(() => {
-    write_office("merged/held/osaka", "osaka", [yoshi, saki], [letter])
-    write_office(
-      "merged/held/kobe",
-      "kobe",
-      [tsuchi],
-      [("order.gjd", "口座 1006\n\{100000}井 一郎")],
-    )
+    TestOffice("osaka", [yoshi, saki], [letter]).write(at: "merged/held/osaka")
+    TestOffice("kobe", [tsuchi], [("order.gjd", "口座 1006\n\{100000}井 一郎")])
+      .write(at: "merged/held/kobe")
     expect_summary("merged ./merged/held/kobe/", "again", 1, """
       merged-ef235bf24bff: 3 characters
       merged-22580a23422f: 2 characters, 0 renumbered; 1 document rewritten, 0 held back
@@ -314,7 +296,7 @@ test "a held folder is released only when it's named, even if its shapes are dra
 
 test "a carried folder gives way to one that this merge holds back" with scenarios {
   with_earlier_merge(() => {
-    write_office("osaka", "osaka", [yoshi, tsuchi], [("letter.gjd", "口座 1017\n\{100002}川 次郎")])
+    TestOffice("osaka", [yoshi, tsuchi], [("letter.gjd", "口座 1017\n\{100002}川 次郎")]).write()
     expect_summary("merged osaka", "again", 1, """
       merged-ef235bf24bff: 3 characters
       merged-22580a23422f: 2 characters, 0 renumbered; 1 document rewritten, 0 held back
@@ -337,7 +319,7 @@ test "what refuses a merge in an office's folder does so in a held one" with sce
     remove_file("merged/held/osaka/characters.gjc")
     expect_refusal("merged -o again", "merged/held/osaka/characters.gjc: no such file or folder")
 
-    write_office("merged/held/osaka", "osaka", [], [(".partial-tree-of-x", "")])
+    TestOffice("osaka", [], [(".partial-tree-of-x", "")]).write(at: "merged/held/osaka")
     expect_refusal(
       "merged -o again",
       "held/osaka/documents/.partial-tree-of-x: the path or the operation is invalid",
@@ -364,9 +346,9 @@ test "a held folder with no documents left is dropped, and a stray file is passe
 test "carried folders take free names by the command line, and then by their own names' bytes"
     with scenarios {
   with_tool(() => {
-    write_office("tokyo", "tokyo", [], [])
-    write_office("kobe", "osaka-3", [], [letter])
-    write_office("tokyo/held/0", "osaka", [], [])
+    TestOffice("tokyo").write()
+    TestOffice("osaka-3", [], [letter]).write(at: "kobe")
+    TestOffice("osaka").write(at: "tokyo/held/0")
     new_names: List<(Text, Text)> = [
       ("tokyo/held/Z", "osaka"),
       ("tokyo/held/a", "osaka-2"),
@@ -379,7 +361,7 @@ test "carried folders take free names by the command line, and then by their own
     ]
     for (folder, new_name) in new_names {
       office = new_name.cut_last('-').0
-      write_office(folder, office, [], [("a", new_name)])
+      TestOffice(office, [], [("a", new_name)]).write(at: folder)
     }
 
     expect run_command("merge tokyo kobe -o out").exit_code == 1
@@ -406,21 +388,20 @@ test "whatever fails, a merged folder has all that it carries over, or is missin
 // ## Offices that share a merged name
 
 const shared_name = "merged-cd5c1057728b"  // is what a merge calls tsuchi and yoshi
-const shared_account: (Str, Str) = ("account.gjd", "口座 1002\n\{100000}井")
-const shared_note: (Str, Str) = ("note.gjd", "口座 1020\n\{100002}橋")
+const shared_account: Paper = ("account.gjd", "口座 1002\n\{100000}井")
+const shared_note: Paper = ("note.gjd", "口座 1020\n\{100002}橋")
 
 test "held folders that have the head's name are released, each by its own characters"
     with scenarios {
   with_tool(() => {
     (first, second) = ("merged/held/{shared_name}", "merged/held/{shared_name}-2")
-    write_office("merged", shared_name, [tsuchi, yoshi], [shared_account])
-    write_office(first, shared_name, [tsuchi, yoshi, taka], [shared_note])
-    write_office(
-      second,
+    TestOffice(shared_name, [tsuchi, yoshi], [shared_account]).write(at: "merged")
+    TestOffice(shared_name, [tsuchi, yoshi, taka], [shared_note]).write(at: first)
+    TestOffice(
       shared_name,
       [tsuchi, yoshi, kichi, saki],
       [("letter.gjd", "口座 1005\n\{100002}田 \{100003}")],
-    )
+    ).write(at: second)
     write_file("merged/decisions.txt", "same {yoshi_mark} {kichi_mark}\n")
     expect_summary("merged {first} {second}", "again", 0, """
       merged-27bbfa2b2b44: 4 characters
@@ -441,19 +422,14 @@ test "held folders that have the head's name are released, each by its own chara
 
 fn with_copies(scene: fn()) {
   with_tool(() => {
-    write_office("merged", shared_name, [tsuchi, yoshi], [shared_account, shared_note])
-    write_office(
-      "kobe",
+    TestOffice(shared_name, [tsuchi, yoshi], [shared_account, shared_note]).write(at: "merged")
+    TestOffice(
       shared_name,
       [tsuchi, yoshi],
       [("order.gjd", "口座 1020\n\{100001}田"), ("note.gjd", "口座 1011\n\{100002}川")],
-    )
-    write_office(
-      "nara",
-      shared_name,
-      [tsuchi, yoshi, saki],
-      [("order.gjd", "口座 1006\n山\{100002}")],
-    )
+    ).write(at: "kobe")
+    TestOffice(shared_name, [tsuchi, yoshi, saki], [("order.gjd", "口座 1006\n山\{100002}")])
+      .write(at: "nara")
     scene()
   })
 }
@@ -485,7 +461,7 @@ test "just a name of `merged-` and 12 lowercase hex digits may be shared" with s
     "0123456789ab",
   )
   with_tool(() => {
-    for folder in ["kobe", "nara"] { write_office(folder, name, [], []) }
+    for folder in ["kobe", "nara"] { TestOffice(name).write(at: folder) }
     expect_refusal("kobe nara -o out", "two offices are named {name}")
   })
 }
@@ -503,8 +479,8 @@ test "one folder isn't merged twice, by whatever path" with scenarios {
 test "an office among another's documents isn't merged as part of both" with scenarios {
   inner = "{each("merged", "merged/held/osaka")}/documents/2026/kobe"
   with_copies(() => {
-    write_office("merged/held/osaka", "osaka", [], [])
-    write_office(inner, each(shared_name, "kobe"), [yoshi], [("order.gjd", "\{100000}田")])
+    TestOffice("osaka").write(at: "merged/held/osaka")
+    TestOffice(each(shared_name, "kobe"), [yoshi], [("order.gjd", "\{100000}田")]).write(at: inner)
     expect_refusal(
       "{each("merged {inner}", "{inner} merged")} -o twice",
       "{inner}: its documents are also among those of {inner.cut_text("/documents").0}",
@@ -516,7 +492,7 @@ test "a refusal tells apart the offices that share a name" with scenarios {
   with_copies(() => {
     expect_refusal("merged kobe -o kobe/out", "kobe/out: it's inside the folder of {shared_name}-2")
 
-    write_office("kobe", shared_name, [tsuchi, yoshi, kichi], [])
+    TestOffice(shared_name, [tsuchi, yoshi, kichi]).write(at: "kobe")
     write_file("seen.txt", "same {yoshi_mark} {kichi_mark}\nkeep {kichi_mark}")
     expect_refusal(
       "merged kobe -o out --decisions seen.txt",
@@ -595,7 +571,7 @@ test "whenever an office is replaced, the merge has all the old one or all the n
 
 fn write_version(folder: Str, character: Str) {
   name = folder.cut_last('/').1 else folder
-  write_office(folder, name, [character], [("a", "\{100000}{character.cut('\n').0}")])
+  TestOffice(name, [character], [("a", "\{100000}{character.cut('\n').0}")]).write(at: folder)
 }
 
 test "characters that are saved again with the same bytes don't refuse a merge" with scenarios {
@@ -615,24 +591,22 @@ test "characters that are saved again with the same bytes don't refuse a merge" 
 
 test "a path is renumbered, or its document held back, as a record's would be" with scenarios {
   with_tool(() => {
-    write_office(
-      "tokyo",
+    TestOffice(
       "tokyo",
       [taka],
       [
         ("\u{100000}橋.gjd", "口座 1005\n\{100000}橋 太郎"),
         ("\u{100001}本.gjd", "口座 1002\n解約"),
       ],
-    )
-    write_office(
-      "osaka",
+    ).write()
+    TestOffice(
       "osaka",
       [yoshi, taka],
       [
         ("\u{100001}橋/\u{100000}田.gjd", "口座 1005\n\{100000}田 花子"),
         ("\u{100003}川.gjd", "口座 1005\n\{100002}山 \{100003}川"),
       ],
-    )
+    ).write()
     expect_summary("tokyo osaka", "merged", 1, """
       merged-22580a23422f: 2 characters
       tokyo: 1 character, 0 renumbered; 1 document rewritten, 1 held back
@@ -647,8 +621,8 @@ test "a path is renumbered, or its document held back, as a record's would be" w
 
 test "two documents that are renumbered onto one path refuse the merge" with scenarios {
   with_tool(() => {
-    write_office("tokyo", "tokyo", [taka], [])
-    write_office("osaka", "osaka", [taka, taka], [("\u{100000}/a", ""), ("\u{100001}/b", "")])
+    TestOffice("tokyo", [taka]).write()
+    TestOffice("osaka", [taka, taka], [("\u{100000}/a", ""), ("\u{100001}/b", "")]).write()
     _ = expect_merge(["tokyo", "osaka"], "first")
     expect files_below("first/documents/osaka") == ["\u{100000}/a", "\u{100000}/b"]
 
@@ -663,7 +637,7 @@ test "two documents that are renumbered onto one path refuse the merge" with sce
 test "a path's unknown code comes after the other reasons, and is still given when it's carried"
     with scenarios {
   with_tool(() => {
-    write_office("osaka", "osaka", [], [("\u{E001}/\u{E000}\u{E001}", "\{E002}\{E000}")])
+    TestOffice("osaka", [], [("\u{E001}/\u{E000}\u{E001}", "\{E002}\{E000}")]).write()
     write_file("osaka/documents/a\u{E000}", built("document osaka")[..12])
     write_file("osaka/documents/b\u{E000}", built("document kobe"))
     reasons = """
@@ -684,9 +658,8 @@ test "a name that isn't UTF-8 has no codes, and the names beside it still do" wi
     // A listing spells the byte 8D as 10FE8D, which is also the code that osaka's shape gets.
     odd = system.decode_file_name(concat(["\u{100000}\u{100001}", [0x8D]]))
     new_name = system.decode_file_name("\u{10FE8D}")
-    write_office("tokyo", "tokyo", [], [])
-    write_file("tokyo/characters.gjc", built("characters tokyo\nrange 10FE8D-10FE8D"))
-    write_office("osaka", "osaka", [yoshi], [("\u{100000}/{odd}/\u{100000}", "")])
+    TestOffice("tokyo", range: "10FE8D-10FE8D").write()
+    TestOffice("osaka", [yoshi], [("\u{100000}/{odd}/\u{100000}", "")]).write()
     expect expect_merge(["tokyo", "osaka"], "first").is_empty()
     expect expect_merge(["first"], "second").is_empty()
     expect files_below("second/documents") == ["osaka/{new_name}/{odd}/{new_name}"]
@@ -708,38 +681,39 @@ fn SampleName.spelling(self) -> Text {
 }
 
 // A document's codes. None stands for a standard character.
-data Paper { kind: PaperKind, used: [SampleCode?; 2], subfolder: SampleName, name: SampleName }
-type Papers = List<Paper> where it.size <= 4
+data SamplePaper {
+  kind: PaperKind,
+  used: [SampleCode?; 2],
+  subfolder: SampleName,
+  name: SampleName,
+}
+
+type Papers = List<SamplePaper> where it.size <= 4
 type Drawings = List<Drawing> where it.size <= 6
 data SampleOffice { drawings: Drawings, papers: Papers }
 
 const office_names: List<Name> = ["tokyo", "osaka", "札幌"]
 
-// Every office uses the same file names.
-fn write_offices(drawn: [SampleOffice]) {
-  for index, office in drawn {
-    write_sample(office_names[index], office_names[index], office)
-  }
-}
-
-// Each document's first record is its folder and number, so that it can be told from all the
-// others.
-fn write_sample(folder: Str, name: Name, office: SampleOffice, prefix: Str = "") {
-  write_file(
-    "{folder}/characters.gjc",
-    character_file.encode(samples.set_of(name, office.drawings)),
-  )
-  main_host().edit_disk(disk => disk.folders["{folder}/documents"] = true)
+// Each document's first record is `tag` and its number, so that it can be told from all the others.
+// Offices have the same file names, unless they have different prefixes.
+fn SampleOffice.named(self, name: Name, tag: Str, prefix: Str = "") -> TestOffice {
   another = office_names[((office_names.find(name) else 0) + 1) % 3]
-  for number, paper in office.papers {
+  var office = TestOffice { set: samples.set_of(name, @drawings), files: [] }
+  for number, paper in @papers {
     subfolder = if paper.kind is :own_in_subfolder { "{paper.subfolder.spelling()}/" } else { "" }
-    path = "{folder}/documents/{subfolder}{prefix}{number}{paper.name.spelling()}"
     writer = if paper.kind is :another_offices { another } else { name }
     line = paper.used.map(used => "{used?.code else '橋'}").join("")
-    var file = documents.encode(Document { set_name: writer, records: ["{folder} {number}", line] })
+    var file = documents.encode(Document { set_name: writer, records: ["{tag} {number}", line] })
     if paper.kind is :damaged { file[file.size - 5] ^= 1 }
-    write_file(path, file)
+    office.files.push(("{subfolder}{prefix}{number}{paper.name.spelling()}", file))
   }
+
+  office
+}
+
+// Gives the offices `office_names`, in order.
+fn named_offices(drawn: [SampleOffice]) -> List<TestOffice> {
+  List.filled_by(drawn.size, at => drawn[at].named(office_names[at], tag: office_names[at]))
 }
 
 // What a reader with these characters sees of a document: its path below `folder`, and then its
@@ -891,7 +865,7 @@ test "every document comes through a merge, the drawing of missing shapes and a 
   left_undrawn: SampleCode?,
 ) with scenarios {
   with_tool(() => {
-    write_offices(drawn)
+    for office in named_offices(drawn) { office.write() }
     held = expect_merge(office_names.map(name => Text(name)), "first")
 
     // These are the characters that each office meant, with those that it hadn't drawn.
@@ -961,7 +935,7 @@ test "whatever the offices are named, each document is saved once, and keeps its
       name = chosen else BranchName.merged
       folders.push("office-{number}")
       names.push(name)
-      write_sample(folders[number], Name(name.text), office)
+      office.named(Name(name.text), tag: folders[number]).write(at: folders[number])
     }
 
     repeated =
@@ -988,11 +962,11 @@ data Round {
 test "no document is lost or doubled in a chain of merges" (first: SampleOffice, rounds: [Round; 3])
     with scenarios {
   with_tool(() => {
-    write_sample("tokyo", "tokyo", first)
+    first.named("tokyo", tag: "tokyo").write()
     var head = "tokyo", count = first.papers.size
     for number, round in rounds {
       var branch = "branch-{number}"
-      write_sample(branch, Name(round.name.text), round.branch, prefix: "{number}-")
+      round.branch.named(Name(round.name.text), tag: branch, prefix: "{number}-").write(at: branch)
       count += round.branch.papers.size
       if round.is_merged_alone_first {
         _ = expect_merge([branch], "{branch}-alone")
@@ -1028,7 +1002,7 @@ test "copying one bitmap over another, and merging again, gives the two one code
   replaced: Drawing,
 ) with scenarios {
   with_tool(() => {
-    write_offices(drawn)
+    for office in named_offices(drawn) { office.write() }
     (head, branch) = (
       samples.set_of("tokyo", [kept] + drawn[0].drawings),
       samples.set_of("osaka", [replaced] + drawn[1].drawings),
@@ -1059,7 +1033,7 @@ test "copying one bitmap over another, and merging again, gives the two one code
 
 test "a merge prints the new similar pairs, and review prints them all" with scenarios {
   with_offices(() => {
-    write_file("tokyo/characters.gjc", built(tokyo + "\ncode E003\n##\n#."))
+    edit_characters("tokyo", text => text + "code E003\n##\n#.")
     merged = run_command("merge tokyo osaka -o out --within 50").stdout
     expect merged.contains("\n1 pair of similar shapes to review\n")
     expect merged.ends_with("""
@@ -1095,7 +1069,7 @@ const kichi_mark = "709026cc17bf"
 
 test "a review leaves out the pairs that are decided" with scenarios {
   with_tool(() => {
-    write_office("tokyo", "tokyo", [taka, kou, daka, yoshi, kichi], [])
+    TestOffice("tokyo", [taka, kou, daka, yoshi, kichi]).write()
     write_file("tokyo/decisions.txt", "same {yoshi_mark} {kichi_mark}")
     write_file(
       "seen.txt",
@@ -1129,7 +1103,7 @@ test "a review leaves out the pairs that are decided" with scenarios {
 
 test "a review is refused if its decisions can't be read, or conflict" with scenarios {
   with_tool(() => {
-    write_office("tokyo", "tokyo", [taka, solid_taka], [])
+    TestOffice("tokyo", [taka, solid_taka]).write()
     command = "review tokyo/characters.gjc --decisions seen.txt"
     expect run_command(command) == refused("seen.txt: no such file or folder")
 
@@ -1151,7 +1125,7 @@ test "two bitmaps with one mark are reviewed, and a decision on that mark is ref
     with scenarios {
   with_tool(() => {
     mark = samples.twins_mark
-    write_office("tokyo", "tokyo", [twin(0), twin(1)], [])
+    TestOffice("tokyo", [twin(0), twin(1)]).write()
     command = "review tokyo/characters.gjc --within 100 --decisions seen.txt"
     write_file("seen.txt", "same {taka_mark} {kou_mark}")
     expect run_command(command).stdout.contains("\n  undecided {mark} {mark}\n")
@@ -1166,21 +1140,20 @@ test "two bitmaps with one mark are reviewed, and a decision on that mark is ref
   })
 }
 
-const head_paper: (Str, Str) = ("account.gjd", "口座 1005\n\{100000}橋 太郎")
+const head_paper: Paper = ("account.gjd", "口座 1005\n\{100000}橋 太郎")
 
 fn with_reviewed_offices(scene: fn()) {
   with_tool(() => {
-    write_office("tokyo", "tokyo", [taka], [head_paper])
-    write_office(
-      "osaka",
+    TestOffice("tokyo", [taka], [head_paper]).write()
+    TestOffice(
       "osaka",
       [yoshi, kou],
       [
         ("\u{100001}田.gjd", "口座 1002\n\{100001}田 \{100000}\{100001}"),
         ("letter.gjd", "口座 1040\n\{100001}\{100003} 花子"),
       ],
-    )
-    write_office("kobe", "kobe", [solid_taka], [("order.gjd", "口座 1006\n\{100000}井 一郎")])
+    ).write()
+    TestOffice("kobe", [solid_taka], [("order.gjd", "口座 1006\n\{100000}井 一郎")]).write()
     write_file("seen.txt", "same {kou_mark} {taka_mark}\nsame {kou_mark} {solid_mark}\n")
     scene()
   })
@@ -1209,7 +1182,7 @@ test "a folder's name counts as a use for each document in it, unless it isn't U
     with scenarios {
   with_reviewed_offices(() => {
     odd = system.decode_file_name(concat(["\u{100000}", [0x8D]]))
-    write_office("kobe", "kobe", [solid_taka], [("\u{100000}/a", ""), ("\u{100000}/{odd}", "")])
+    TestOffice("kobe", [solid_taka], [("\u{100000}/a", ""), ("\u{100000}/{odd}", "")]).write()
     remove_file("kobe/documents/order.gjd")
     expect run_command("merge tokyo kobe -o out --decisions seen.txt").stdout
       .contains("\n  100000 replaced by 100000: 2 uses\n")
@@ -1219,7 +1192,7 @@ test "a folder's name counts as a use for each document in it, unless it isn't U
 test "a replaced shape takes no room, and may bring two documents to one path" with scenarios {
   with_reviewed_offices(() => {
     edit_characters("tokyo", text => text.replace("-100027", "-100000"))
-    write_office("kobe", "kobe", [solid_taka, kou], [("\u{100000}", "")])
+    TestOffice("kobe", [solid_taka, kou], [("\u{100000}", "")]).write()
     expect run_command("merge tokyo kobe -o first --decisions seen.txt").exit_code == 0
 
     write_file("kobe/documents/\u{100001}", built("document kobe"))
@@ -1232,7 +1205,7 @@ test "a replaced shape takes no room, and may bring two documents to one path" w
 
 test "a merge is refused by the line that joins two of the head office's shapes" with scenarios {
   with_reviewed_offices(() => {
-    write_office("tokyo", "tokyo", [taka, solid_taka], [])
+    TestOffice("tokyo", [taka, solid_taka]).write()
     write_file(
       "seen.txt",
       """
@@ -1269,8 +1242,8 @@ test "a merge is refused by the line that joins two shapes that are different" w
 
 test "two bitmaps with one mark never merge, and a carried folder's doesn't count" with scenarios {
   with_tool(() => {
-    write_office("tokyo", "tokyo", [twin(0)], [])
-    write_office("tokyo/held/osaka", "osaka", [twin(1)], [("a", "\{100000}")])
+    TestOffice("tokyo", [twin(0)]).write()
+    TestOffice("osaka", [twin(1)], [("a", "\{100000}")]).write(at: "tokyo/held/osaka")
     expect expect_merge(["tokyo", "tokyo/held/osaka"], "first").is_empty()
 
     write_file("seen.txt", "different {taka_mark} {samples.twins_mark}")
@@ -1303,15 +1276,14 @@ test "a later merge goes by the saved decisions, even those that weren't used" w
 
 test "a merge reads every office's decisions, and then the command line's" with scenarios {
   with_reviewed_offices(() => {
-    write_office("osaka", "osaka", [kichi, kou], [("order.gjd", "口座 1005\n\{100000}田 花子")])
+    TestOffice("osaka", [kichi, kou], [("order.gjd", "口座 1005\n\{100000}田 花子")]).write()
     remove_file("osaka/documents/letter.gjd")
     remove_file("osaka/documents/\u{100001}田.gjd")
-    write_office(
-      "kobe",
+    TestOffice(
       "kobe",
       [daka, yoshi, solid_taka],
       [("order.gjd", "口座 1012\n\{100001}川 \{100000}子")],
-    )
+    ).write()
     write_file("tokyo/decisions.txt", "same {yoshi_mark} {kichi_mark}\n")
     write_file("kobe/decisions.txt", "same {taka_mark} {solid_mark}\n")
     write_file(
@@ -1339,9 +1311,9 @@ test "a merge reads every office's decisions, and then the command line's" with 
 
 test "shapes that a branch decided different can't be joined" with scenarios {
   with_tool(() => {
-    write_office("tokyo", "tokyo", [tsuchi], [("account.gjd", "口座 1010\n\{100000}井")])
+    TestOffice("tokyo", [tsuchi], [("account.gjd", "口座 1010\n\{100000}井")]).write()
     paper = ("order.gjd", "口座 1003\n\{100000}田 \{100001}川")
-    write_office("west", "merged-6759e55a2a31", [yoshi, kichi], [paper])
+    TestOffice("merged-6759e55a2a31", [yoshi, kichi], [paper]).write(at: "west")
     write_file("west/decisions.txt", "different {yoshi_mark} {kichi_mark}\n")
     write_file("seen.txt", "// second pass\nsame {kichi_mark} {yoshi_mark}\n")
     expect_refusal(
@@ -1370,9 +1342,9 @@ test "a refusal names whichever file of decisions goes wrong first" with scenari
 test "a lone CR ends a line, and a decision that's joined to an undecided pair is refused"
     with scenarios {
   with_tool(() => {
-    write_office("tokyo", "tokyo", [tsuchi], [("account.gjd", "口座 1010\n\{100000}井")])
-    write_office("osaka", "osaka", [yoshi], [("order.gjd", "口座 1022\n\{100000}田")])
-    write_office("kobe", "kobe", [kichi], [("letter.gjd", "口座 1003\n\{100000}川")])
+    TestOffice("tokyo", [tsuchi], [("account.gjd", "口座 1010\n\{100000}井")]).write()
+    TestOffice("osaka", [yoshi], [("order.gjd", "口座 1022\n\{100000}田")]).write()
+    TestOffice("kobe", [kichi], [("letter.gjd", "口座 1003\n\{100000}川")]).write()
     same = "same {yoshi_mark} {kichi_mark}"
     (undecided, keep) = ("  undecided {taka_mark} {kou_mark}", "keep {kichi_mark}")
     write_file("seen.txt", "// first pass\r{same}\r{undecided}\r{keep}\r")
@@ -1411,7 +1383,7 @@ test "whatever fails, a merged folder has its decisions and replaced shapes, or 
 
 test "a `keep` settles no pair in a review, and two in one group refuse it" with scenarios {
   with_tool(() => {
-    write_office("osaka", "osaka", [kou, taka], [])
+    TestOffice("osaka", [kou, taka]).write()
     command = "review osaka/characters.gjc --decisions seen.txt"
     keeps = "keep {taka_mark}\nkeep {kou_mark}\n"
     write_file("seen.txt", keeps)
@@ -1443,12 +1415,12 @@ const absent_mark = "0123456789ab"
 // Each branch has its own drawing of one character, which the head office doesn't have.
 fn with_three_drawings(scene: fn()) {
   with_tool(() => {
-    write_office("tokyo", "tokyo", [saki], [("account.gjd", "口座 1012\n山\{100000}")])
-    edit_characters("tokyo", text => text.replace("-100027", "-10000F"))
+    TestOffice("tokyo", [saki], [("account.gjd", "口座 1012\n山\{100000}")], "100000-10000F")
+      .write()
     paper = "口座 1004\n\{100000}田 \{100001}\{100000}"
-    write_office("osaka", "osaka", [kou, tsuchi], [("\u{100000}田.gjd", paper)])
-    write_office("kobe", "kobe", [saki, taka], [("order.gjd", "口座 1001\n\{100001}\{100000}")])
-    write_office("nara", "nara", [daka], [("letter.gjd", "口座 1012\n\{100000}木")])
+    TestOffice("osaka", [kou, tsuchi], [("\u{100000}田.gjd", paper)]).write()
+    TestOffice("kobe", [saki, taka], [("order.gjd", "口座 1001\n\{100001}\{100000}")]).write()
+    TestOffice("nara", [daka], [("letter.gjd", "口座 1012\n\{100000}木")]).write()
     scene()
   })
 }
@@ -1577,7 +1549,7 @@ test "a `keep` may name the head office's shape, but never replaces it" with sce
 
 test "a `keep` of a held folder's shape counts only when that's released" with scenarios {
   with_three_drawings(() => {
-    write_office("osaka/held/kobe", "kobe", [taka], [("a", "\{100000}")])
+    TestOffice("kobe", [taka], [("a", "\{100000}")]).write(at: "osaka/held/kobe")
     write_file("osaka/decisions.txt", "same {kou_mark} {taka_mark}\nkeep {taka_mark}")
     expect run_command("merge osaka -o first").exit_code == 1
     expect set_in("first").characters == set_in("osaka").characters
@@ -1664,7 +1636,7 @@ test "so does a merge that keeps any one of the branches' new shapes" (
 // The wishes that would refuse the merge are left out.
 fn expect_as_if_redrawn(drawn: [SampleOffice], wishes: [SampleDecision], cuts: [u8; 3]) {
   with_tool(() => {
-    write_offices(drawn)
+    for office in named_offices(drawn) { office.write() }
     sets = office_names.map(name => set_in(name))
     var list = List<Decision>()
     for wish in samples.decided(wishes) {
@@ -1726,10 +1698,12 @@ test "no office's decision is dropped, and its different shapes never share a co
   with_tool(() => {
     folders: List<Text> = ["tokyo", "osaka", "tokyo/held/札幌"]
     for index, folder in folders {
-      write_sample(folder, office_names[index], SampleOffice { drawings: drawn[index], papers: [] })
+      TestOffice { set: samples.set_of(office_names[index], drawn[index]), files: [] }.write(
+        at: folder
+      )
     }
 
-    write_office("osaka/held/kobe", "kobe", [], [letter])
+    TestOffice("kobe", [], [letter]).write(at: "osaka/held/kobe")
     write_file("osaka/held/kobe/decisions.txt", "malformed")
     sets = folders.map(folder => set_in(folder))
     var list = List<Decision>(), first_wrong: Text? = none
