@@ -9,11 +9,16 @@ import ./decisions { Decision }
 import ./documents { Document }
 import ./marks
 import ./samples { Drawing, SampleCode, SampleDecision, SampleShape }
+import ./testing/fixtures {
+  absent_mark, daka, daka_mark, kichi, kichi_mark, kou, kou_mark, letter, saki, shared_account,
+  shared_name, shared_note, solid_mark, solid_taka, taka, taka_mark, tsuchi, twin, with_copies,
+  with_earlier_merge, with_offices, with_reviewed_offices, with_three_drawings, yoshi, yoshi_mark,
+}
 import ./testing/machine {
   all_files, bytes_at, contents_below, edit_characters, entry_text, expect_refusal, expect_summary,
   files_below, held_in, interfere_at_each_file_operation, nothing_to_review, refused, set_in, shown,
 }
-import ./testing/office_writer { Paper, TestOffice }
+import ./testing/office_writer { TestOffice }
 
 const characters_source = "characters osaka\nrange E000-E0FF\n\ncode E000 たか\n#.\n.#\n"
 const document_source = "document osaka\n\{E000}橋 太郎\n\n口座 1234\n"
@@ -90,17 +95,6 @@ test "show says why it can't read a file" with scenarios {
 }
 
 // ## Merging
-
-// Each office has one document that can be rewritten, and one that uses a code with no shape.
-fn with_offices(scene: fn()) {
-  with_tool(() => {
-    TestOffice("tokyo", ["たか\n##\n##"], [("a", "\{E000}橋"), ("b", "\{E001}藤")], "E000-E003")
-      .write()
-    papers: [Paper; 2] = [("2026/a", "\{E000}田\n\{E001}橋"), ("b", "\{E000}田\n\{E002}辺")]
-    TestOffice("osaka", ["よし\n#.\n..", "こう\n##\n##"], papers, "E000-E0FF").write()
-    scene()
-  })
-}
 
 test "a merge rewrites what it can, and holds back the rest unchanged" with scenarios {
   with_offices(() => {
@@ -245,22 +239,6 @@ test "two merges into one folder don't mix" with scenarios {
 
 // ## Carrying over what an earlier merge held back
 
-const taka = "たか\n.##.\n####\n.##.\n#..#"
-const yoshi = "よし\n.#..\n.#..\n.#..\n####"
-const tsuchi = "つち\n...#\n..#.\n.#..\n#..."
-const saki = "さき\n....\n#..#\n....\n#..#"
-
-const letter: Paper = ("letter.gjd", "口座 1006\n\{100000}\{100001} 花子")
-
-fn with_earlier_merge(scene: fn()) {
-  with_tool(() => {
-    account = "口座 1017\n\{100000}橋 太郎"
-    TestOffice("merged-22580a23422f", [taka, yoshi], [("account.gjd", account)]).write(at: "merged")
-    TestOffice("osaka", [yoshi], [letter]).write(at: "merged/held/osaka")
-    scene()
-  })
-}
-
 test "a later merge carries over a held document" with scenarios {
   with_earlier_merge(() => {
     expect_summary("merged", "again", 1, """
@@ -387,10 +365,6 @@ test "whatever fails, a merged folder has all that it carries over, or is missin
 
 // ## Offices that share a merged name
 
-const shared_name = "merged-cd5c1057728b"  // is what a merge calls tsuchi and yoshi
-const shared_account: Paper = ("account.gjd", "口座 1002\n\{100000}井")
-const shared_note: Paper = ("note.gjd", "口座 1020\n\{100002}橋")
-
 test "held folders that have the head's name are released, each by its own characters"
     with scenarios {
   with_tool(() => {
@@ -417,20 +391,6 @@ test "held folders that have the head's name are released, each by its own chara
     expect files_below("again/replaced") == ["{shared_name}-3.gjc"]
     expect run_command("show again/replaced/{shared_name}-3.gjc").stdout
       == "characters {shared_name}\nrange 100000-100027\n\ncode 100002 {kichi}\n"
-  })
-}
-
-fn with_copies(scene: fn()) {
-  with_tool(() => {
-    TestOffice(shared_name, [tsuchi, yoshi], [shared_account, shared_note]).write(at: "merged")
-    TestOffice(
-      shared_name,
-      [tsuchi, yoshi],
-      [("order.gjd", "口座 1020\n\{100001}田"), ("note.gjd", "口座 1011\n\{100002}川")],
-    ).write(at: "kobe")
-    TestOffice(shared_name, [tsuchi, yoshi, saki], [("order.gjd", "口座 1006\n山\{100002}")])
-      .write(at: "nara")
-    scene()
   })
 }
 
@@ -1055,18 +1015,6 @@ test "a merge prints the new similar pairs, and review prints them all" with sce
 
 // ## A reviewer's decisions
 
-const kou = "こう\n.##.\n####\n.##.\n#.##"
-const daka = "だか\n.###\n####\n.##.\n#..#"
-const solid_taka = "たか\n.##.\n####\n.##.\n####"
-const kichi = "きち\n.#..\n##..\n.#..\n####"
-
-const taka_mark = "8bbe81d54ce0"
-const kou_mark = "99e4c71f6f15"
-const daka_mark = "0b0b6d169f9c"
-const solid_mark = "d47d76bef624"
-const yoshi_mark = "574f40c39e4d"
-const kichi_mark = "709026cc17bf"
-
 test "a review leaves out the pairs that are decided" with scenarios {
   with_tool(() => {
     TestOffice("tokyo", [taka, kou, daka, yoshi, kichi]).write()
@@ -1119,8 +1067,6 @@ test "a review is refused if its decisions can't be read, or conflict" with scen
   })
 }
 
-fn twin(at: Size) -> Text { "\n" + samples.twins[at].replace("/", "\n") }
-
 test "two bitmaps with one mark are reviewed, and a decision on that mark is refused"
     with scenarios {
   with_tool(() => {
@@ -1137,25 +1083,6 @@ test "two bitmaps with one mark are reviewed, and a decision on that mark is ref
     expect run_command(command) == refused(
       "seen.txt: line 2: {mark} fits two different bitmaps, tokyo's 100000 and tokyo's 100001"
     )
-  })
-}
-
-const head_paper: Paper = ("account.gjd", "口座 1005\n\{100000}橋 太郎")
-
-fn with_reviewed_offices(scene: fn()) {
-  with_tool(() => {
-    TestOffice("tokyo", [taka], [head_paper]).write()
-    TestOffice(
-      "osaka",
-      [yoshi, kou],
-      [
-        ("\u{100001}田.gjd", "口座 1002\n\{100001}田 \{100000}\{100001}"),
-        ("letter.gjd", "口座 1040\n\{100001}\{100003} 花子"),
-      ],
-    ).write()
-    TestOffice("kobe", [solid_taka], [("order.gjd", "口座 1006\n\{100000}井 一郎")]).write()
-    write_file("seen.txt", "same {kou_mark} {taka_mark}\nsame {kou_mark} {solid_mark}\n")
-    scene()
   })
 }
 
@@ -1407,21 +1334,6 @@ test "a `keep` settles no pair in a review, and two in one group refuse it" with
     expect run_command(command) == refused(
       "seen.txt: line 4: {taka_mark} and {kou_mark} can't both be kept, since `same` decisions join them"
     )
-  })
-}
-
-const absent_mark = "0123456789ab"
-
-// Each branch has its own drawing of one character, which the head office doesn't have.
-fn with_three_drawings(scene: fn()) {
-  with_tool(() => {
-    TestOffice("tokyo", [saki], [("account.gjd", "口座 1012\n山\{100000}")], "100000-10000F")
-      .write()
-    paper = "口座 1004\n\{100000}田 \{100001}\{100000}"
-    TestOffice("osaka", [kou, tsuchi], [("\u{100000}田.gjd", paper)]).write()
-    TestOffice("kobe", [saki, taka], [("order.gjd", "口座 1001\n\{100001}\{100000}")]).write()
-    TestOffice("nara", [daka], [("letter.gjd", "口座 1012\n\{100000}木")]).write()
-    scene()
   })
 }
 
