@@ -15,9 +15,10 @@ import ./testing/fixtures {
   with_earlier_merge, with_offices, with_reviewed_offices, with_three_drawings, yoshi, yoshi_mark,
 }
 import ./testing/machine {
-  all_files, bytes_at, contents_below, edit_characters, entry_text, expect_refusal, expect_summary,
+  bytes_at, contents_below, edit_characters, entry_text, expect_refusal, expect_summary,
   files_below, held_in, interfere_at_each_file_operation, nothing_to_review, refused, set_in, shown,
 }
+import ./testing/merge_model { expect_merge, looks_of }
 import ./testing/office_writer { TestOffice }
 
 const characters_source = "characters osaka\nrange E000-E0FF\n\ncode E000 たか\n#.\n.#\n"
@@ -676,149 +677,6 @@ fn named_offices(drawn: [SampleOffice]) -> List<TestOffice> {
   List.filled_by(drawn.size, at => drawn[at].named(office_names[at], tag: office_names[at]))
 }
 
-// What a reader with these characters sees of a document: its path below `folder`, and then its
-// records, with a picture for each private code. It's none if that can't be shown with them.
-fn seen(folder: Str, path: Str, set: CharacterSet) -> List<Text>? {
-  document = documents.decode(bytes_at("{folder}/{path}")) catch _ { return none }
-  if document.set_name != set.name { return none }
-
-  var texts = List<Text>()
-  for name in path.split('/') {
-    bytes = system.raw_name_bytes(name)
-    texts.push(if bytes.utf8() is some(text) { try samples.drawn(text, set) } else { "{name}" })
-  }
-
-  for record in document.records { texts.push(try samples.drawn(record, set)) }
-  texts
-}
-
-// How the summary begins a held document's line.
-fn held_line_start(path: Str) -> Text {
-  names = path.split('/').map(name => {
-    bytes = system.raw_name_bytes(name)
-    text = bytes.utf8() else return "{system.unquoted_line(name)}"
-    text.char_list().map(c => if Int(c) < 0xE000 { "{c}" } else { "\{{codes.hex(c)}}" }).join("")
-  })
-
-  "  held back {names.join("/")}: "
-}
-
-fn first_choice(name: Str, is_free: fn(Str) -> Bool) -> Text {
-  choices = List.filled_by(99, at => if at == 0 { "{name}" } else { "{name}-{at + 1}" })
-  choices.filter(choice => is_free(choice))[0]
-}
-
-// What each office goes by in a merge of these folders.
-fn labels_in(folders: [Text]) -> List<Text> {
-  names = folders.map(folder => Text(set_in(folder).name))
-  var labels = List<Text>()
-  for at, name in names {
-    others = names + labels
-    is_first = names.find(name) == at
-    labels.push(if is_first { name } else { first_choice(name, choice => not others.has(choice)) })
-  }
-
-  labels
-}
-
-// Runs a merge, and expects each of the folders' documents, held or not, to be in exactly one
-// place, where it looks as it did or is held back unchanged. Returns the new held folders.
-fn expect_merge(folders: [Text], out: Str) -> List<Text> {
-  before = all_files()
-  result = run_command("merge {folders.join(" ")} -o {out}")
-  expect result.stderr == ""
-
-  merged = set_in(out)
-  var expected: List<Text> = ["characters.gjc", "codes.tsv", "report.txt"]
-  var held_folders = List<Text>()
-  labels = labels_in(folders)
-  for index, folder in folders {
-    (set, label) = (set_in(folder), labels[index])
-    var rewritten_count = 0, held_count = 0
-    for name in files_below("{folder}/documents") {
-      original = "{folder}/documents/{name}"
-      if seen("{folder}/documents", name, set) is some(looks) {
-        place = if index == 0 { "documents" } else { "documents/{label}" }
-        saved = files_below("{out}/{place}")
-          .filter(other => seen("{out}/{place}", other, merged) == looks)
-        expect saved.size == 1
-        path = "{place}/{saved[0]}"
-        if index == 0 {
-          expect saved[0] == name and shown("{out}/{path}") == shown(original)
-        }
-
-        expected.push(path)
-        rewritten_count += 1
-      } else {
-        path = "held/{label}/documents/{name}"
-        expect bytes_at("{out}/{path}") == bytes_at(original)
-        expect result.stdout.contains("\n{held_line_start(name)}")
-        expected.push(path)
-        held_count += 1
-      }
-    }
-
-    summary = result.stdout.lines()
-      .first_where(line => line.starts_with("{label}: ") and line.contains(";"))
-    expect summary?.cut(';').1
-      == " {rewritten_count.with_noun("document", "documents")} rewritten, {held_count} held back"
-    if held_count > 0 {
-      expect set_in("{out}/held/{label}") == set
-      expected.push("held/{label}/characters.gjc")
-      held_folders.push("{out}/held/{label}")
-    }
-  }
-
-  for folder in folders.flat_map(office => held_in(office)) {
-    names = files_below("{folder}/documents")
-    if folders.has(folder) or names.is_empty() { continue }
-
-    set = set_in(folder)
-    place = "held/{first_choice(set.name, name => not held_folders.has("{out}/held/{name}"))}"
-    held_folders.push("{out}/{place}")
-    for name in files_below(folder) {
-      expect bytes_at("{out}/{place}/{name}") == bytes_at("{folder}/{name}")
-      expected.push("{place}/{name}")
-    }
-
-    heading = "\n{place}: {names.size.with_noun("document", "documents")} carried over\n"
-    expect result.stdout.contains(heading)
-    lines = (result.stdout.cut_text(heading).1 else "").lines()
-    for at, name in names {
-      expect lines[at].starts_with(held_line_start(name))
-      expect lines[at].ends_with(": it's ready to be released")
-        == (seen("{folder}/documents", name, set) is not none)
-    }
-  }
-
-  expect files_below(out) == expected.sorted()
-  expect result.exit_code == if held_folders.is_empty() { 0 } else { 1 }
-  expect_code_table(folders, out)
-
-  var after = all_files()
-  after.retain((path, _) => not path.starts_with("{out}/"))
-  expect after == before
-  held_folders
-}
-
-// Expects codes.tsv to give each of the offices' codes one that has the same shape.
-fn expect_code_table(folders: [Text], out: Str) {
-  merged = set_in(out)
-  rows = bytes_at("{out}/codes.tsv").utf8_lossy().lines().map(line => Text(line))
-  var count = 1
-  for index, label in labels_in(folders) {
-    for code, character in set_in(folders[index]).characters {
-      (old_part, new_code) = (rows[count].cut_last('\t').0, rows[count].cut_last('\t').1 else "")
-      expect old_part == "{label}\t{codes.hex(code)}"
-      expect codes.code_from_hex(new_code) is some(found)
-        and merged.shape_of(found) == character.shape
-      count += 1
-    }
-  }
-
-  expect rows.size == count
-}
-
 test "every document comes through a merge, the drawing of missing shapes and a second merge" (
   drawn: [SampleOffice; 3],
   missing_shapes: [[SampleShape; 5]; 3],
@@ -852,11 +710,11 @@ test "every document comes through a merge, the drawing of missing shapes and a 
     for set in meant {
       for name in files_below("{set.name}/documents") {
         path = "{set.name}/documents/{name}"
-        if seen("{set.name}/documents", name, set) is some(looks) {
+        if looks_of("{set.name}/documents", name, set) is some(looks) {
           // The head office's held documents are released as a branch's are, into a folder of its
           // name.
           is_at_top =
-            set.name == "tokyo" and seen("tokyo/documents", name, set_in("tokyo")) is not none
+            set.name == "tokyo" and looks_of("tokyo/documents", name, set_in("tokyo")) is not none
           wanted.push(if is_at_top { looks } else { ["{set.name}"] + looks })
         } else {
           still_held.push(bytes_at(path))
@@ -864,8 +722,8 @@ test "every document comes through a merge, the drawing of missing shapes and a 
       }
     }
 
-    found =
-      files_below("second/documents").map(name => seen("second/documents", name, set_in("second")))
+    found = files_below("second/documents")
+      .map(name => looks_of("second/documents", name, set_in("second")))
     expect found.size == wanted.size and wanted.all(records => found.has(records))
     expect files_below("second/held")
         .filter(name => name.contains("/documents/"))
@@ -1492,12 +1350,14 @@ fn redrawn_by_hand(office: SampleOffice, all: [SampleOffice], list: [Decision]) 
 // How often a code occurs in the records and paths of the documents that an office can show.
 fn uses_in(office: Str, code: Code) -> Int {
   folder = "{office}/documents"
-  files_below(folder).filter(path => seen(folder, path, set_in(office)) is not none).sum(path => {
-    names = path.split('/').filter_map(name => system.raw_name_bytes(name).into_text())
-    (names + documents.decode(bytes_at("{folder}/{path}")).records).sum(
-      text => text.count("{code}")
-    )
-  })
+  files_below(folder)
+    .filter(path => looks_of(folder, path, set_in(office)) is not none)
+    .sum(path => {
+      names = path.split('/').filter_map(name => system.raw_name_bytes(name).into_text())
+      (names + documents.decode(bytes_at("{folder}/{path}")).records).sum(
+        text => text.count("{code}")
+      )
+    })
 }
 
 // Expects `out` to have the office's replaced characters, and returns their lines in the summary.
