@@ -3,12 +3,11 @@ import server/scenarios {
   CommandResult, check_all_or_nothing, check_concurrent, read_file, read_file_bytes, remove_file,
   run_command, write_file,
 }
-import ./characters { CharacterSet, Name }
+import ./characters { Name }
 import ./decision_text
 import ./decisions { Decision }
-import ./documents { Document }
-import ./marks
 import ./samples { Drawing, SampleCode, SampleDecision, SampleShape }
+import ./testing/decisions_model { expect_as_if_redrawn }
 import ./testing/fixtures {
   absent_mark, daka, daka_mark, kichi, kichi_mark, kou, kou_mark, letter, saki, shared_account,
   shared_name, shared_note, solid_mark, solid_taka, taka, taka_mark, tsuchi, twin, with_copies,
@@ -20,6 +19,10 @@ import ./testing/machine {
 }
 import ./testing/merge_model { expect_merge, looks_of }
 import ./testing/office_writer { TestOffice }
+import ./testing/random_offices {
+  BranchName, Drawings, FewDecisions, SampleDecisions, SampleOffice, decisions_text, named_offices,
+  office_names,
+}
 
 const characters_source = "characters osaka\nrange E000-E0FF\n\ncode E000 たか\n#.\n.#\n"
 const document_source = "document osaka\n\{E000}橋 太郎\n\n口座 1234\n"
@@ -629,54 +632,6 @@ test "a name that isn't UTF-8 has no codes, and the names beside it still do" wi
 
 // ## Offices that are drawn at random
 
-type PaperKind = own | own_in_subfolder | another_offices | damaged
-
-// A file's or a folder's name. With a stray byte it isn't UTF-8, so what looks like a code isn't
-// one.
-data SampleName { used: SampleCode?, has_stray_byte: Bool }
-
-fn SampleName.spelling(self) -> Text {
-  var name = copy "{@used?.code else '橋'}".bytes
-  if @has_stray_byte { name.push(0x8D) }
-  system.decode_file_name(name)
-}
-
-// A document's codes. None stands for a standard character.
-data SamplePaper {
-  kind: PaperKind,
-  used: [SampleCode?; 2],
-  subfolder: SampleName,
-  name: SampleName,
-}
-
-type Papers = List<SamplePaper> where it.size <= 4
-type Drawings = List<Drawing> where it.size <= 6
-data SampleOffice { drawings: Drawings, papers: Papers }
-
-const office_names: List<Name> = ["tokyo", "osaka", "札幌"]
-
-// Each document's first record is `tag` and its number, so that it can be told from all the others.
-// Offices have the same file names, unless they have different prefixes.
-fn SampleOffice.named(self, name: Name, tag: Str, prefix: Str = "") -> TestOffice {
-  another = office_names[((office_names.find(name) else 0) + 1) % 3]
-  var office = TestOffice { set: samples.set_of(name, @drawings), files: [] }
-  for number, paper in @papers {
-    subfolder = if paper.kind is :own_in_subfolder { "{paper.subfolder.spelling()}/" } else { "" }
-    writer = if paper.kind is :another_offices { another } else { name }
-    line = paper.used.map(used => "{used?.code else '橋'}").join("")
-    var file = documents.encode(Document { set_name: writer, records: ["{tag} {number}", line] })
-    if paper.kind is :damaged { file[file.size - 5] ^= 1 }
-    office.files.push(("{subfolder}{prefix}{number}{paper.name.spelling()}", file))
-  }
-
-  office
-}
-
-// Gives the offices `office_names`, in order.
-fn named_offices(drawn: [SampleOffice]) -> List<TestOffice> {
-  List.filled_by(drawn.size, at => drawn[at].named(office_names[at], tag: office_names[at]))
-}
-
 test "every document comes through a merge, the drawing of missing shapes and a second merge" (
   drawn: [SampleOffice; 3],
   missing_shapes: [[SampleShape; 5]; 3],
@@ -731,16 +686,6 @@ test "every document comes through a merge, the drawing of missing shapes and a 
         .sorted()
       == still_held.sorted()
   })
-}
-
-// A numbered name is also one that a carried folder, or an office that shares a name, may go by.
-table BranchName | text: Str               | may_be_shared: Bool {
-  plain          | "osaka"                 | false
-  numbered       | "osaka-2"               | false
-  merged         | "merged-0123456789ab"   | true
-  merged_second  | "merged-0123456789ab-2" | false
-  merged_third   | "merged-0123456789ab-3" | false
-  merged_other   | "merged-cdef01234567"   | true
 }
 
 // An office that has no name here has the merged one, so that most merges have several of those.
@@ -1332,57 +1277,6 @@ test "a `keep` of a held folder's shape counts only when that's released" with s
 
 // ## Decisions that are drawn at random
 
-type SampleDecisions = List<SampleDecision> where it.size <= 9
-
-fn decisions_text(list: [Decision]) -> Text { list.map(one => samples.line_of(one)).join("") }
-
-// The office's drawings, with the shape that each one's group keeps among all the offices'.
-fn redrawn_by_hand(office: SampleOffice, all: [SampleOffice], list: [Decision]) -> List<Drawing> {
-  in_order = all.flat_map(other => samples.marks_in(samples.set_of("any", other.drawings)))
-  chosen = samples.kept_marks(list).filter(mark => in_order.has(mark))
-  office.drawings.map(drawing => {
-    group = samples.group(list, samples.mark(drawing.shape))
-    kept = (chosen + in_order).first_where(mark => group.has(mark)) else return drawing
-    Drawing { ..drawing, shape: SampleShape.all.filter(shape => samples.mark(shape) == kept)[0] }
-  })
-}
-
-// How often a code occurs in the records and paths of the documents that an office can show.
-fn uses_in(office: Str, code: Code) -> Int {
-  folder = "{office}/documents"
-  files_below(folder)
-    .filter(path => looks_of(folder, path, set_in(office)) is not none)
-    .sum(path => {
-      names = path.split('/').filter_map(name => system.raw_name_bytes(name).into_text())
-      (names + documents.decode(bytes_at("{folder}/{path}")).records).sum(
-        text => text.count("{code}")
-      )
-    })
-}
-
-// Expects `out` to have the office's replaced characters, and returns their lines in the summary.
-fn expect_replaced(out: Str, set: CharacterSet, redrawn: CharacterSet) -> Text {
-  entries =
-    set.characters.entry_list().filter(entry => entry.value != redrawn.characters[entry.key])
-  saved = read_file_bytes("{out}/replaced/{set.name}.gjc")
-  if entries.is_empty() {
-    expect saved is none
-  } else {
-    expect saved == character_file.encode(CharacterSet.of(set.name, set.ranges, entries))
-  }
-
-  code_table = bytes_at("{out}/codes.tsv").utf8_lossy()
-  var lines = ""
-  for entry in entries {
-    code = codes.hex(entry.key)
-    new_code = code_table.lines().filter_map(row => row.strip_prefix("{set.name}\t{code}\t"))[0]
-    count = uses_in(set.name, entry.key)
-    lines.add("  {code} replaced by {new_code}: {count} use{if count == 1 { "" } else { "s" }}\n")
-  }
-
-  lines
-}
-
 test "a merge by decisions comes out as if the branches had drawn the kept shapes" (
   drawn: [SampleOffice; 3],
   wishes: SampleDecisions,
@@ -1404,63 +1298,6 @@ test "so does a merge that keeps any one of the branches' new shapes" (
   keep = SampleDecision.keep(new.get(choice % (new.size + 1)))
   expect_as_if_redrawn(drawn, joining + [keep] + wishes, cuts)
 }
-
-// The wishes that would refuse the merge are left out.
-fn expect_as_if_redrawn(drawn: [SampleOffice], wishes: [SampleDecision], cuts: [u8; 3]) {
-  with_tool(() => {
-    for office in named_offices(drawn) { office.write() }
-    sets = office_names.map(name => set_in(name))
-    var list = List<Decision>()
-    for wish in samples.decided(wishes) {
-      longer = list + [wish]
-      if not samples.refuses_merge(longer, sets) { list = longer }
-    }
-
-    var start = 0
-    for index, name in office_names {
-      end = start + cuts[index] % (list.size - start + 1)
-      write_file("{name}/decisions.txt", decisions_text(list[start..end]))
-      start = end
-    }
-
-    write_file("seen.txt", decisions_text(list[start..]))
-    command = "merge {office_names.join(" ")} --within 100"
-    decided = run_command("{command} -o decided --decisions seen.txt")
-    expect (read_file("decided/decisions.txt") is none) == list.is_empty()
-
-    var replaced_lines = Map<Text, Text>()
-    for index, name in office_names {
-      remove_file("{name}/decisions.txt")
-      redrawn = samples.set_of(name, redrawn_by_hand(drawn[index], drawn, list))
-      replaced_lines[name] = expect_replaced("decided", set_in(name), redrawn)
-      if held_in("decided").has("decided/held/{name}") {
-        expect set_in("decided/held/{name}") == set_in(name)
-      }
-
-      write_file("{name}/characters.gjc", character_file.encode(redrawn))
-    }
-
-    by_hand = run_command("{command} -o by-hand")
-    expect decided.exit_code == by_hand.exit_code
-    expect files_below("by-hand") == files_below("decided")
-      .filter(path => path != "decisions.txt" and not path.starts_with("replaced/"))
-    for path in files_below("by-hand") {
-      if path == "report.txt" or path.ends_with("/characters.gjc") { continue }
-      expect bytes_at("decided/{path}") == bytes_at("by-hand/{path}")
-    }
-
-    summary = bytes_at("by-hand/report.txt")
-      .utf8_lossy()
-      .lines()
-      .map(line => "{line}\n{replaced_lines.get(line.cut(':').0) else ""}")
-      .join("")
-    expect read_file("decided/report.txt") == summary and decided.stdout.starts_with(summary)
-    expect undecided_in(decided.stdout) == undecided_in(by_hand.stdout)
-      .filter(((left, right)) => not samples.is_settled(list, left, right))
-  })
-}
-
-type FewDecisions = List<SampleDecision> where it.size <= 3
 
 // The last office is a held folder that's released. Another is carried, and its file isn't read.
 test "no office's decision is dropped, and its different shapes never share a code" (
@@ -1510,10 +1347,4 @@ test "no office's decision is dropped, and its different shapes never share a co
       }
     }
   })
-}
-
-fn undecided_in(printed: Str) -> List<(marks.Mark, marks.Mark)> {
-  printed.lines()
-    .filter_map(line => line.strip_prefix("  undecided "))
-    .map(pair => (marks.Mark(pair[..12]), marks.Mark(pair[13..])))
 }
