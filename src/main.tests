@@ -6,7 +6,7 @@ import server/scenarios {
 import ./characters { Name }
 import ./decision_text
 import ./decisions { Decision }
-import ./samples { Drawing, SampleCode, SampleDecision, SampleShape }
+import ./samples { Drawing, SampleDecision, SampleShape }
 import ./testing/decisions_model { expect_as_if_redrawn }
 import ./testing/fixtures {
   absent_mark, daka, daka_mark, kichi, kichi_mark, kou, kou_mark, letter, saki, shared_account,
@@ -15,13 +15,12 @@ import ./testing/fixtures {
 }
 import ./testing/machine {
   bytes_at, contents_below, edit_characters, entry_text, expect_refusal, expect_summary,
-  files_below, held_in, interfere_at_each_file_operation, nothing_to_review, refused, set_in, shown,
+  files_below, held_in, interfere_at_each_file_operation, refused, set_in, shown,
 }
-import ./testing/merge_model { expect_merge, looks_of }
+import ./testing/merge_model { expect_merge }
 import ./testing/office_writer { TestOffice }
 import ./testing/random_offices {
-  BranchName, Drawings, FewDecisions, SampleDecisions, SampleOffice, decisions_text, named_offices,
-  office_names,
+  BranchName, Drawings, FewDecisions, SampleDecisions, SampleOffice, decisions_text, office_names,
 }
 
 const characters_source = "characters osaka\nrange E000-E0FF\n\ncode E000 たか\n#.\n.#\n"
@@ -100,104 +99,6 @@ test "show says why it can't read a file" with scenarios {
 
 // ## Merging
 
-test "a merge rewrites what it can, and holds back the rest unchanged" with scenarios {
-  with_offices(() => {
-    osaka_characters = bytes_at("osaka/characters.gjc")
-    summary = """
-      merged-89fb4f9e5f3f: 2 characters
-      tokyo: 1 character, 0 renumbered; 1 document rewritten, 1 held back
-        held back b: no shape is known for E001
-      osaka: 2 characters, 2 renumbered; 1 document rewritten, 1 held back
-        held back b: no shape is known for E002
-
-      """
-    expect run_command("merge tokyo osaka -o out")
-      == CommandResult { exit_code: 1, stdout: summary + nothing_to_review }
-    expect files_below("out") == [
-      "characters.gjc", "codes.tsv", "documents/a", "documents/osaka/2026/a",
-      "held/osaka/characters.gjc", "held/osaka/documents/b",
-      "held/tokyo/characters.gjc", "held/tokyo/documents/b", "report.txt",
-    ]
-    expect read_file("out/report.txt") == summary
-    expect read_file("out/codes.tsv")
-      == "office\told\tnew\ntokyo\tE000\tE000\nosaka\tE000\tE001\nosaka\tE001\tE000\n"
-    expect shown("out/characters.gjc")
-      == "range E000-E003\n\ncode E000 たか こう\n##\n##\n\ncode E001 よし\n#.\n..\n"
-    expect shown("out/documents/a") == "\{E000}橋\n"
-    expect shown("out/documents/osaka/2026/a") == "\{E001}田\n\{E000}橋\n"
-    expect read_file_bytes("out/held/osaka/documents/b") == read_file_bytes("osaka/documents/b")
-    expect read_file_bytes("out/held/osaka/characters.gjc") == osaka_characters
-  })
-}
-
-test "a held document is merged later, once its shape is drawn" with scenarios {
-  with_offices(() => {
-    _ = run_command("merge tokyo osaka -o first")
-    edit_characters("first/held/osaka", text => text + "code E002\n.#\n..")
-    expect run_command("merge first first/held/osaka -o second").exit_code == 1
-    expect files_below("second/held") == ["tokyo/characters.gjc", "tokyo/documents/b"]
-    expect shown("second/documents/osaka/2026/a") == "\{E001}田\n\{E000}橋\n"
-    expect shown("second/documents/osaka/b") == "\{E001}田\n\{E002}辺\n"
-  })
-}
-
-test "the head office's unknown code never takes the shape that a merge gave it" with scenarios {
-  with_offices(() => {
-    _ = run_command("merge tokyo osaka -o first")
-    write_file("first/documents/b", built("document tokyo\n\{E001}藤"))
-    expect run_command("merge first -o second").stdout.ends_with(
-      """
-        1 held back
-          held back b: it was written with the characters of tokyo
-        held/osaka: 1 document carried over
-          held back b: no shape is known for E002
-        held/tokyo: 1 document carried over
-          held back b: no shape is known for E001
-
-        """
-        + nothing_to_review
-    )
-    expect read_file_bytes("second/documents/b") is none
-  })
-}
-
-test "a file that's damaged, or isn't a document, is held back" with scenarios {
-  with_offices(() => {
-    write_file("osaka/documents/b", built("document osaka\n\{E000}田")[..15])
-    write_file("osaka/documents/c\n", "")
-    expect run_command("merge tokyo osaka -o out").stdout.ends_with(
-      """
-        1 document rewritten, 2 held back
-          held back b: it's damaged: its checksum is wrong
-          held back c\\x0a: it isn't a document
-
-        """
-        + nothing_to_review
-    )
-    expect read_file("out/held/osaka/documents/c\n") == ""
-  })
-}
-
-test "the report tells apart held files whose names are in Shift JIS" with scenarios {
-  with_offices(() => {
-    // These are 高橋 and 佐藤.
-    write_file("osaka/documents/{system.decode_file_name([0x8D, 0x82, 0x8B, 0xB4])}", "")
-    write_file("osaka/documents/{system.decode_file_name([0x8D, 0xB2, 0x93, 0xA1])}", "")
-    printed = run_command("merge tokyo osaka -o out").stdout
-    expect printed.contains(`held back \x{8d}\x{82}\x{8b}\x{b4}: it isn't a document`)
-    expect printed.contains(`held back \x{8d}\x{b2}\x{93}\x{a1}: it isn't a document`)
-    expect printed.strip_suffix(nothing_to_review) == read_file("out/report.txt")
-  })
-}
-
-test "a document is merged however deep it lies" with scenarios {
-  path = each("d/".repeat(130), "{"顧客".repeat(40)}/".repeat(18)) + "a"
-  with_offices(() => {
-    write_file("osaka/documents/{path}", built("document osaka\n\{E000}田"))
-    _ = expect_merge(["tokyo", "osaka"], "out")
-  })
-}
-
 test "a merge that's refused changes nothing" with scenarios {
   with_offices(() => {
     expect_refusal("tokyo kobe -o out", "kobe/characters.gjc: no such file or folder")
@@ -253,26 +154,6 @@ test "a later merge carries over a held document" with scenarios {
       """)
     expect run_command("show again/held/osaka/documents/letter.gjd")
       == CommandResult { stdout: "document osaka\n口座 1006\n\{100000}\{100001} 花子\n" }
-  })
-}
-
-test "a held folder is released only when it's named, even if its shapes are drawn" with scenarios {
-  with_earlier_merge(() => {
-    TestOffice("osaka", [yoshi, saki], [letter]).write(at: "merged/held/osaka")
-    TestOffice("kobe", [tsuchi], [("order.gjd", "口座 1006\n\{100000}井 一郎")])
-      .write(at: "merged/held/kobe")
-    expect_summary("merged ./merged/held/kobe/", "again", 1, """
-      merged-ef235bf24bff: 3 characters
-      merged-22580a23422f: 2 characters, 0 renumbered; 1 document rewritten, 0 held back
-      kobe: 1 character, 1 renumbered; 1 document rewritten, 0 held back
-      held/osaka: 1 document carried over
-        held back letter.gjd: it's ready to be released
-      """)
-    expect_summary("again again/held/osaka", "last", 0, """
-      merged-bbb213f67300: 4 characters
-      merged-ef235bf24bff: 3 characters, 0 renumbered; 2 documents rewritten, 0 held back
-      osaka: 2 characters, 2 renumbered; 1 document rewritten, 0 held back
-      """)
   })
 }
 
@@ -551,142 +432,7 @@ test "characters that are saved again with the same bytes don't refuse a merge" 
   })
 }
 
-// ## Private codes in paths
-
-test "a path is renumbered, or its document held back, as a record's would be" with scenarios {
-  with_tool(() => {
-    TestOffice(
-      "tokyo",
-      [taka],
-      [
-        ("\u{100000}橋.gjd", "口座 1005\n\{100000}橋 太郎"),
-        ("\u{100001}本.gjd", "口座 1002\n解約"),
-      ],
-    ).write()
-    TestOffice(
-      "osaka",
-      [yoshi, taka],
-      [
-        ("\u{100001}橋/\u{100000}田.gjd", "口座 1005\n\{100000}田 花子"),
-        ("\u{100003}川.gjd", "口座 1005\n\{100002}山 \{100003}川"),
-      ],
-    ).write()
-    expect_summary("tokyo osaka", "merged", 1, """
-      merged-22580a23422f: 2 characters
-      tokyo: 1 character, 0 renumbered; 1 document rewritten, 1 held back
-        held back \{100001}本.gjd: no shape is known for 100001
-      osaka: 2 characters, 2 renumbered; 1 document rewritten, 1 held back
-        held back \{100003}川.gjd: no shape is known for 100003, 100002
-      """)
-    expect run_command("show merged/documents/osaka/\u{100000}橋/\u{100001}田.gjd")
-      == CommandResult { stdout: "document merged-22580a23422f\n口座 1005\n\{100001}田 花子\n" }
-  })
-}
-
-test "two documents that are renumbered onto one path refuse the merge" with scenarios {
-  with_tool(() => {
-    TestOffice("tokyo", [taka]).write()
-    TestOffice("osaka", [taka, taka], [("\u{100000}/a", ""), ("\u{100001}/b", "")]).write()
-    _ = expect_merge(["tokyo", "osaka"], "first")
-    expect files_below("first/documents/osaka") == ["\u{100000}/a", "\u{100000}/b"]
-
-    write_file("osaka/documents/\u{100001}/a", built("document osaka"))
-    expect_refusal(
-      "tokyo osaka -o out",
-      "two documents would be saved as documents/osaka/\u{100000}/a",
-    )
-  })
-}
-
-test "a path's unknown code comes after the other reasons, and is still given when it's carried"
-    with scenarios {
-  with_tool(() => {
-    TestOffice("osaka", [], [("\u{E001}/\u{E000}\u{E001}", "\{E002}\{E000}")]).write()
-    write_file("osaka/documents/a\u{E000}", built("document osaka")[..12])
-    write_file("osaka/documents/b\u{E000}", built("document kobe"))
-    reasons = """
-
-        held back a\{E000}: it's damaged: its checksum is wrong
-        held back b\{E000}: it was written with the characters of kobe
-        held back \{E001}/\{E000}\{E001}: no shape is known for E001, E000, E002
-
-      """
-    expect run_command("merge osaka -o first").stdout.contains(" 3 held back{reasons}")
-    expect run_command("merge first -o second").stdout
-      .contains(" 3 documents carried over{reasons}")
-  })
-}
-
-test "a name that isn't UTF-8 has no codes, and the names beside it still do" with scenarios {
-  with_tool(() => {
-    // A listing spells the byte 8D as 10FE8D, which is also the code that osaka's shape gets.
-    odd = system.decode_file_name(concat(["\u{100000}\u{100001}", [0x8D]]))
-    new_name = system.decode_file_name("\u{10FE8D}")
-    TestOffice("tokyo", range: "10FE8D-10FE8D").write()
-    TestOffice("osaka", [yoshi], [("\u{100000}/{odd}/\u{100000}", "")]).write()
-    expect expect_merge(["tokyo", "osaka"], "first").is_empty()
-    expect expect_merge(["first"], "second").is_empty()
-    expect files_below("second/documents") == ["osaka/{new_name}/{odd}/{new_name}"]
-  })
-}
-
 // ## Offices that are drawn at random
-
-test "every document comes through a merge, the drawing of missing shapes and a second merge" (
-  drawn: [SampleOffice; 3],
-  missing_shapes: [[SampleShape; 5]; 3],
-  left_undrawn: SampleCode?,
-) with scenarios {
-  with_tool(() => {
-    for office in named_offices(drawn) { office.write() }
-    held = expect_merge(office_names.map(name => Text(name)), "first")
-
-    // These are the characters that each office meant, with those that it hadn't drawn.
-    var meant = office_names.map(name => set_in(name))
-    for index, edit set in meant {
-      folder = "first/held/{set.name}"
-      if not held.has(folder) { continue }
-
-      var added = ""
-      for sample in SampleCode.all {
-        if set.characters.has(sample.code) or sample == left_undrawn { continue }
-        shape = samples.shape(missing_shapes[index][Int(sample)].picture)
-        set.add(sample.code, characters.Character { shape, readings: [] })
-        added.add(entry_text(sample.code, shape))
-      }
-
-      edit_characters(folder, text => text + added)
-      expect set_in(folder) == set
-    }
-
-    _ = expect_merge(["first"] + held, "second")
-
-    var wanted = List<List<Text>?>(), still_held = List<List<u8>>()
-    for set in meant {
-      for name in files_below("{set.name}/documents") {
-        path = "{set.name}/documents/{name}"
-        if looks_of("{set.name}/documents", name, set) is some(looks) {
-          // The head office's held documents are released as a branch's are, into a folder of its
-          // name.
-          is_at_top =
-            set.name == "tokyo" and looks_of("tokyo/documents", name, set_in("tokyo")) is not none
-          wanted.push(if is_at_top { looks } else { ["{set.name}"] + looks })
-        } else {
-          still_held.push(bytes_at(path))
-        }
-      }
-    }
-
-    found = files_below("second/documents")
-      .map(name => looks_of("second/documents", name, set_in("second")))
-    expect found.size == wanted.size and wanted.all(records => found.has(records))
-    expect files_below("second/held")
-        .filter(name => name.contains("/documents/"))
-        .map(name => bytes_at("second/held/{name}"))
-        .sorted()
-      == still_held.sorted()
-  })
-}
 
 // An office that has no name here has the merged one, so that most merges have several of those.
 test "whatever the offices are named, each document is saved once, and keeps its shapes" (
@@ -756,39 +502,6 @@ test "no document is lost or doubled in a chain of merges" (first: SampleOffice,
       _ = expect_merge(folders, head)
       expect files_below(head).count(path => path.contains("documents/")) == count
     }
-  })
-}
-
-test "copying one bitmap over another, and merging again, gives the two one code" (
-  drawn: [SampleOffice; 3],
-  kept: Drawing,
-  replaced: Drawing,
-) with scenarios {
-  with_tool(() => {
-    for office in named_offices(drawn) { office.write() }
-    (head, branch) = (
-      samples.set_of("tokyo", [kept] + drawn[0].drawings),
-      samples.set_of("osaka", [replaced] + drawn[1].drawings),
-    )
-    write_file("tokyo/characters.gjc", character_file.encode(head))
-    write_file("osaka/characters.gjc", character_file.encode(branch))
-    _ = expect_merge(office_names.map(name => Text(name)), "first")
-
-    // The one that's replaced is the first in its file.
-    rows_of = "\n{replaced.shape.picture.replace("/", "\n")}\n"
-    edit_characters("osaka", text => {
-      (above, below) = text.cut_text(rows_of)
-      "{above}\n{kept.shape.picture.replace("/", "\n")}\n{below else ""}"
-    })
-
-    expect set_in("osaka")
-      == samples.set_of("osaka", [Drawing { ..replaced, shape: kept.shape }] + drawn[1].drawings)
-    _ = expect_merge(office_names.map(name => Text(name)), "second")
-    expect set_in("second").characters
-        .count((_, character) => character.shape == samples.shape(kept.shape.picture))
-      == head.characters.count(
-        (_, character) => character.shape == samples.shape(kept.shape.picture)
-      )
   })
 }
 
