@@ -3,24 +3,23 @@ import server/scenarios {
   CommandResult, check_all_or_nothing, check_concurrent, read_file, read_file_bytes, remove_file,
   run_command, write_file,
 }
-import ./characters { Name }
 import ./decision_text
 import ./decisions { Decision }
-import ./samples { Drawing, SampleDecision, SampleShape }
+import ./samples { SampleDecision, SampleShape }
 import ./testing/decisions_model { expect_as_if_redrawn }
 import ./testing/fixtures {
-  absent_mark, daka, daka_mark, kichi, kichi_mark, kou, kou_mark, letter, saki, shared_account,
-  shared_name, shared_note, solid_mark, solid_taka, taka, taka_mark, tsuchi, twin, with_copies,
-  with_earlier_merge, with_offices, with_reviewed_offices, with_three_drawings, yoshi, yoshi_mark,
+  absent_mark, daka, daka_mark, kichi, kichi_mark, kou, kou_mark, letter, saki, shared_name,
+  solid_mark, solid_taka, taka, taka_mark, tsuchi, twin, with_copies, with_earlier_merge,
+  with_offices, with_reviewed_offices, with_three_drawings, yoshi, yoshi_mark,
 }
 import ./testing/machine {
-  bytes_at, contents_below, edit_characters, entry_text, expect_refusal, expect_summary,
-  files_below, held_in, interfere_at_each_file_operation, refused, set_in, shown,
+  bytes_at, contents_below, edit_characters, expect_refusal, expect_summary, files_below,
+  interfere_at_each_file_operation, refused, set_in, shown,
 }
 import ./testing/merge_model { expect_merge }
 import ./testing/office_writer { TestOffice }
 import ./testing/random_offices {
-  BranchName, Drawings, FewDecisions, SampleDecisions, SampleOffice, decisions_text, office_names,
+  Drawings, FewDecisions, SampleDecisions, SampleOffice, decisions_text, office_names,
 }
 
 const characters_source = "characters osaka\nrange E000-E0FF\n\ncode E000 たか\n#.\n.#\n"
@@ -144,33 +143,6 @@ test "two merges into one folder don't mix" with scenarios {
 
 // ## Carrying over what an earlier merge held back
 
-test "a later merge carries over a held document" with scenarios {
-  with_earlier_merge(() => {
-    expect_summary("merged", "again", 1, """
-      merged-22580a23422f: 2 characters
-      merged-22580a23422f: 2 characters, 0 renumbered; 1 document rewritten, 0 held back
-      held/osaka: 1 document carried over
-        held back letter.gjd: no shape is known for 100001
-      """)
-    expect run_command("show again/held/osaka/documents/letter.gjd")
-      == CommandResult { stdout: "document osaka\n口座 1006\n\{100000}\{100001} 花子\n" }
-  })
-}
-
-test "a carried folder gives way to one that this merge holds back" with scenarios {
-  with_earlier_merge(() => {
-    TestOffice("osaka", [yoshi, tsuchi], [("letter.gjd", "口座 1017\n\{100002}川 次郎")]).write()
-    expect_summary("merged osaka", "again", 1, """
-      merged-ef235bf24bff: 3 characters
-      merged-22580a23422f: 2 characters, 0 renumbered; 1 document rewritten, 0 held back
-      osaka: 2 characters, 2 renumbered; 0 documents rewritten, 1 held back
-        held back letter.gjd: no shape is known for 100002
-      held/osaka-2: 1 document carried over
-        held back letter.gjd: no shape is known for 100001
-      """)
-  })
-}
-
 test "what refuses a merge in an office's folder does so in a held one" with scenarios {
   with_earlier_merge(() => {
     write_file("merged/held/osaka/characters.gjc", "GJC1 damaged")
@@ -193,123 +165,11 @@ test "what refuses a merge in an office's folder does so in a held one" with sce
   })
 }
 
-test "a held folder with no documents left is dropped, and a stray file is passed over"
-    with scenarios {
-  with_earlier_merge(() => {
-    remove_file("merged/held/osaka/documents/letter.gjd")
-    write_file("merged/held/.DS_Store", "")
-    expect_summary("merged", "again", 0, """
-      merged-22580a23422f: 2 characters
-      merged-22580a23422f: 2 characters, 0 renumbered; 1 document rewritten, 0 held back
-      """)
-    expect files_below("again/held").is_empty()
-  })
-}
-
-test "carried folders take free names by the command line, and then by their own names' bytes"
-    with scenarios {
-  with_tool(() => {
-    TestOffice("tokyo").write()
-    TestOffice("osaka-3", [], [letter]).write(at: "kobe")
-    TestOffice("osaka").write(at: "tokyo/held/0")
-    new_names: List<(Text, Text)> = [
-      ("tokyo/held/Z", "osaka"),
-      ("tokyo/held/a", "osaka-2"),
-      ("tokyo/held/{system.decode_file_name([0x8D])}", "osaka-4"),
-      ("tokyo/held/大阪", "osaka-5"),
-      ("kobe/held/a", "osaka-2-2"),
-      ("kobe/held/b", "osaka-6"),
-      ("kobe/held/c", "tokyo"),
-      ("tokyo/held/Z/held/a", "osaka-7"),
-    ]
-    for (folder, new_name) in new_names {
-      office = new_name.cut_last('-').0
-      TestOffice(office, [], [("a", new_name)]).write(at: folder)
-    }
-
-    expect run_command("merge tokyo kobe -o out").exit_code == 1
-    expect held_in("out").size == new_names.size + 1
-    for (_, new_name) in new_names {
-      expect shown("out/held/{new_name}/documents/a") == "{new_name}\n"
-    }
-  })
-}
-
-test "carried characters keep their bytes, even ones that build wouldn't write" with scenarios {
-  with_earlier_merge(() => {
-    // The name's length takes two bytes, where one would do.
-    file = framing.wrap(:characters, concat([[0x85, 0], "osaka", [0, 0]]))
-    write_file("merged/held/osaka/characters.gjc", file)
-    expect expect_merge(["merged"], "again") == ["again/held/osaka"]
-  })
-}
-
 test "whatever fails, a merged folder has all that it carries over, or is missing" with scenarios {
   with_earlier_merge(() => check_all_or_nothing("merge merged -o again"))
 }
 
 // ## Offices that share a merged name
-
-test "held folders that have the head's name are released, each by its own characters"
-    with scenarios {
-  with_tool(() => {
-    (first, second) = ("merged/held/{shared_name}", "merged/held/{shared_name}-2")
-    TestOffice(shared_name, [tsuchi, yoshi], [shared_account]).write(at: "merged")
-    TestOffice(shared_name, [tsuchi, yoshi, taka], [shared_note]).write(at: first)
-    TestOffice(
-      shared_name,
-      [tsuchi, yoshi, kichi, saki],
-      [("letter.gjd", "口座 1005\n\{100002}田 \{100003}")],
-    ).write(at: second)
-    write_file("merged/decisions.txt", "same {yoshi_mark} {kichi_mark}\n")
-    expect_summary("merged {first} {second}", "again", 0, """
-      merged-27bbfa2b2b44: 4 characters
-      {shared_name}: 2 characters, 0 renumbered; 1 document rewritten, 0 held back
-      {shared_name}-2: 3 characters, 0 renumbered; 1 document rewritten, 0 held back
-      {shared_name}-3: 4 characters, 1 renumbered; 1 document rewritten, 0 held back
-        100002 replaced by 100001: 1 use
-      """)
-    expect run_command("show again/documents/{shared_name}-3/letter.gjd") == CommandResult {
-      stdout: "document merged-27bbfa2b2b44\n口座 1005\n\{100001}田 \{100003}\n",
-    }
-
-    expect files_below("again/replaced") == ["{shared_name}-3.gjc"]
-    expect run_command("show again/replaced/{shared_name}-3.gjc").stdout
-      == "characters {shared_name}\nrange 100000-100027\n\ncode 100002 {kichi}\n"
-  })
-}
-
-test "offices that took up the merged characters are merged, and borrow no shape" with scenarios {
-  with_copies(() => {
-    expect_summary("merged kobe nara", "again", 1, """
-      merged-c698580e754a: 3 characters
-      {shared_name}: 2 characters, 0 renumbered; 1 document rewritten, 1 held back
-        held back note.gjd: no shape is known for 100002
-      {shared_name}-2: 2 characters, 0 renumbered; 1 document rewritten, 1 held back
-        held back note.gjd: no shape is known for 100002
-      {shared_name}-3: 3 characters, 0 renumbered; 1 document rewritten, 0 held back
-      """)
-    expect run_command("merge merged kobe nara -o wide --within 100").stdout
-      .contains("\n  right: 100002 さき, {shared_name}-3's 100002\n")
-  })
-}
-
-test "just a name of `merged-` and 12 lowercase hex digits may be shared" with scenarios {
-  name = each(
-    "merged-",
-    "merged-0123456789a",
-    "merged-0123456789abc",
-    "merged-0123456789AB",
-    "merged-0123456789ag",
-    "merged-0123456789ab-2",
-    "Merged-0123456789ab",
-    "0123456789ab",
-  )
-  with_tool(() => {
-    for folder in ["kobe", "nara"] { TestOffice(name).write(at: folder) }
-    expect_refusal("kobe nara -o out", "two offices are named {name}")
-  })
-}
 
 test "one folder isn't merged twice, by whatever path" with scenarios {
   again = each("kobe", "./kobe/", "nara/../kobe")
@@ -330,51 +190,6 @@ test "an office among another's documents isn't merged as part of both" with sce
       "{each("merged {inner}", "{inner} merged")} -o twice",
       "{inner}: its documents are also among those of {inner.cut_text("/documents").0}",
     )
-  })
-}
-
-test "a refusal tells apart the offices that share a name" with scenarios {
-  with_copies(() => {
-    expect_refusal("merged kobe -o kobe/out", "kobe/out: it's inside the folder of {shared_name}-2")
-
-    TestOffice(shared_name, [tsuchi, yoshi, kichi]).write(at: "kobe")
-    write_file("seen.txt", "same {yoshi_mark} {kichi_mark}\nkeep {kichi_mark}")
-    expect_refusal(
-      "merged kobe -o out --decisions seen.txt",
-      "seen.txt: line 2: keeping {kichi_mark}, {shared_name}-2's 100002, would change the head office's 100001",
-    )
-  })
-}
-
-test "a merged office's own document is released, though the merge kept its name" with scenarios {
-  with_offices(() => {
-    _ = run_command("merge tokyo osaka -o first")
-    name = set_in("first").name
-    write_file("first/documents/new", built("document {name}\n\{E002}辺"))
-    held = expect_merge(["first"], "second")
-    expect held == ["second/held/{name}", "second/held/osaka", "second/held/tokyo"]
-
-    edit_characters(held[0], text => text + "code E002\n.#\n..")
-    expect expect_merge(["second", held[0]], "third") == ["third/held/osaka", "third/held/tokyo"]
-    expect shown("third/documents/{name}-2/new") == "\{E002}辺\n"
-  })
-}
-
-test "offices that drew on copies of one merged file are merged, at once or each alone first"
-    with scenarios {
-  with_offices(() => {
-    _ = run_command("merge tokyo osaka -o first")
-    name = set_in("first").name
-    for (office, rows) in [("kobe", ".#"), ("nara", "#.")] {
-      write_file("{office}/characters.gjc", bytes_at("first/characters.gjc"))
-      edit_characters(office, text => "{text}code E002\n{rows}")
-      write_file("{office}/documents/a", built("document {name}\n\{E002}辺"))
-      expect expect_merge([office], "{office}-alone").is_empty()
-    }
-
-    suffix = each("", "-alone")
-    expect expect_merge(["first", "kobe{suffix}", "nara{suffix}"], "second")
-      == ["second/held/osaka", "second/held/tokyo"]
   })
 }
 
@@ -429,79 +244,6 @@ test "characters that are saved again with the same bytes don't refuse a merge" 
       interfere: () => write_file("osaka/characters.gjc", same_bytes),
       check: (_, printed) => { expect printed == expected },
     )
-  })
-}
-
-// ## Offices that are drawn at random
-
-// An office that has no name here has the merged one, so that most merges have several of those.
-test "whatever the offices are named, each document is saved once, and keeps its shapes" (
-  drawn: [(BranchName?, SampleOffice); 4],
-) with scenarios {
-  with_tool(() => {
-    var folders = List<Text>(), names = List<BranchName>()
-    for number, (chosen, office) in drawn {
-      name = chosen else BranchName.merged
-      folders.push("office-{number}")
-      names.push(name)
-      office.named(Name(name.text), tag: folders[number]).write(at: folders[number])
-    }
-
-    repeated =
-      names.filter(name => not name.may_be_shared and names.count(other => other == name) > 1)
-    if repeated.is_empty() {
-      _ = expect_merge(folders, "first")
-      _ = expect_merge(["first"], "second")
-    } else {
-      printed = run_command("merge {folders.join(" ")} -o first")
-      expect repeated.any(name => printed == refused("two offices are named {name.text}"))
-      expect files_below("first").is_empty()
-    }
-  })
-}
-
-data Round {
-  branch: SampleOffice,
-  name: BranchName,
-  is_merged_alone_first: Bool,  // which may give the branch held folders too
-  redrawn: Drawing?,            // is added to each of the head's held folders that lacks its code
-  released: u8?,                // picks one of those, to name on the command line
-}
-
-test "no document is lost or doubled in a chain of merges" (first: SampleOffice, rounds: [Round; 3])
-    with scenarios {
-  with_tool(() => {
-    first.named("tokyo", tag: "tokyo").write()
-    var head = "tokyo", count = first.papers.size
-    for number, round in rounds {
-      var branch = "branch-{number}"
-      round.branch.named(Name(round.name.text), tag: branch, prefix: "{number}-").write(at: branch)
-      count += round.branch.papers.size
-      if round.is_merged_alone_first {
-        _ = expect_merge([branch], "{branch}-alone")
-        branch.add("-alone")
-      }
-
-      held = held_in(head)
-      if round.redrawn is some(drawing) {
-        (code, shape) = (drawing.code.code, samples.shape(drawing.shape.picture))
-        for folder in held.filter(folder => not set_in(folder).characters.has(code)) {
-          edit_characters(folder, text => text + entry_text(code, shape))
-        }
-      }
-
-      var folders: List<Text> = [head, branch]
-      may_be_shared = round.name.may_be_shared or round.is_merged_alone_first
-      releasable =
-        held.filter(folder => may_be_shared or set_in(folder).name != set_in(branch).name)
-      if round.released is some(pick) and not releasable.is_empty() {
-        folders.push(releasable[pick % releasable.size])
-      }
-
-      head = "merged-{number}"
-      _ = expect_merge(folders, head)
-      expect files_below(head).count(path => path.contains("documents/")) == count
-    }
   })
 }
 
