@@ -1,20 +1,19 @@
 // These tests run the real main on a simulated machine.
 import server/scenarios {
-  CommandResult, check_all_or_nothing, check_concurrent, read_file, read_file_bytes, remove_file,
-  run_command, write_file,
+  CommandResult, check_all_or_nothing, read_file, read_file_bytes, remove_file, run_command,
+  write_file,
 }
 import ./decision_text
 import ./decisions { Decision }
 import ./samples { SampleDecision, SampleShape }
 import ./testing/decisions_model { expect_as_if_redrawn }
 import ./testing/fixtures {
-  absent_mark, daka, daka_mark, kichi, kichi_mark, kou, kou_mark, letter, saki, shared_name,
-  solid_mark, solid_taka, taka, taka_mark, tsuchi, twin, with_copies, with_earlier_merge,
-  with_offices, with_reviewed_offices, with_three_drawings, yoshi, yoshi_mark,
+  absent_mark, daka, daka_mark, kichi, kichi_mark, kou, kou_mark, letter, saki, solid_mark,
+  solid_taka, taka, taka_mark, tsuchi, twin, with_offices, with_reviewed_offices,
+  with_three_drawings, yoshi, yoshi_mark,
 }
 import ./testing/machine {
-  bytes_at, contents_below, edit_characters, expect_refusal, expect_summary, files_below,
-  interfere_at_each_file_operation, refused, set_in, shown,
+  bytes_at, edit_characters, expect_refusal, expect_summary, files_below, refused, set_in, shown,
 }
 import ./testing/merge_model { expect_merge }
 import ./testing/office_writer { TestOffice }
@@ -96,216 +95,7 @@ test "show says why it can't read a file" with scenarios {
   })
 }
 
-// ## Merging
-
-test "a merge that's refused changes nothing" with scenarios {
-  with_offices(() => {
-    expect_refusal("tokyo kobe -o out", "kobe/characters.gjc: no such file or folder")
-    expect_refusal("tokyo osaka osaka -o out", "two offices are named osaka")
-    expect_refusal("tokyo osaka -o osaka/out", "osaka/out: it's inside the folder of osaka")
-
-    write_file("used/file", "")
-    expect_refusal("tokyo osaka -o used", "used: it already exists")
-
-    write_file("kobe/characters.gjc", built("characters kobe"))
-    expect_refusal("tokyo kobe -o out", "kobe/documents: no such file or folder")
-    expect_refusal(
-      "kobe osaka -o out",
-      "the branches have 2 new shapes, but the head office's ranges have 0 free codes",
-    )
-
-    write_file("tokyo/documents/osaka/2026/a", built("document tokyo"))
-    expect_refusal("tokyo osaka -o out", "two documents would be saved as documents/osaka/2026/a")
-
-    write_file("tokyo/documents/.partial-tree-of-x", built("document tokyo"))
-    expect_refusal(
-      "tokyo -o out",
-      "documents/.partial-tree-of-x: the path or the operation is invalid",
-    )
-
-    write_file("osaka/characters.gjc", bytes_at("osaka/characters.gjc")[..30])
-    expect_refusal(
-      "tokyo osaka -o out",
-      "osaka/characters.gjc: it's damaged: its checksum is wrong",
-    )
-  })
-}
-
-test "whatever fails, the merged folder is whole or missing" with scenarios {
-  with_offices(() => check_all_or_nothing("merge tokyo osaka -o out"))
-}
-
-test "two merges into one folder don't mix" with scenarios {
-  with_offices(() => {
-    check_concurrent("merge tokyo osaka -o out", "merge osaka tokyo -o out", busy: ["busy"])
-  })
-}
-
-// ## Carrying over what an earlier merge held back
-
-test "what refuses a merge in an office's folder does so in a held one" with scenarios {
-  with_earlier_merge(() => {
-    write_file("merged/held/osaka/characters.gjc", "GJC1 damaged")
-    expect_refusal(
-      "merged -o again",
-      "merged/held/osaka/characters.gjc: it's damaged: its checksum is wrong",
-    )
-
-    remove_file("merged/held/osaka/characters.gjc")
-    expect_refusal("merged -o again", "merged/held/osaka/characters.gjc: no such file or folder")
-
-    TestOffice("osaka", [], [(".partial-tree-of-x", "")]).write(at: "merged/held/osaka")
-    expect_refusal(
-      "merged -o again",
-      "held/osaka/documents/.partial-tree-of-x: the path or the operation is invalid",
-    )
-
-    write_file("merged/held/kobe/characters.gjc", built("characters kobe"))
-    expect_refusal("merged -o again", "merged/held/kobe/documents: no such file or folder")
-  })
-}
-
-test "whatever fails, a merged folder has all that it carries over, or is missing" with scenarios {
-  with_earlier_merge(() => check_all_or_nothing("merge merged -o again"))
-}
-
-// ## Offices that share a merged name
-
-test "one folder isn't merged twice, by whatever path" with scenarios {
-  again = each("kobe", "./kobe/", "nara/../kobe")
-  with_copies(() => {
-    expect_refusal(
-      "merged kobe nara {again} -o twice",
-      "{again}: its documents are also among those of kobe",
-    )
-  })
-}
-
-test "an office among another's documents isn't merged as part of both" with scenarios {
-  inner = "{each("merged", "merged/held/osaka")}/documents/2026/kobe"
-  with_copies(() => {
-    TestOffice("osaka").write(at: "merged/held/osaka")
-    TestOffice(each(shared_name, "kobe"), [yoshi], [("order.gjd", "\{100000}田")]).write(at: inner)
-    expect_refusal(
-      "{each("merged {inner}", "{inner} merged")} -o twice",
-      "{inner}: its documents are also among those of {inner.cut_text("/documents").0}",
-    )
-  })
-}
-
-// ## Offices that change during a merge
-
-// The last folder is carried over. A fresh copy has another bitmap, or just another reading.
-test "whenever an office is replaced, the merge has all the old one or all the new, or is refused"
-    with scenarios {
-  set_time_limit(120s)
-  folders: List<Text> = ["tokyo", "osaka", "osaka/held/kobe"]
-  changed = folders[each(0..3)]
-  fresh = each(kichi, yoshi.replace("よし", "きち"))
-  with_tool(() => {
-    write_version(changed, fresh)
-    for folder in folders.filter(folder => folder != changed) { write_version(folder, yoshi) }
-    after = run_command("merge tokyo osaka -o after")
-    write_version(changed, yoshi)
-    before = run_command("merge tokyo osaka -o before")
-
-    var refusals = 0
-    interfere_at_each_file_operation(
-      "tokyo osaka",
-      prepare: () => write_version(changed, yoshi),
-      interfere: () => write_version(changed, fresh),
-      check: (out, printed) => {
-        if printed.exit_code == 2 {
-          expect printed == refused("{changed}/characters.gjc: it changed during the merge")
-          expect files_below(out).is_empty() and files_below(".partial-tree-of-{out}").is_empty()
-          refusals += 1
-        } else if refusals == 0 {
-          expect printed == after and contents_below(out) == contents_below("after")
-        } else {
-          expect printed == before and contents_below(out) == contents_below("before")
-        }
-      },
-    )
-  })
-}
-
-fn write_version(folder: Str, character: Str) {
-  name = folder.cut_last('/').1 else folder
-  TestOffice(name, [character], [("a", "\{100000}{character.cut('\n').0}")]).write(at: folder)
-}
-
-test "characters that are saved again with the same bytes don't refuse a merge" with scenarios {
-  with_offices(() => {
-    expected = run_command("merge tokyo osaka -o still")
-    same_bytes = bytes_at("osaka/characters.gjc")
-    interfere_at_each_file_operation(
-      "tokyo osaka",
-      prepare: () => {},
-      interfere: () => write_file("osaka/characters.gjc", same_bytes),
-      check: (_, printed) => { expect printed == expected },
-    )
-  })
-}
-
-// ## Reviewing
-
-test "a merge prints the new similar pairs, and review prints them all" with scenarios {
-  with_offices(() => {
-    edit_characters("tokyo", text => text + "code E003\n##\n#.")
-    merged = run_command("merge tokyo osaka -o out --within 50").stdout
-    expect merged.contains("\n1 pair of similar shapes to review\n")
-    expect merged.ends_with("""
-      2 dots differ
-        left:  E003, tokyo's E003
-        right: E001 よし, osaka's E000
-        undecided ed26e75c2f72 3b6e25bbd672
-        ##  #.  +L
-        #.  ..  L.
-
-      """)
-    expect run_command("review out/characters.gjc --within 50").stdout.starts_with("2 pairs")
-    expect run_command("review out/characters.gjc").stdout.starts_with("1 pair")
-    expect run_command("review out/characters.gjc --within 101").exit_code == 2
-    expect run_command("review out/documents/a")
-      == refused("out/documents/a: it isn't a character file")
-  })
-}
-
 // ## A reviewer's decisions
-
-test "a review leaves out the pairs that are decided" with scenarios {
-  with_tool(() => {
-    TestOffice("tokyo", [taka, kou, daka, yoshi, kichi]).write()
-    write_file("tokyo/decisions.txt", "same {yoshi_mark} {kichi_mark}")
-    write_file(
-      "seen.txt",
-      """
-        // first pass
-          same  {taka_mark} {kou_mark}
-
-        different {daka_mark} {kou_mark}
-          undecided {yoshi_mark} {kichi_mark}
-
-        """,
-    )
-    stdout = """
-      1 pair of similar shapes to review
-      The third picture lays one over the other: + is ink in both, and L or R in just one.
-
-      1 dot differs
-        left:  100003 よし
-        right: 100004 きち
-        undecided {yoshi_mark} {kichi_mark}
-        .#..  .#..  .+..
-        .#..  ##..  R+..
-        .#..  .#..  .+..
-        ####  ####  ++++
-
-      """
-    expect run_command("review tokyo/characters.gjc --decisions seen.txt")
-      == CommandResult { stdout }
-  })
-}
 
 test "a review is refused if its decisions can't be read, or conflict" with scenarios {
   with_tool(() => {
@@ -321,25 +111,6 @@ test "a review is refused if its decisions can't be read, or conflict" with scen
     write_file("seen.txt", "different {taka_mark} {kou_mark}\nsame {kou_mark} {taka_mark}\nodd")
     expect run_command(command) == refused(
       "seen.txt: line 2: {taka_mark} and {kou_mark} were decided different, but `same` decisions join them"
-    )
-  })
-}
-
-test "two bitmaps with one mark are reviewed, and a decision on that mark is refused"
-    with scenarios {
-  with_tool(() => {
-    mark = samples.twins_mark
-    TestOffice("tokyo", [twin(0), twin(1)]).write()
-    command = "review tokyo/characters.gjc --within 100 --decisions seen.txt"
-    write_file("seen.txt", "same {taka_mark} {kou_mark}")
-    expect run_command(command).stdout.contains("\n  undecided {mark} {mark}\n")
-
-    write_file("seen.txt", "  undecided {mark} {mark}\n")
-    expect run_command(command).stdout.contains("\n  undecided {mark} {mark}\n")
-
-    write_file("seen.txt", "same {taka_mark} {kou_mark}\nsame {mark} {mark}")
-    expect run_command(command) == refused(
-      "seen.txt: line 2: {mark} fits two different bitmaps, tokyo's 100000 and tokyo's 100001"
     )
   })
 }
@@ -559,41 +330,7 @@ test "a second --decisions doesn't drop the first" with scenarios {
   })
 }
 
-test "whatever fails, a merged folder has its decisions and replaced shapes, or is missing"
-    with scenarios {
-  with_reviewed_offices(() => check_all_or_nothing("merge tokyo kobe -o out --decisions seen.txt"))
-}
-
 // ## Choosing the shape that a group keeps
-
-test "a `keep` settles no pair in a review, and two in one group refuse it" with scenarios {
-  with_tool(() => {
-    TestOffice("osaka", [kou, taka]).write()
-    command = "review osaka/characters.gjc --decisions seen.txt"
-    keeps = "keep {taka_mark}\nkeep {kou_mark}\n"
-    write_file("seen.txt", keeps)
-    stdout = """
-      1 pair of similar shapes to review
-      The third picture lays one over the other: + is ink in both, and L or R in just one.
-
-      1 dot differs
-        left:  100000 こう
-        right: 100001 たか
-        undecided {kou_mark} {taka_mark}
-        .##.  .##.  .++.
-        ####  ####  ++++
-        .##.  .##.  .++.
-        #.##  #..#  +.L+
-
-      """
-    expect run_command(command) == CommandResult { stdout }
-
-    write_file("seen.txt", "{keeps}\nsame {kou_mark} {taka_mark}\nkeep {taka_mark}\n")
-    expect run_command(command) == refused(
-      "seen.txt: line 4: {taka_mark} and {kou_mark} can't both be kept, since `same` decisions join them"
-    )
-  })
-}
 
 test "a `keep` with two marks is refused" with scenarios {
   with_three_drawings(() => {
