@@ -24,6 +24,15 @@ test "show prints what build was given" with scenarios {
   })
 }
 
+test "a document's text may have CRLF, tabs and codes in lowercase" with scenarios {
+  with_tool(() => {
+    write_file("letter.txt", "document osaka\r\n\{e000}橋 \{7B}旧}\r\n\r\n口座\t1234")
+    expect run_command("build letter.txt -o letter.gjd") == CommandResult {}
+    expect run_command("show letter.gjd")
+      == CommandResult { stdout: "document osaka\n\{E000}橋 \{007B}旧}\n\n口座\{0009}1234\n" }
+  })
+}
+
 test "build saves nothing from a source with a mistake" with scenarios {
   with_tool(() => {
     write_file("in.txt", "characters osaka\ncode E000\n#")

@@ -4,13 +4,13 @@ import server/scenarios { read_file, read_file_bytes, run_command, write_file }
 import ../characters
 import ../main { built, with_tool }
 import ../samples { SampleCode, SampleShape }
-import ../testing/fixtures { letter, saki, tsuchi, with_earlier_merge, with_offices, yoshi }
+import ../testing/fixtures { letter, saki, taka, tsuchi, with_earlier_merge, with_offices, yoshi }
 import ../testing/machine {
   bytes_at, edit_characters, entry_text, expect_summary, files_below, nothing_to_review, set_in,
   shown,
 }
 import ../testing/merge_model { expect_merge, looks_of }
-import ../testing/office_writer { TestOffice }
+import ../testing/office_writer { Paper, TestOffice }
 import ../testing/random_offices { SampleOffice, named_offices, office_names }
 
 // ## Why a document is held back
@@ -49,6 +49,35 @@ test "a file that's damaged, or isn't a document, is held back" with scenarios {
         + nothing_to_review
     )
     expect read_file("out/held/osaka/documents/c\n") == ""
+  })
+}
+
+test "each held file has its own reason, and the office's other documents are merged"
+    with scenarios {
+  with_tool(() => {
+    // Both offices have taka's bitmap twice, with other readings.
+    rows = taka.trim_prefix("たか")
+    TestOffice("tokyo", [taka], [("account.gjd", "口座 1010\n\{100002}橋")], "100000-10001F")
+      .write()
+    edit_characters("tokyo", text => "{text}code 100002 こう{rows}")
+    order: Paper = ("order.gjd", "口座 1003\n\{100000}田 \{100001}橋 \{100002}木")
+    TestOffice("osaka", [yoshi, "だか{rows}", "たかし{rows}"], [order], "100000-10001D").write()
+    write_file(
+      "osaka/documents/changed.gjd",
+      bytes_at("osaka/documents/order.gjd").replace("田", "山"),
+    )
+    write_file("osaka/documents/memo.txt", "至急")
+    write_file("osaka/documents/moved.gjd", built("document tokyo\n口座 1007\n\{100000}橋"))
+    expect_summary("tokyo osaka", "merged", 1, """
+      merged-bdc80c7e07fb: 3 characters
+      tokyo: 2 characters, 0 renumbered; 1 document rewritten, 0 held back
+      osaka: 3 characters, 2 renumbered; 1 document rewritten, 3 held back
+        held back changed.gjd: it's damaged: its checksum is wrong
+        held back memo.txt: it isn't a document
+        held back moved.gjd: it was written with the characters of tokyo
+      """)
+    expect shown("merged/characters.gjc")
+      == "range 100000-10001F\n\ncode 100000 たか だか{rows}\n\ncode 100002 こう たかし{rows}\n\ncode 100001 {yoshi}\n"
   })
 }
 

@@ -4,14 +4,14 @@ import server/scenarios { CommandResult, run_command, write_file }
 import ../characters { Name }
 import ../main { built, with_tool }
 import ../testing/fixtures {
-  kichi, kichi_mark, saki, shared_account, shared_name, shared_note, taka, tsuchi, with_copies,
-  with_offices, yoshi, yoshi_mark,
+  kichi, kichi_mark, letter, saki, shared_account, shared_name, shared_note, taka, tsuchi,
+  with_copies, with_offices, yoshi, yoshi_mark,
 }
 import ../testing/machine {
   bytes_at, edit_characters, expect_refusal, expect_summary, files_below, refused, set_in, shown,
 }
 import ../testing/merge_model { expect_merge }
-import ../testing/office_writer { TestOffice }
+import ../testing/office_writer { Paper, TestOffice }
 import ../testing/random_offices { BranchName, SampleOffice }
 
 test "just a name of `merged-` and 12 lowercase hex digits may be shared" with scenarios {
@@ -56,6 +56,31 @@ test "offices that took up the merged characters are merged, and borrow no shape
       """)
     expect run_command("merge merged kobe nara -o wide --within 100").stdout
       .contains("\n  right: 100002 さき, {shared_name}-3's 100002\n")
+  })
+}
+
+test "an office's number may be that of an earlier merge's folder, which it then shares"
+    with scenarios {
+  with_tool(() => {
+    earlier: Paper = ("{shared_name}-2/order.gjd", "口座 1002\n\{100000}井")
+    for (folder, paper) in [
+      ("merged", earlier),
+      ("nara", ("letter.gjd", "口座 1020\n\{100001}田")),
+      ("kobe", ("order.gjd", "口座 1004\n\{100001}川")),
+    ] {
+      TestOffice(shared_name, [tsuchi, yoshi], [paper]).write(at: folder)
+    }
+
+    expect_summary("merged nara", "again", 0, """
+      {shared_name}: 2 characters
+      {shared_name}: 2 characters, 0 renumbered; 1 document rewritten, 0 held back
+      {shared_name}-2: 2 characters, 0 renumbered; 1 document rewritten, 0 held back
+      """)
+    expect files_below("again/documents/{shared_name}-2") == ["letter.gjd", "order.gjd"]
+    expect_refusal(
+      "again kobe -o last",
+      "two documents would be saved as documents/{shared_name}-2/order.gjd",
+    )
   })
 }
 

@@ -1,7 +1,9 @@
 // What refuses a merge in the offices' folders, or in the new one.
 import server/scenarios { remove_file, write_file }
-import ../main { built }
-import ../testing/fixtures { shared_name, with_copies, with_earlier_merge, with_offices, yoshi }
+import ../main { built, with_tool }
+import ../testing/fixtures {
+  shared_name, taka, tsuchi, with_copies, with_earlier_merge, with_offices, yoshi,
+}
 import ../testing/machine { bytes_at, expect_refusal }
 import ../testing/office_writer { TestOffice }
 
@@ -78,6 +80,67 @@ test "an office among another's documents isn't merged as part of both" with sce
     expect_refusal(
       "{each("merged {inner}", "{inner} merged")} -o twice",
       "{inner}: its documents are also among those of {inner.cut_text("/documents").0}",
+    )
+  })
+}
+
+// ## Which refusal comes first
+
+test "a lack of free codes is refused before a name that's shared" with scenarios {
+  with_tool(() => {
+    TestOffice("tokyo32", [taka], [("account.gjd", "\{100000}橋")], "100000-100001")
+      .write(at: "tokyo")
+    TestOffice("osaka", [yoshi], [("order.gjd", "\{100000}田")]).write()
+    TestOffice("osaka", [tsuchi, taka], [("letter.gjd", "\{100000}井")]).write(at: "sakai")
+    expect_refusal(
+      "tokyo osaka sakai -o merged",
+      "the branches have 2 new shapes, but the head office's ranges have 1 free code",
+    )
+  })
+}
+
+// This merge starts with every fault, and has one mended after each refusal.
+test "a merge with many faults is refused for them in a fixed order" with scenarios {
+  with_tool(() => {
+    inner = "tokyo/documents/kobe"
+    TestOffice("tokyo", [taka], range: "100000-100000").write()
+    TestOffice("osaka", [yoshi], [(".partial-tree-of-x", "")]).write()
+    TestOffice("osaka").write(at: inner)
+    TestOffice("nara").write(at: "osaka/held/nara")
+    write_file("osaka/held/nara/characters.gjc", "")
+    write_file("osaka/decisions.txt", "keep")
+    write_file("used/file", "")
+    all = "tokyo osaka {inner}"
+
+    expect_refusal(
+      "{all} lost -o osaka/out --decisions lost",
+      "lost/characters.gjc: no such file or folder",
+    )
+    expect_refusal(
+      "{all} -o osaka/out --decisions lost",
+      "osaka/decisions.txt: line 1: expected `keep`, and then one mark of 12 lowercase hex digits",
+    )
+
+    remove_file("osaka/decisions.txt")
+    expect_refusal("{all} -o osaka/out --decisions lost", "lost: no such file or folder")
+    expect_refusal(
+      "{all} -o osaka/out",
+      "the branches have 1 new shape, but the head office's ranges have 0 free codes",
+    )
+
+    TestOffice("tokyo", [taka]).write()
+    expect_refusal("{all} -o osaka/out", "two offices are named osaka")
+
+    TestOffice("kobe").write(at: inner)
+    expect_refusal("{all} -o osaka/out", "osaka/out: it's inside the folder of osaka")
+    expect_refusal("{all} -o used", "osaka/held/nara/characters.gjc: it isn't a character file")
+
+    TestOffice("nara").write(at: "osaka/held/nara")
+    expect_refusal("{all} -o used", "{inner}: its documents are also among those of tokyo")
+    expect_refusal("tokyo osaka -o used", "used: it already exists")
+    expect_refusal(
+      "tokyo osaka -o out",
+      "documents/osaka/.partial-tree-of-x: the path or the operation is invalid",
     )
   })
 }

@@ -31,6 +31,27 @@ test "a merge prints the new similar pairs, and review prints them all" with sce
   })
 }
 
+test "bitmaps of different sizes are stretched and slid to be compared" with scenarios {
+  with_tool(() => {
+    TestOffice("kobe", ["ぼう\n.#\n.#", "\n.##.\n.##.\n.##.\n.###"]).write()
+    stdout = """
+      1 pair of similar shapes to review
+      The third picture lays one over the other: + is ink in both, and L or R in just one.
+
+      1 dot differs, stretched to 4x4, with the right one slid by a dot
+        left:  100000 ぼう
+        right: 100001
+        undecided 80fd1ce9bc50 12d54a80d599
+        .#  .##.  ..++.
+        .#  .##.  ..++.
+            .##.  ..++.
+            .###  ..++R
+
+      """
+    expect run_command("review kobe/characters.gjc --within 6") == CommandResult { stdout }
+  })
+}
+
 test "a review leaves out the pairs that are decided" with scenarios {
   with_tool(() => {
     TestOffice("tokyo", [taka, kou, daka, yoshi, kichi]).write()
