@@ -9,14 +9,12 @@ import ./codes { Code }
 import ./decision_text
 import ./decisions { Decisions, Subject }
 import ./documents
+import ./layout
 import ./merging { Merged }
 import ./refusal { Refusal }
 import ./replacing { KeptShapes }
 import ./report { Carried, Outcome }
 import ./rewriting { Renumbering }
-
-const characters_name = "characters.gjc"
-const decisions_name = "decisions.txt"
 
 pub type Office {
   folder: Path,
@@ -36,7 +34,7 @@ pub fn open_all(folders: [Path], decision_files: [Path]) -> (List<Office>, Decis
 
   var files = List<List<u8>>(), sets = List<CharacterSet>()
   for folder in folders {
-    (file, set) = read_characters(characters_path(folder))
+    (file, set) = read_characters(layout.characters_in(folder))
     files.push(file)
     sets.push(set)
   }
@@ -65,7 +63,7 @@ pub fn open_all(folders: [Path], decision_files: [Path]) -> (List<Office>, Decis
 fn own_decision_files(folders: [Path]) -> List<Path> {
   var paths = List<Path>()
   for folder in folders {
-    path: Path = "{folder}/{decisions_name}"
+    path = layout.decisions_in(folder)
     if io.exists(path) { paths.push(path) }
   }
 
@@ -144,11 +142,9 @@ pub proof fn different_shapes_stay_apart(decided: Decisions, a: Office, b: Offic
 fn open(folder: Path) -> Office {
   claim if succeeds { last io.read returned file and result.file == file }
 
-  (file, set) = read_characters(characters_path(folder))
+  (file, set) = read_characters(layout.characters_in(folder))
   Office { folder, label: set.name, file, set, redrawn: set }
 }
-
-fn characters_path(folder: Path) -> Path { "{folder}/{characters_name}" }
 
 // Returns the file's bytes, and the characters in them.
 pub fn read_characters(path: Path) -> (List<u8>, CharacterSet) {
@@ -217,7 +213,7 @@ pub fn save_merged(
 
   claim if succeeds {
     any add(_, name, saved) returned _ {
-      name == characters_name and saved == character_file.encode(merged.set)
+      name == "characters.gjc" and saved == character_file.encode(merged.set)
     }
   }
 
@@ -264,14 +260,14 @@ pub fn save_merged(
   }
 
   file_trees.save_tree_with(out, no_limits, tree => {
-    add(edit tree, characters_name, character_file.encode(merged.set))
-    tree.add_folder("documents")
+    add(edit tree, layout.characters_name, character_file.encode(merged.set))
+    tree.add_folder(layout.documents_name)
     outcomes = add_offices(edit tree, offices, merged)
     carried = add_held(edit tree, held_offices, outcomes)
-    add(edit tree, "codes.tsv", report.code_table(outcomes))
-    add(edit tree, "report.txt", report.summary(merged.set, outcomes, carried))
+    add(edit tree, layout.code_table_name, report.code_table(outcomes))
+    add(edit tree, layout.report_name, report.summary(merged.set, outcomes, carried))
     if not decided.list.is_empty() {
-      add(edit tree, decisions_name, decision_text.print(decided.list))
+      add(edit tree, layout.decisions_name, decision_text.print(decided.list))
     }
 
     check_unchanged(offices)
@@ -307,7 +303,7 @@ fn check_names(offices: [Office]) {
 // A document that's in two offices would be saved twice, and read with another office's shapes.
 fn check_overlap(folders: [Path]) {
   places = folders.map(folder => {
-    path: Path = "{folder}/documents"
+    path = layout.documents_in(folder)
     (stat_of(path), "{io.real_path(path)}/")
   })
 
@@ -336,13 +332,13 @@ fn check_unchanged(offices: [Office]) {
   claim if succeeds {
     every office in offices {
       any io.read(path, _) returned file {
-        path == characters_path(office.folder) and file == office.file
+        path == layout.characters_in(office.folder) and file == office.file
       }
     }
   }
 
   for office in offices {
-    path = characters_path(office.folder)
+    path = layout.characters_in(office.folder)
     if io.read(path) != office.file { fail refusal.about("{path}", "it changed during the merge") }
   }
 }
@@ -356,7 +352,12 @@ fn add_offices(edit tree: TreeWriter, offices: [Office], merged: Merged) -> List
   for index, office in offices {
     invariant if outcomes.all(outcome => outcome.held.is_empty()) { saved_nothing_held() }
 
-    destination = if index == 0 { "documents" } else { "documents/{office.label}" }
+    destination = if index == 0 {
+      Text(layout.documents_name)
+    } else {
+      layout.branch_documents(office.label)
+    }
+
     outcomes.push(add_documents(edit tree, office, merged, destination))
   }
 
@@ -413,7 +414,6 @@ fn add_documents(
   renumbering = Renumbering.new(office.redrawn, merged)
   var outcome = Outcome { office: office.label, new_codes: renumbering.new_codes }
   outcome.replaced = add_replaced(edit tree, office)
-  held_folder = "held/{office.label}"
   folder = open_documents(office)
   for name in list_files(folder) {
     invariant if outcome.held.is_empty() and destination.starts_with("documents") {
@@ -422,7 +422,7 @@ fn add_documents(
 
     file = folder.read(name)
     (new_name, rewritten) = renumbering.rewrite_file(name, file) catch hold {
-      add_document(edit tree, "{held_folder}/documents/{name}", file)
+      add_document(edit tree, layout.held_document(office.label, name), file)
       outcome.held.push((name, hold))
       continue
     }
@@ -433,7 +433,7 @@ fn add_documents(
   }
 
   if not outcome.held.is_empty() {
-    add(edit tree, "{held_folder}/{characters_name}", character_file.encode(office.set))
+    add(edit tree, layout.held_characters(office.label), character_file.encode(office.set))
   }
 
   outcome
@@ -452,7 +452,7 @@ fn add_replaced(edit tree: TreeWriter, office: Office) -> Map<Code, Int> {
 
   replaced = replacing.replaced(office.set, office.redrawn)
   if not replaced.characters.is_empty() {
-    add(edit tree, "replaced/{office.label}.gjc", character_file.encode(replaced))
+    add(edit tree, layout.replaced_characters(office.label), character_file.encode(replaced))
   }
 
   Map.of(replaced.characters.keys(), code => (code, 0))
@@ -470,7 +470,7 @@ fn open_held(offices: [Office]) -> List<Office> {
   var folders = folders_of(offices)
   var seen = folders.map(folder => stat_of(folder)), at = 0
   while at < folders.size {
-    held: Path = "{folders[at]}/held"
+    held = layout.held_in(folders[at])
     names = io.list_names(held) catch io.Error { reason: :missing | :not_folder, .. } { [] }
     for name in names.sorted_by(name => system.raw_name_bytes(name)) {
       folder: Path = "{held}/{name}"
@@ -542,7 +542,7 @@ fn carry_over(edit tree: TreeWriter, office: Office, new_name: Str) -> Carried? 
           and saved == file
           and path == "held/{new_name}/documents/{name}"
       } else {
-        saved == office.file and path == "held/{new_name}/{characters_name}"
+        saved == office.file and path == "held/{new_name}/characters.gjc"
       }
   }
 
@@ -556,16 +556,16 @@ fn carry_over(edit tree: TreeWriter, office: Office, new_name: Str) -> Carried? 
   var carried = Carried { name: new_name }
   for name in names {
     file = folder.read(name)
-    add(edit tree, "held/{new_name}/documents/{name}", file)
+    add(edit tree, layout.held_document(new_name, name), file)
     carried.held.push((name, renumbering.hold_for(name, file)))
   }
 
-  add(edit tree, "held/{new_name}/{characters_name}", office.file)
+  add(edit tree, layout.held_characters(new_name), office.file)
   carried
 }
 
 fn open_documents(office: Office) -> io.Folder {
-  io.Folder.open_to_read("{office.folder}/documents")
+  io.Folder.open_to_read(layout.documents_in(office.folder))
 }
 
 fn list_files(folder: io.Folder) -> List<Text> {

@@ -2,6 +2,7 @@
 import system
 import ./characters { CharacterSet }
 import ./codes { Code }
+import ./layout
 import ./rewriting { Hold }
 
 pub data Outcome {
@@ -38,7 +39,9 @@ pub fn summary(merged: CharacterSet, outcomes: [Outcome], carried: [Carried]) ->
   }
 
   for folder in carried {
-    text.add("held/{folder.name}: {count_documents(folder.held.size)} carried over\n")
+    text.add(
+      "{layout.held_folder(folder.name)}: {count_documents(folder.held.size)} carried over\n"
+    )
     for (path, hold) in folder.held {
       text.add(held_line(path, hold?.text() else "it's ready to be released"))
     }
