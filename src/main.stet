@@ -9,6 +9,7 @@ import ./document_text
 import ./documents
 import ./framing
 import ./merging
+import ./office_folder
 import ./offices
 import ./refusal { Refusal }
 import ./report
@@ -122,7 +123,7 @@ fn merge(folders: [Path], decision_files: [Path], out: Path, within: Percent) ->
   claim if succeeds and result == 0 { offices.saved_nothing_held() }
 
   (all, decided) = offices.open_all(folders, decision_files)
-  merged = merging.merge(all[0].set, all[1..].map(office => office.redrawn)) catch no_room {
+  merged = merging.merge(all[0].folder.set, all[1..].map(office => office.redrawn)) catch no_room {
     fail Refusal { message: "{no_room}" }
   }
 
@@ -132,7 +133,7 @@ fn merge(folders: [Path], decision_files: [Path], out: Path, within: Percent) ->
     io.with_stdout(add => add(report.summary(merged.set, outcomes, carried) + "\n"))
 
     // The head office's characters come first, and it has already chosen to keep those apart.
-    first_new = all[0].set.characters.size
+    first_new = all[0].folder.set.characters.size
     io.with_stdout(add => review.print(merged.set, first_new, within, decided, outcomes, add))
   } catch e {
     return io.report(exit_output_lost, "gaiji: the merge was saved, but its output was lost: {e}")
@@ -160,7 +161,7 @@ fn run(command: Command) -> u8 {
       return merge(folders, paths_of(options.decisions), options.out.path(), options.within)
     }
     :review(file, options) => {
-      sets = [offices.read_characters(file.path()).1]
+      sets = [office_folder.read_characters(file.path())]
       decided = offices.read_decisions(paths_of(options.decisions), Subject { sets })
       io.with_stdout(add => review.print(sets[0], 0, options.within, decided, [], add))
     }

@@ -11,19 +11,18 @@ import ./decisions { Decisions, Subject }
 import ./documents
 import ./layout
 import ./merging { Merged }
+import ./office_folder { OfficeFolder, list_files, stat_of }
 import ./refusal { Refusal }
 import ./replacing { KeptShapes }
 import ./report { Carried, Outcome }
 import ./rewriting { Renumbering }
 
 pub type Office {
-  folder: Path,
-  label: Text,     // what it goes by in the new folder, since offices may share their set's name
-  file: List<u8>,  // its characters.gjc, as it was first read
-  pub readonly set: CharacterSet,
+  label: Text,  // what it goes by in the new folder, since offices may share their set's name
+  pub readonly folder: OfficeFolder,
   pub readonly redrawn: CharacterSet,  // as it's merged, with the shapes that decisions keep
 }
-  claim replacing.has_same_codes(@set, @redrawn)
+  claim replacing.has_same_codes(@folder.set, @redrawn)
 
 // The first folder is the head office's, which is never redrawn. The offices' own decisions come
 // before those in `decision_files`.
@@ -32,13 +31,8 @@ pub fn open_all(folders: [Path], decision_files: [Path]) -> (List<Office>, Decis
   claim if succeeds { follow_keeps(result.0, result.1) }
   claim if succeeds { result.0.all_distinct(office => office.label) }
 
-  var files = List<List<u8>>(), sets = List<CharacterSet>()
-  for folder in folders {
-    (file, set) = read_characters(layout.characters_in(folder))
-    files.push(file)
-    sets.push(set)
-  }
-
+  opened = folders.map(folder => office_folder.open(folder))
+  sets = opened.map(folder => folder.set)
   labels = labels_for(sets)
   paths = own_decision_files(folders) + decision_files
   decided = read_decisions(paths, Subject { sets, labels, head: sets[0] })
@@ -47,13 +41,13 @@ pub fn open_all(folders: [Path], decision_files: [Path]) -> (List<Office>, Decis
   for at, set in sets {
     invariant offices.size == at and (at == 0 or follow_decisions(offices, decided))
     invariant every index, office in offices {
-      identical(office.set, sets[index])
+      identical(office.folder.set, sets[index])
         and office.label == labels[index]
         and decisions.has_kept_shapes(decided.list, sets, office.redrawn)
     }
 
     redrawn = if at == 0 { copy set } else { kept.redraw(set) }
-    offices.push(Office { folder: folders[at], label: labels[at], file: files[at], set, redrawn })
+    offices.push(Office { folder: opened[at], label: labels[at], redrawn })
   }
 
   proof keeps_are_followed(offices, decided, sets)
@@ -87,16 +81,18 @@ fn labels_for(sets: [CharacterSet]) -> List<Text> {
 // Whether the head office is as it was, and only `same` decisions have changed a branch's shapes.
 spec fn follow_decisions(offices: [Office], decided: Decisions) -> Bool {
   offices.size > 0
-    and identical(offices[0].redrawn, offices[0].set)
-    and every office in offices { replacing.follows(decided.list, office.set, office.redrawn) }
+    and identical(offices[0].redrawn, offices[0].folder.set)
+    and every office in offices {
+      replacing.follows(decided.list, office.folder.set, office.redrawn)
+    }
 }
 
 // If any office has a `keep`'s shape, every office's characters in that group are merged with it.
 spec fn follow_keeps(offices: [Office], decided: Decisions) -> Bool {
   every source in offices {
-    every _, kept in source.set.characters {
+    every _, kept in source.folder.set.characters {
       every office in offices {
-        every code, character in office.set.characters {
+        every code, character in office.folder.set.characters {
           if decisions.is_kept_for(decided.list, kept.shape, character.shape) {
             office.redrawn.shape_of(code) == kept.shape
           }
@@ -109,14 +105,14 @@ spec fn follow_keeps(offices: [Office], decided: Decisions) -> Bool {
 proof fn keeps_are_followed(offices: [Office], decided: Decisions, sets: [CharacterSet]) {
   require offices.size == sets.size, follow_decisions(offices, decided)
   require every index, office in offices {
-    identical(office.set, sets[index])
+    identical(office.folder.set, sets[index])
       and decisions.has_kept_shapes(decided.list, sets, office.redrawn)
   }
 
   claim follow_keeps(offices, decided)
 
   prove every source in offices {
-    every _, kept in source.set.characters { decisions.is_drawn(sets, kept.shape) }
+    every _, kept in source.folder.set.characters { decisions.is_drawn(sets, kept.shape) }
   }
 
   decisions.joining_shares_keeps(decided)
@@ -124,39 +120,21 @@ proof fn keeps_are_followed(offices: [Office], decided: Decisions, sets: [Charac
 
 // Shapes that were decided different never get one code, in one office or in two.
 pub proof fn different_shapes_stay_apart(decided: Decisions, a: Office, b: Office, merged: Merged) {
-  require merging.includes(merged, a.redrawn), replacing.follows(decided.list, a.set, a.redrawn)
-  require merging.includes(merged, b.redrawn), replacing.follows(decided.list, b.set, b.redrawn)
+  require merging.includes(merged, a.redrawn),
+    replacing.follows(decided.list, a.folder.set, a.redrawn)
+  require merging.includes(merged, b.redrawn),
+    replacing.follows(decided.list, b.folder.set, b.redrawn)
 
   claim if Renumbering.new(a.redrawn, merged) returns first
       and Renumbering.new(b.redrawn, merged) returns second {
-    every left_code, left in a.set.characters {
-      every right_code, right in b.set.characters {
+    every left_code, left in a.folder.set.characters {
+      every right_code, right in b.folder.set.characters {
         if decided.calls_different(left.shape, right.shape) {
           first.new_codes.get(left_code) != second.new_codes.get(right_code)
         }
       }
     }
   }
-}
-
-fn open(folder: Path) -> Office {
-  claim if succeeds { last io.read returned file and result.file == file }
-
-  (file, set) = read_characters(layout.characters_in(folder))
-  Office { folder, label: set.name, file, set, redrawn: set }
-}
-
-// Returns the file's bytes, and the characters in them.
-pub fn read_characters(path: Path) -> (List<u8>, CharacterSet) {
-  claim if succeeds {
-    last io.read(path, _) returned file
-      and result.0 == file
-      and identical(result.1, character_file.decode(file))
-  }
-
-  file = io.read(path)
-  set = character_file.decode(file) catch e { fail refusal.about("{path}", "{e}") }
-  (file, set)
 }
 
 pub fn read_decisions(paths: [Path], subject: Subject) -> Decisions {
@@ -193,7 +171,7 @@ pub fn save_merged(
 ) -> (List<Outcome>, List<Carried>) {
   proved require every office in offices { merging.includes(merged, office.redrawn) }
   proved require follow_decisions(offices, decided)
-    and merging.keeps_head(offices[0].set, merged.set)
+    and merging.keeps_head(offices[0].folder.set, merged.set)
 
   // This follows each document from its office's file to the bytes that are saved. Drawn with the
   // merged characters, they look as that file does with its office's redrawn ones. Or else they're
@@ -202,7 +180,7 @@ pub fn save_merged(
     last open_documents(office) returned _
       and last io.Folder.read(_, name) returned file
       and if documents.decode(file) returns original
-          and rewriting.can_rewrite(office.set, system.raw_name_bytes(name), original) {
+          and rewriting.can_rewrite(office.folder.set, system.raw_name_bytes(name), original) {
             documents.decode(saved) returns rewritten
               and rewriting.shows_same(office.redrawn, original, merged.set, rewritten)
               and if identical(office, offices[0]) { rewritten.records == original.records }
@@ -231,24 +209,26 @@ pub fn save_merged(
     last open_held returned found and carry_over.calls.size == found.size
   }
 
-  claim before carry_over(_, office, _) {
+  claim before carry_over(_, folder, _) {
     last open_held returned found
       and found.get(carry_over.calls.size) is some(next)
-      and identical(office, next)
+      and identical(folder, next)
   }
 
   // After the last document is read, every office's characters are found to be as they first were.
-  claim before io.Folder.read(_, _) { check_unchanged never called }
+  claim before io.Folder.read(_, _) { OfficeFolder.check_unchanged never called }
   claim if succeeds {
-    last open_held returned found and were_unchanged(offices) and were_unchanged(found)
+    last open_held returned found
+      and (every office in offices { was_unchanged(office.folder) })
+      and every folder in found { was_unchanged(folder) }
   }
 
   claim if succeeds and report.holds_nothing(result.0, result.1) { saved_nothing_held() }
 
   check_names(offices)
   check_destination(out, offices)
-  held_offices = open_held(offices)
-  check_overlap(folders_of(offices) + folders_of(held_offices))
+  held_folders = open_held(folders_of(offices))
+  office_folder.check_overlap(folders_of(offices) + held_folders.map(folder => folder.path))
 
   var outcomes = List<Outcome>(), carried = List<Carried>()
   no_limits = system.TreeOptions {
@@ -263,15 +243,15 @@ pub fn save_merged(
     add(edit tree, layout.characters_name, character_file.encode(merged.set))
     tree.add_folder(layout.documents_name)
     outcomes = add_offices(edit tree, offices, merged)
-    carried = add_held(edit tree, held_offices, outcomes)
+    carried = add_held(edit tree, held_folders, outcomes)
     add(edit tree, layout.code_table_name, report.code_table(outcomes))
     add(edit tree, layout.report_name, report.summary(merged.set, outcomes, carried))
     if not decided.list.is_empty() {
       add(edit tree, layout.decisions_name, decision_text.print(decided.list))
     }
 
-    check_unchanged(offices)
-    check_unchanged(held_offices)
+    for office in offices { office.folder.check_unchanged() }
+    for folder in held_folders { folder.check_unchanged() }
   }) catch error.Error(e) {
     fail Refusal { message: e.operator_message() }
   }
@@ -283,8 +263,8 @@ pub spec fn saved_nothing_held() -> Bool {
   every add(_, path, _) returned _ { not path.starts_with("held/") }
 }
 
-spec fn were_unchanged(offices: [Office]) -> Bool {
-  any check_unchanged(checked) returned _ { identical(checked, offices) }
+spec fn was_unchanged(folder: OfficeFolder) -> Bool {
+  any OfficeFolder.check_unchanged(checked) returned _ { identical(checked, folder) }
 }
 
 // A document's only tie to its office's characters is their name. A merged name may be shared,
@@ -292,54 +272,19 @@ spec fn were_unchanged(offices: [Office]) -> Bool {
 fn check_names(offices: [Office]) {
   var names = Set<Text>()
   for office in offices {
-    if names.has(office.set.name) and not merging.is_merged_name(office.set.name) {
-      fail Refusal { message: "two offices are named {office.set.name}" }
+    if names.has(office.folder.set.name) and not merging.is_merged_name(office.folder.set.name) {
+      fail Refusal { message: "two offices are named {office.folder.set.name}" }
     }
 
-    names.add(office.set.name)
-  }
-}
-
-// A document that's in two offices would be saved twice, and read with another office's shapes.
-fn check_overlap(folders: [Path]) {
-  places = folders.map(folder => {
-    path = layout.documents_in(folder)
-    (stat_of(path), "{io.real_path(path)}/")
-  })
-
-  for at, (stat, path) in places {
-    for other, (other_stat, other_path) in places {
-      is_repeat = other < at and stat.is_same_file(other_stat)
-      if is_repeat or path.size > other_path.size and path.starts_with(other_path) {
-        reason = "its documents are also among those of {folders[other]}"
-        fail refusal.about("{folders[at]}", reason)
-      }
-    }
+    names.add(office.folder.set.name)
   }
 }
 
 fn check_destination(out: Path, offices: [Office]) {
   for office in offices {
-    if io.is_within(out, office.folder) {
+    if io.is_within(out, office.folder.path) {
       fail refusal.about("{out}", "it's inside the folder of {office.label}")
     }
-  }
-}
-
-// If an office's characters have changed, the documents that were read may be meant for the new
-// ones.
-fn check_unchanged(offices: [Office]) {
-  claim if succeeds {
-    every office in offices {
-      any io.read(path, _) returned file {
-        path == layout.characters_in(office.folder) and file == office.file
-      }
-    }
-  }
-
-  for office in offices {
-    path = layout.characters_in(office.folder)
-    if io.read(path) != office.file { fail refusal.about("{path}", "it changed during the merge") }
   }
 }
 
@@ -386,7 +331,7 @@ fn add_documents(
       and names.get(add_document.calls.size) is some(name)
       and last io.Folder.read(_, name) returned file
       and if documents.decode(file) returns original
-          and rewriting.can_rewrite(office.set, system.raw_name_bytes(name), original) {
+          and rewriting.can_rewrite(office.folder.set, system.raw_name_bytes(name), original) {
             last Renumbering.rewrite_file returned (new_name, _)
               and path == "{destination}/{new_name}"
               and rewriting.path_reads_same(
@@ -433,7 +378,7 @@ fn add_documents(
   }
 
   if not outcome.held.is_empty() {
-    add(edit tree, layout.held_characters(office.label), character_file.encode(office.set))
+    add(edit tree, layout.held_characters(office.label), character_file.encode(office.folder.set))
   }
 
   outcome
@@ -445,12 +390,12 @@ fn add_replaced(edit tree: TreeWriter, office: Office) -> Map<Code, Int> {
   claim if succeeds and not result.is_empty() {
     last add(_, path, saved) returned _
       and path == "replaced/{office.label}.gjc"
-      and saved == character_file.encode(replacing.replaced(office.set, office.redrawn))
+      and saved == character_file.encode(replacing.replaced(office.folder.set, office.redrawn))
   }
 
   claim saved_nothing_held()
 
-  replaced = replacing.replaced(office.set, office.redrawn)
+  replaced = replacing.replaced(office.folder.set, office.redrawn)
   if not replaced.characters.is_empty() {
     add(edit tree, layout.replaced_characters(office.label), character_file.encode(replaced))
   }
@@ -460,14 +405,14 @@ fn add_replaced(edit tree: TreeWriter, office: Office) -> Map<Code, Int> {
 
 spec fn lists_replaced(office: Office, uses: Map<Code, Int>) -> Bool {
   every code: Code {
-    uses.has(code) == replacing.is_replaced(office.set, office.redrawn, code)
+    uses.has(code) == replacing.is_replaced(office.folder.set, office.redrawn, code)
   }
 }
 
 // Opens each folder in the offices' held/ that isn't one of those offices. A held folder is read as
 // an office, so any that it holds itself are opened too, after the others.
-fn open_held(offices: [Office]) -> List<Office> {
-  var folders = folders_of(offices)
+fn open_held(offices: [Path]) -> List<OfficeFolder> {
+  var folders = copy offices
   var seen = folders.map(folder => stat_of(folder)), at = 0
   while at < folders.size {
     held = layout.held_in(folders[at])
@@ -487,15 +432,17 @@ fn open_held(offices: [Office]) -> List<Office> {
     at += 1
   }
 
-  folders[offices.size..].map(folder => open(folder))
+  folders[offices.size..].map(folder => office_folder.open(folder))
 }
 
-fn folders_of(offices: [Office]) -> List<Path> { offices.map(office => office.folder) }
-
-fn stat_of(path: Path) -> io.Stat { io.stat(path) else fail io.error(path, :missing) }
+fn folders_of(offices: [Office]) -> List<Path> { offices.map(office => office.folder.path) }
 
 // This merge's own held folders, which `outcomes` tell of, have already taken their names.
-fn add_held(edit tree: TreeWriter, held_offices: [Office], outcomes: [Outcome]) -> List<Carried> {
+fn add_held(
+  edit tree: TreeWriter,
+  held_folders: [OfficeFolder],
+  outcomes: [Outcome],
+) -> List<Carried> {
   claim if succeeds and result.is_empty() { add never called }
 
   var taken = Set<Text>(), carried = List<Carried>()
@@ -503,8 +450,8 @@ fn add_held(edit tree: TreeWriter, held_offices: [Office], outcomes: [Outcome]) 
     if not outcome.held.is_empty() { taken.add(outcome.office) }
   }
 
-  for office in held_offices {
-    folder = carry_over(edit tree, office, free_name(office.set.name, taken)) else continue
+  for held in held_folders {
+    folder = carry_over(edit tree, held, free_name(held.set.name, taken)) else continue
     taken.add(folder.name)
     carried.push(folder)
   }
@@ -526,10 +473,10 @@ fn free_name(office: Str, taken: Set<Text>) -> Text {
 }
 
 // Copies a folder that an earlier merge held back, unless it has no documents left.
-fn carry_over(edit tree: TreeWriter, office: Office, new_name: Str) -> Carried? {
+fn carry_over(edit tree: TreeWriter, held: OfficeFolder, new_name: Str) -> Carried? {
   // Each file that's listed is saved once, unchanged and under its own name, and then the
   // characters.
-  claim before open_documents(opened) { identical(opened, office) }
+  claim before OfficeFolder.open_documents(opened) { identical(opened, held) }
   claim if succeeds {
     last list_files returned names
       and add.calls.size == if names.is_empty() { 0 } else { names.size + 1 }
@@ -542,17 +489,17 @@ fn carry_over(edit tree: TreeWriter, office: Office, new_name: Str) -> Carried? 
           and saved == file
           and path == "held/{new_name}/documents/{name}"
       } else {
-        saved == office.file and path == "held/{new_name}/characters.gjc"
+        saved == held.file and path == "held/{new_name}/characters.gjc"
       }
   }
 
   claim if succeeds and result is none { add never called }
 
-  folder = open_documents(office)
+  folder = held.open_documents()
   names = list_files(folder)
   if names.is_empty() { return none }
 
-  renumbering = Renumbering.unchanged(office.set)
+  renumbering = Renumbering.unchanged(held.set)
   var carried = Carried { name: new_name }
   for name in names {
     file = folder.read(name)
@@ -560,26 +507,12 @@ fn carry_over(edit tree: TreeWriter, office: Office, new_name: Str) -> Carried? 
     carried.held.push((name, renumbering.hold_for(name, file)))
   }
 
-  add(edit tree, layout.held_characters(new_name), office.file)
+  add(edit tree, layout.held_characters(new_name), held.file)
   carried
 }
 
-fn open_documents(office: Office) -> io.Folder {
-  io.Folder.open_to_read(layout.documents_in(office.folder))
-}
-
-fn list_files(folder: io.Folder) -> List<Text> {
-  var names = List<Text>()
-  for entry in folder.walk("", _ => true) {
-    match entry.stat.kind {
-      :folder => {}
-      :file => names.push(entry.name)
-      else => fail folder.error(entry.name, :not_file)
-    }
-  }
-
-  names
-}
+// The claims tell from this call whose documents are being read.
+fn open_documents(office: Office) -> io.Folder { office.folder.open_documents() }
 
 fn add_document(edit tree: TreeWriter, name: Str, contents: [u8]) {
   add(edit tree, name, contents) catch error.Error { code: "exists", .. } {
