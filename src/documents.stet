@@ -6,6 +6,12 @@ import ./framing { Damage }
 // `set_name` names the set of characters that gives this document's private codes their shapes.
 pub data Document { set_name: Name, records: List<Text> }
 
+// Returns each text that may have private codes: the names in the document's path, and then its
+// records. A name that isn't UTF-8 has none.
+pub fn Document.texts(self, path: [u8]) -> List<Str> {
+  path.split('/').list().filter_map(name => name.utf8()) + @records.map(record => record[..])
+}
+
 pub proof fn reads_back(document: Document) { claim decode(encode(document)) == document }
 
 spec fn body_bytes(document: Document) -> List<u8> {

@@ -9,6 +9,7 @@ import ./codes { Code }
 import ./decision_text
 import ./decisions { Decisions, Subject }
 import ./documents
+import ./holding
 import ./layout
 import ./merging { Merged }
 import ./office_folder { OfficeFolder, list_files, stat_of }
@@ -180,7 +181,7 @@ pub fn save_merged(
     last open_documents(office) returned _
       and last io.Folder.read(_, name) returned file
       and if documents.decode(file) returns original
-          and rewriting.can_rewrite(office.folder.set, system.raw_name_bytes(name), original) {
+          and holding.can_rewrite(office.folder.set, system.raw_name_bytes(name), original) {
             documents.decode(saved) returns rewritten
               and rewriting.shows_same(office.redrawn, original, merged.set, rewritten)
               and if identical(office, offices[0]) { rewritten.records == original.records }
@@ -331,7 +332,7 @@ fn add_documents(
       and names.get(add_document.calls.size) is some(name)
       and last io.Folder.read(_, name) returned file
       and if documents.decode(file) returns original
-          and rewriting.can_rewrite(office.folder.set, system.raw_name_bytes(name), original) {
+          and holding.can_rewrite(office.folder.set, system.raw_name_bytes(name), original) {
             last Renumbering.rewrite_file returned (new_name, _)
               and path == "{destination}/{new_name}"
               and rewriting.path_reads_same(
@@ -499,12 +500,11 @@ fn carry_over(edit tree: TreeWriter, held: OfficeFolder, new_name: Str) -> Carri
   names = list_files(folder)
   if names.is_empty() { return none }
 
-  renumbering = Renumbering.unchanged(held.set)
   var carried = Carried { name: new_name }
   for name in names {
     file = folder.read(name)
     add(edit tree, layout.held_document(new_name, name), file)
-    carried.held.push((name, renumbering.hold_for(name, file)))
+    carried.held.push((name, holding.reason_for(held.set, name, file)))
   }
 
   add(edit tree, layout.held_characters(new_name), held.file)

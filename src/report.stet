@@ -2,8 +2,8 @@
 import system
 import ./characters { CharacterSet }
 import ./codes { Code }
+import ./holding { Hold }
 import ./layout
-import ./rewriting { Hold }
 
 pub data Outcome {
   office: Text,  // what it goes by in this merge

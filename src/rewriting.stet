@@ -1,10 +1,10 @@
-// Rewrites an office's documents with the merged codes, or says why one has to be held back.
+// Rewrites an office's documents with the merged codes.
 import system
 import unicode
-import ./characters { CharacterSet, Name }
+import ./characters { CharacterSet }
 import ./codes { Code }
 import ./documents { Document }
-import ./framing
+import ./holding { Hold, can_draw, can_draw_path, can_rewrite }
 import ./merging { Merged }
 
 // The merged code for each of one office's codes.
@@ -74,37 +74,6 @@ spec fn name_reads_same(
   after.utf8() is some(new_text) and reads_same(office, old_text, merged, new_text)
 }
 
-pub spec fn can_rewrite(office: CharacterSet, path: [u8], document: Document) -> Bool {
-  document.set_name == office.name
-    and can_draw_path(office, path)
-    and every record in document.records { can_draw(office, record) }
-}
-
-spec fn can_draw_path(office: CharacterSet, path: [u8]) -> Bool {
-  every name in path.parts('/') {
-    if name.utf8() is some(text) { can_draw(office, text) }
-  }
-}
-
-spec fn can_draw(office: CharacterSet, record: Str) -> Bool {
-  every c in record.char_list() {
-    if Code.of(c) is some(code) { office.characters.has(code) }
-  }
-}
-
-// Why a document is held back.
-pub type Hold = unknown_codes(List<Code>) | other_set(Name) | unreadable(framing.Damage)
-
-pub Hold is Shown {
-  fn text(self) -> Text {
-    match self {
-      :unknown_codes(unknown) => "no shape is known for {unknown.map(c => codes.hex(c)).join(", ")}"
-      :other_set(name) => "it was written with the characters of {name}"
-      :unreadable(damage) => "{damage}"
-    }
-  }
-}
-
 pub fn Renumbering.new(office: CharacterSet, merged: Merged) -> Renumbering {
   proved require merging.includes(merged, office)
 
@@ -117,18 +86,6 @@ pub fn Renumbering.new(office: CharacterSet, merged: Merged) -> Renumbering {
   }
 
   Renumbering { office, merged: merged.set, new_codes }
-}
-
-// For asking about the documents of an office that isn't being merged.
-pub fn Renumbering.unchanged(office: CharacterSet) -> Renumbering {
-  var new_codes = Map<Code, Code>()
-  for code, _ in office.characters { new_codes[code] = code }
-  Renumbering { office, merged: office, new_codes }
-}
-
-pub fn Renumbering.hold_for(self, path: Str, file: [u8]) -> Hold? {
-  _ = @rewrite_file(path, file) catch hold { return hold }
-  none
 }
 
 // Returns a document's new path and its new file. Both paths are spelled as a listing spells them,
@@ -155,12 +112,14 @@ pub fn Renumbering.rewrite_file(self, path: Str, file: [u8]) -> (Text, List<u8>)
       and if merging.keeps_head(@office, @merged) { system.raw_name_bytes(result.0) == old_path }
   }
 
-  document = documents.decode(file) catch damage { fail Hold.unreadable(damage) }
+  document = holding.read_own(@office, file)
   (new_path, rewritten) = @rewrite(system.raw_name_bytes(path), document)
   (system.decode_file_name(new_path), documents.encode(rewritten))
 }
 
 fn Renumbering.rewrite(self, path: [u8], document: Document) -> (List<u8>, Document) {
+  proved require document.set_name == @office.name
+
   claim succeeds == can_rewrite(@office, path, document)
   claim if succeeds { path_reads_same(@office, path, @merged, result.0) }
   claim if succeeds { shows_same(@office, document, @merged, result.1) }
@@ -168,15 +127,13 @@ fn Renumbering.rewrite(self, path: [u8], document: Document) -> (List<u8>, Docum
     result.0 == path and result.1.records == document.records
   }
 
-  // Another set's codes mean other shapes. This also stops a document from being rewritten twice.
-  if document.set_name != @office.name { fail Hold.other_set(document.set_name) }
-
-  new_path = @rewrite_path(path) else fail Hold.unknown_codes(@unknown_codes(path, document))
+  new_path =
+    @rewrite_path(path) else fail Hold.unknown_codes(holding.unknown_codes(@office, path, document))
   var records = List<Text>()
   for record in document.records {
-    records.push(
-      @rewrite_record(record) else fail Hold.unknown_codes(@unknown_codes(path, document))
-    )
+    new_record = @rewrite_record(record)
+      else fail Hold.unknown_codes(holding.unknown_codes(@office, path, document))
+    records.push(new_record)
   }
 
   (new_path, Document { set_name: @merged.name, records })
@@ -257,16 +214,6 @@ fn Renumbering.rewrite_char(self, c: Char) -> Char? {
   Char(try @new_codes.get(code))
 }
 
-// Lists each one once, in the order that they first appear, starting with the path's.
-fn Renumbering.unknown_codes(self, path: [u8], document: Document) -> List<Code> {
-  var unknown = Set<Code>()
-  each_code(path, document, code => {
-    if not @new_codes.has(code) { unknown.add(code) }
-  })
-
-  unknown.keys()
-}
-
 // Adds a rewritten document's uses of the codes that `uses` has. It takes the old path and file.
 pub fn count_uses(edit uses: Map<Code, Int>, path: Str, file: [u8]) {
   claim every code: Code { uses.has(code) == (old uses).has(code) }
@@ -274,16 +221,11 @@ pub fn count_uses(edit uses: Map<Code, Int>, path: Str, file: [u8]) {
   if uses.is_empty() { return }
 
   document = documents.decode(file) catch _ { panic("a file that was rewritten is a document") }
-  each_code(system.raw_name_bytes(path), document, code => {
-    if edit uses.get(code) is some(count) { count += 1 }
-  })
-}
-
-fn each_code(path: [u8], document: Document, visit: fn(Code)) {
-  for text in path.split('/').list().filter_map(name => name.utf8())
-      + document.records.map(record => record[..]) {
+  old_path = system.raw_name_bytes(path)
+  for text in document.texts(old_path) {
     for c in text.chars {
-      if Code.of(c) is some(code) { visit(code) }
+      code = Code.of(c) else continue
+      if edit uses.get(code) is some(count) { count += 1 }
     }
   }
 }

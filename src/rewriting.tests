@@ -1,4 +1,5 @@
 import ./character_text
+import ./characters { Name }
 import ./samples { Drawing, SampleCode, drawn, set_of }
 
 const tokyo = "characters tokyo\nrange E000-E001\nrange F0000-F0001\ncode E000\n#.\ncode E001\n.#"
@@ -8,7 +9,9 @@ const osaka = "characters osaka\nrange E000-E0FF\ncode E000\n.#\ncode E002\n##\n
 fn rewritten(set_name: Name, records: List<Text>) -> List<Text> {
   office = character_text.parse(osaka)
   merged = merging.merge(character_text.parse(tokyo), [office])
-  Renumbering.new(office, merged).rewrite("a", Document { set_name, records }).1.records
+  file = documents.encode(Document { set_name, records })
+  (_, output) = Renumbering.new(office, merged).rewrite_file("a", file)
+  documents.decode(output).records
 }
 
 test "each code is replaced once, and standard characters stay" {
@@ -41,6 +44,7 @@ test "a file looks the same once it's rewritten, or else is held back" (
     file = documents.encode(Document { set_name: office.name, records })
     renumbering = Renumbering.new(office, merged)
     before = records.map(record => drawn(record, office))
+    expect (holding.reason_for(office, "a", file) is not none) == before.has(none)
     if before.has(none) {
       expect renumbering.rewrite_file("a", file) fails Hold.unknown_codes(_)
       continue
