@@ -4,14 +4,9 @@ part proofs/character_text
 import unicode
 import ./characters { Character, CharacterSet, Name, Reading }
 import ./codes { Code, Range }
+import ./mistakes { Mistake }
 import ./shapes { Shape }
 import ./words
-
-pub data Mistake { line_number: Int, message: Text }
-
-pub Mistake is Shown {
-  fn text(self) -> Text { "line {@line_number}: {@message}" }
-}
 
 // A line of words, and the rows of dots that come below it.
 type Entry { line_number: Int, words: List<Str>, rows: List<Str> }
@@ -38,7 +33,10 @@ pub fn parse(text: Str) -> CharacterSet {
 
     match entry.words[0] {
       "range" => set.add_range(entry.range())
-      "code" => set.add(entry.code(), entry.character())
+      "code" => {
+        entry.check_no_comment()
+        set.add(entry.code(), entry.character())
+      }
       else => fail entry.mistake("expected `range`, `code` or a row of # and .")
     } catch characters.Conflict(conflict) {
       fail entry.mistake("{conflict}")
@@ -143,12 +141,14 @@ fn Entry.range(self) -> Range {
   Range.parse(range) else fail @mistake("expected a range of private codes, such as E000-E0FF")
 }
 
-fn Entry.code(self) -> Code {
-  // The comment would become readings, which a merge spreads to every office.
+// A comment on a `code` line would become readings, which a merge spreads to every office.
+fn Entry.check_no_comment(self) {
   if @words.any(word => word.contains("//")) {
     fail @mistake("a `code` line can't have `//`: a comment needs its own line")
   }
+}
 
+fn Entry.code(self) -> Code {
   [_, digits, ..] = @words else fail @mistake("expected `code CODE READING...`")
   codes.code_from_hex(digits) else fail @mistake("expected a private code, such as E000")
 }

@@ -1,7 +1,7 @@
 // Decisions as text that a reviewer edits. README.md describes the lines.
-import ./character_text { Mistake }
 import ./decisions { Conflict, Decision, Decisions, Subject }
 import ./marks { Mark }
+import ./mistakes { Mistake }
 import ./words
 
 // `source` is the position of the text that has the mistake.

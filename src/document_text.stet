@@ -1,9 +1,9 @@
 // A document as text that a person can edit: a heading, and then a line for each record.
 import unicode
-import ./character_text { Mistake }
 import ./characters { Name }
 import ./codes
 import ./documents { Document }
+import ./mistakes { Mistake }
 
 pub fn is_document(text: Str) -> Bool { unicode.words(heading(text)).first() == "document" }
 

@@ -9,6 +9,7 @@ import ./document_text
 import ./documents
 import ./framing
 import ./merging
+import ./mistakes { Mistake }
 import ./office_folder
 import ./offices
 import ./refusal { Refusal }
@@ -147,7 +148,7 @@ fn paths_of(files: [cli.File]) -> List<Path> { files.map(file => file.path()) }
 fn run(command: Command) -> u8 {
   match command {
     :build(source, options) => {
-      build(source.path(), options.out.path()) catch character_text.Mistake(mistake) {
+      build(source.path(), options.out.path()) catch Mistake(mistake) {
         fail refusal.about(source.text(), "{mistake}")
       }
     }
