@@ -1,11 +1,7 @@
-import ./samples { Drawing, SampleDecision, SampleShape }
+import ./decision_files { parsed }
+import ./samples { SampleDecision, SampleShape }
 
 const pair = "0123456789ab ba9876543210"
-
-fn parsed(text: Str, subject: Subject = Subject { sets: [] }) -> List<Decision> {
-  decided = parse([text], subject) catch wrong { fail wrong.mistake }
-  decided.list
-}
 
 test "white space, blank lines, comments and undecided pairs are skipped" {
   text = "\u{FEFF}// a\r\n \r\n\u{3000}same \t{pair} \r\n  undecided {pair}\n\t//same"
@@ -34,41 +30,6 @@ test "a line of any other form is refused" {
     "undecided {pair.upper_ascii()}",
   )
   expect parsed("\nsame {pair}\n{line}\ndifferent {pair}") fails Mistake { line_number: 3, .. }
-}
-
-type SampleLine = decision(SampleDecision) | comment | malformed
-
-test "a mistake names the first line by which the decisions are wrong" (
-  first: List<SampleDecision>,
-  rest: List<SampleLine>,
-  top: List<Drawing>,
-  branch: List<Drawing>,
-) {
-  lines = first.map(one => SampleLine.decision(one)) + rest
-  text = lines
-    .map(line => match line {
-      :decision(one) => samples.line_of(samples.decided([one])[0])
-      :comment => "//\n"
-      :malformed => "same\n"
-    })
-    .join("")
-
-  sets = [samples.set_of("head", top), samples.set_of("branch", branch)]
-  subject = Subject { sets, head: sets[0] }
-  var list = List<Decision>()
-  for index, line in lines {
-    if line is :decision(one) { list.append(samples.decided([one])) }
-    if line is :malformed or samples.refuses_merge(list, sets) {
-      _ = parsed(text, subject) catch mistake {
-        expect mistake.line_number == index + 1
-        return
-      }
-
-      panic("line {index + 1} wasn't refused")
-    }
-  }
-
-  expect parsed(text, subject) == list
 }
 
 type GoodLine = decision(SampleDecision) | undecided(SampleShape?, SampleShape?) | comment | blank

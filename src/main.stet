@@ -4,6 +4,7 @@ import system
 import ./character_file
 import ./character_text
 import ./codes { Code }
+import ./decision_files
 import ./decisions { Subject }
 import ./document_text
 import ./documents
@@ -119,11 +120,11 @@ pub proof fn adding_keeps_bitmaps(file: [u8], added: Str, edited: Str) {
 }
 
 // The first folder is the head office's.
-fn merge(folders: [Path], decision_files: [Path], out: Path, within: Percent) -> u8 {
+fn merge(folders: [Path], given_files: [Path], out: Path, within: Percent) -> u8 {
   // It exits with 0 only if the new folder holds nothing back.
   claim if succeeds and result == 0 { offices.saved_nothing_held() }
 
-  (all, decided) = offices.open_all(folders, decision_files)
+  (all, decided) = offices.open_all(folders, given_files)
   merged = merging.merge(all[0].folder.set, all[1..].map(office => office.redrawn)) catch no_room {
     fail Refusal { message: "{no_room}" }
   }
@@ -163,7 +164,7 @@ fn run(command: Command) -> u8 {
     }
     :review(file, options) => {
       sets = [office_folder.read_characters(file.path())]
-      decided = offices.read_decisions(paths_of(options.decisions), Subject { sets })
+      decided = decision_files.read(paths_of(options.decisions), Subject { sets })
       io.with_stdout(add => review.print(sets[0], 0, options.within, decided, [], add))
     }
   }

@@ -6,6 +6,7 @@ import system
 import ./character_file
 import ./characters { CharacterSet }
 import ./codes { Code }
+import ./decision_files
 import ./decision_text
 import ./decisions { Decisions, Subject }
 import ./documents
@@ -26,8 +27,8 @@ pub type Office {
   claim replacing.has_same_codes(@folder.set, @redrawn)
 
 // The first folder is the head office's, which is never redrawn. The offices' own decisions come
-// before those in `decision_files`.
-pub fn open_all(folders: [Path], decision_files: [Path]) -> (List<Office>, Decisions) {
+// before those in `given_files`.
+pub fn open_all(folders: [Path], given_files: [Path]) -> (List<Office>, Decisions) {
   claim if succeeds { follow_decisions(result.0, result.1) }
   claim if succeeds { follow_keeps(result.0, result.1) }
   claim if succeeds { result.0.all_distinct(office => office.label) }
@@ -35,8 +36,8 @@ pub fn open_all(folders: [Path], decision_files: [Path]) -> (List<Office>, Decis
   opened = folders.map(folder => office_folder.open(folder))
   sets = opened.map(folder => folder.set)
   labels = labels_for(sets)
-  paths = own_decision_files(folders) + decision_files
-  decided = read_decisions(paths, Subject { sets, labels, head: sets[0] })
+  paths = own_decision_files(folders) + given_files
+  decided = decision_files.read(paths, Subject { sets, labels, head: sets[0] })
   kept = KeptShapes.new(decided, sets)
   var offices = List<Office>()
   for at, set in sets {
@@ -136,30 +137,6 @@ pub proof fn different_shapes_stay_apart(decided: Decisions, a: Office, b: Offic
       }
     }
   }
-}
-
-pub fn read_decisions(paths: [Path], subject: Subject) -> Decisions {
-  claim if succeeds { subject.allows(result.list) }
-
-  var texts = List<Text>()
-  var unreadable: io.Error? = none
-  for path in paths {
-    file = io.read(path) catch e {
-      unreadable = e
-      break
-    }
-
-    // A comment may be in any encoding. Stray bytes in a decision make its line malformed.
-    texts.push(file.utf8_lossy())
-  }
-
-  // A wrong line is reported before a later file that can't be read.
-  decided = decision_text.parse(texts, subject) catch wrong {
-    fail refusal.about("{paths[wrong.source]}", "{wrong.mistake}")
-  }
-
-  if unreadable is some(failure) { fail failure }
-  decided
 }
 
 // Saves a new folder, which is laid out as an office's is, so it can head a later merge. The first
