@@ -138,9 +138,7 @@ spec fn shape_bytes(shape: Shape) -> List<u8> { [u8(shape.width), u8(shape.heigh
 fn put_shape(edit out: List<u8>, shape: Shape) {
   claim out == old out + shape_bytes(shape)
 
-  out.push(u8(shape.width))
-  out.push(u8(shape.height))
-  out.extend(shape.bits)
+  out.extend(shape.to_bytes())
 }
 
 fn read_shape(edit input: cursor.Cursor) -> Shape {

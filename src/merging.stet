@@ -1,9 +1,11 @@
 // Merges the branches' characters into the head office's.
-import codec
 import sha256
 import ./characters { Character, CharacterSet, Name }
 import ./codes { Code }
+import ./fingerprints { Fingerprint }
 import ./shapes { Shape }
+
+const name_prefix = "merged-"
 
 pub type Merged { pub readonly set: CharacterSet, code_by_shape: Map<Shape, Code> }
   claim every shape, code in @code_by_shape { @set.shape_of(code) == shape }
@@ -152,16 +154,15 @@ fn shortage(head: CharacterSet, branches: [CharacterSet]) -> NoRoom {
 fn name_for(set: CharacterSet) -> Name {
   var hash = sha256.Sha256.new()
   for code in set.characters.keys().sorted() {
-    shape = set.characters[code].shape
-    hash.add(concat([u32(code).be_bytes(), [u8(shape.width), u8(shape.height)], shape.bits]))
+    hash.add(u32(code).be_bytes())
+    hash.add(set.characters[code].shape.to_bytes())
   }
 
-  Name("merged-{codec.hex(hash.digest()[..6])}")
+  Name("{name_prefix}{fingerprints.of(hash.digest())}")
 }
 
 pub fn is_merged_name(name: Str) -> Bool {
-  digits = name.strip_prefix("merged-") else return false
-  digits.size == 12 and digits.bytes.all(digit => digit is '0'..='9' | 'a'..='f')
+  name.strip_prefix(name_prefix) is some(rest) and Fingerprint.of(rest) is not none
 }
 
 // Returns the merged code for a shape that an office had at `old_code`. The code stays as it was if

@@ -19,6 +19,9 @@ pub fn Shape.from_bits(width: Side, height: Side, bits: [u8]) -> Shape? {
   if is_packed(width * height, bits) { Shape { width, height, bits } } else { none }
 }
 
+// These are the bytes that a character file stores, and that marks and merged names are made from.
+pub fn Shape.to_bytes(self) -> List<u8> { concat([[u8(@width), u8(@height)], @bits]) }
+
 // Reads rows in which # is ink and . is paper. Returns none unless they make a rectangle.
 pub fn Shape.from_rows(rows: [Str]) -> Shape? {
   claim never panics
