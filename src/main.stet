@@ -11,6 +11,7 @@ import ./documents
 import ./framing
 import ./merging
 import ./mistakes { Mistake }
+import ./new_folder
 import ./office_folder
 import ./offices
 import ./refusal { Refusal }
@@ -122,7 +123,7 @@ pub proof fn adding_keeps_bitmaps(file: [u8], added: Str, edited: Str) {
 // The first folder is the head office's.
 fn merge(folders: [Path], given_files: [Path], out: Path, within: Percent) -> u8 {
   // It exits with 0 only if the new folder holds nothing back.
-  claim if succeeds and result == 0 { offices.saved_nothing_held() }
+  claim if succeeds and result == 0 { new_folder.saved_nothing_held() }
 
   (all, decided) = offices.open_all(folders, given_files)
   merged = merging.merge(all[0].folder.set, all[1..].map(office => office.redrawn)) catch no_room {

@@ -3,6 +3,7 @@ import error
 import file_trees { TreeWriter }
 import io
 import system
+import ./carrying { add_held, carry_over, open_held }
 import ./character_file
 import ./characters { CharacterSet }
 import ./codes { Code }
@@ -13,7 +14,8 @@ import ./documents
 import ./holding
 import ./layout
 import ./merging { Merged }
-import ./office_folder { OfficeFolder, list_files, stat_of }
+import ./new_folder { add, saved_nothing_held }
+import ./office_folder { OfficeFolder, list_files }
 import ./refusal { Refusal }
 import ./replacing { KeptShapes }
 import ./report { Carried, Outcome }
@@ -237,10 +239,6 @@ pub fn save_merged(
   (outcomes, carried)
 }
 
-pub spec fn saved_nothing_held() -> Bool {
-  every add(_, path, _) returned _ { not path.starts_with("held/") }
-}
-
 spec fn was_unchanged(folder: OfficeFolder) -> Bool {
   any OfficeFolder.check_unchanged(checked) returned _ { identical(checked, folder) }
 }
@@ -387,58 +385,10 @@ spec fn lists_replaced(office: Office, uses: Map<Code, Int>) -> Bool {
   }
 }
 
-// Opens each folder in the offices' held/ that isn't one of those offices. A held folder is read as
-// an office, so any that it holds itself are opened too, after the others.
-fn open_held(offices: [Path]) -> List<OfficeFolder> {
-  var folders = copy offices
-  var seen = folders.map(folder => stat_of(folder)), at = 0
-  while at < folders.size {
-    held = layout.held_in(folders[at])
-    names = io.list_names(held) catch io.Error { reason: :missing | :not_folder, .. } { [] }
-    for name in names.sorted_by(name => system.raw_name_bytes(name)) {
-      folder: Path = "{held}/{name}"
-
-      // The command line may name a link that leads out of held/. It's followed only to recognize
-      // it.
-      stat = stat_of(folder.any_links())
-      if stat.kind is :folder and not seen.any(other => other.is_same_file(stat)) {
-        folders.push(folder)
-        seen.push(stat)
-      }
-    }
-
-    at += 1
-  }
-
-  folders[offices.size..].map(folder => office_folder.open(folder))
-}
-
 fn folders_of(offices: [Office]) -> List<Path> { offices.map(office => office.folder.path) }
 
-// This merge's own held folders, which `outcomes` tell of, have already taken their names.
-fn add_held(
-  edit tree: TreeWriter,
-  held_folders: [OfficeFolder],
-  outcomes: [Outcome],
-) -> List<Carried> {
-  claim if succeeds and result.is_empty() { add never called }
-
-  var taken = Set<Text>(), carried = List<Carried>()
-  for outcome in outcomes {
-    if not outcome.held.is_empty() { taken.add(outcome.office) }
-  }
-
-  for held in held_folders {
-    folder = carry_over(edit tree, held, free_name(held.set.name, taken)) else continue
-    taken.add(folder.name)
-    carried.push(folder)
-  }
-
-  carried
-}
-
-// Two offices' folders never become one, since their codes may mean different shapes.
-fn free_name(office: Str, taken: Set<Text>) -> Text {
+// Returns the first of NAME, NAME-2, NAME-3 and so on that isn't taken.
+pub fn free_name(office: Str, taken: Set<Text>) -> Text {
   claim not taken.has(result)
 
   var name = Text(office), number = 1
@@ -450,44 +400,6 @@ fn free_name(office: Str, taken: Set<Text>) -> Text {
   name
 }
 
-// Copies a folder that an earlier merge held back, unless it has no documents left.
-fn carry_over(edit tree: TreeWriter, held: OfficeFolder, new_name: Str) -> Carried? {
-  // Each file that's listed is saved once, unchanged and under its own name, and then the
-  // characters.
-  claim before OfficeFolder.open_documents(opened) { identical(opened, held) }
-  claim if succeeds {
-    last list_files returned names
-      and add.calls.size == if names.is_empty() { 0 } else { names.size + 1 }
-  }
-
-  claim before add(_, path, saved) {
-    last list_files returned names
-      and if names.get(add.calls.size) is some(name) {
-        last io.Folder.read(_, name) returned file
-          and saved == file
-          and path == "held/{new_name}/documents/{name}"
-      } else {
-        saved == held.file and path == "held/{new_name}/characters.gjc"
-      }
-  }
-
-  claim if succeeds and result is none { add never called }
-
-  folder = held.open_documents()
-  names = list_files(folder)
-  if names.is_empty() { return none }
-
-  var carried = Carried { name: new_name }
-  for name in names {
-    file = folder.read(name)
-    add(edit tree, layout.held_document(new_name, name), file)
-    carried.held.push((name, holding.reason_for(held.set, name, file)))
-  }
-
-  add(edit tree, layout.held_characters(new_name), held.file)
-  carried
-}
-
 // The claims tell from this call whose documents are being read.
 fn open_documents(office: Office) -> io.Folder { office.folder.open_documents() }
 
@@ -495,8 +407,4 @@ fn add_document(edit tree: TreeWriter, name: Str, contents: [u8]) {
   add(edit tree, name, contents) catch error.Error { code: "exists", .. } {
     fail Refusal { message: "two documents would be saved as {name}" }
   }
-}
-
-fn add(edit tree: TreeWriter, name: Str, contents: [u8]) {
-  tree.add_file(name, fill: write => write(contents))
 }
