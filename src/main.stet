@@ -17,6 +17,7 @@ import ./offices
 import ./refusal { Refusal }
 import ./report
 import ./review
+import ./saving
 import ./shapes { Shape }
 import ./similarity { Percent }
 
@@ -130,7 +131,7 @@ fn merge(folders: [Path], given_files: [Path], out: Path, within: Percent) -> u8
     fail Refusal { message: "{no_room}" }
   }
 
-  (outcomes, carried) = offices.save_merged(out, all, decided, merged)
+  (outcomes, carried) = saving.save_merged(out, all, decided, merged)
   {
     // The summary goes out first, since a large review takes a while.
     io.with_stdout(add => add(report.summary(merged.set, outcomes, carried) + "\n"))

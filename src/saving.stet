@@ -1,0 +1,132 @@
+// Saves the folder that a merge makes, whole or not at all.
+import error
+import file_trees
+import io
+import system
+import ./carrying { add_held, carry_over, open_held }
+import ./character_file
+import ./decision_text
+import ./decisions { Decisions }
+import ./documents
+import ./holding
+import ./layout
+import ./merging { Merged }
+import ./new_folder { add, saved_nothing_held }
+import ./office_folder { OfficeFolder }
+import ./offices { Office, check_names, follow_decisions }
+import ./refusal { Refusal }
+import ./report { Carried, Outcome }
+import ./rewriting
+import ./saving_offices { add_document, add_documents, add_offices, open_documents }
+
+// Saves a new folder, which is laid out as an office's is, so it can head a later merge. The first
+// office is the head office.
+pub fn save_merged(
+  out: Path,
+  offices: [Office],
+  decided: Decisions,
+  merged: Merged,
+) -> (List<Outcome>, List<Carried>) {
+  proved require every office in offices { merging.includes(merged, office.redrawn) }
+  proved require follow_decisions(offices, decided)
+    and merging.keeps_head(offices[0].folder.set, merged.set)
+
+  // This follows each document from its office's file to the bytes that are saved. Drawn with the
+  // merged characters, they look as that file does with its office's redrawn ones. Or else they're
+  // the same bytes.
+  claim before add_document(_, _, saved) {
+    last open_documents(office) returned _
+      and last io.Folder.read(_, name) returned file
+      and if documents.decode(file) returns original
+          and holding.can_rewrite(office.folder.set, system.raw_name_bytes(name), original) {
+            documents.decode(saved) returns rewritten
+              and rewriting.shows_same(office.redrawn, original, merged.set, rewritten)
+              and if identical(office, offices[0]) { rewritten.records == original.records }
+          } else {
+            saved == file
+          }
+  }
+
+  claim if succeeds {
+    any add(_, name, saved) returned _ {
+      name == "characters.gjc" and saved == character_file.encode(merged.set)
+    }
+  }
+
+  // Each office has one turn.
+  claim if succeeds { add_documents.calls.size == offices.size }
+  claim before add_documents(_, office, _, destination) {
+    offices.get(add_documents.calls.size) is some(next)
+      and identical(office, next)
+      and destination
+        == if add_documents.calls.size == 0 { "documents" } else { "documents/{office.label}" }
+  }
+
+  // So does each held folder that's found.
+  claim if succeeds {
+    last open_held returned found and carry_over.calls.size == found.size
+  }
+
+  claim before carry_over(_, folder, _) {
+    last open_held returned found
+      and found.get(carry_over.calls.size) is some(next)
+      and identical(folder, next)
+  }
+
+  // After the last document is read, every office's characters are found to be as they first were.
+  claim before io.Folder.read(_, _) { OfficeFolder.check_unchanged never called }
+  claim if succeeds {
+    last open_held returned found
+      and (every office in offices { was_unchanged(office.folder) })
+      and every folder in found { was_unchanged(folder) }
+  }
+
+  claim if succeeds and report.holds_nothing(result.0, result.1) { saved_nothing_held() }
+
+  check_names(offices)
+  check_destination(out, offices)
+  held_folders = open_held(folders_of(offices))
+  office_folder.check_overlap(folders_of(offices) + held_folders.map(folder => folder.path))
+
+  var outcomes = List<Outcome>(), carried = List<Carried>()
+  no_limits = system.TreeOptions {
+    max_total_bytes: Size.largest(),
+    max_entries: Size.largest(),
+    max_name_bytes: Size.largest(),
+    max_depth: Size.largest(),
+    allow_control_chars: true,
+  }
+
+  file_trees.save_tree_with(out, no_limits, tree => {
+    add(edit tree, layout.characters_name, character_file.encode(merged.set))
+    tree.add_folder(layout.documents_name)
+    outcomes = add_offices(edit tree, offices, merged)
+    carried = add_held(edit tree, held_folders, outcomes)
+    add(edit tree, layout.code_table_name, report.code_table(outcomes))
+    add(edit tree, layout.report_name, report.summary(merged.set, outcomes, carried))
+    if not decided.list.is_empty() {
+      add(edit tree, layout.decisions_name, decision_text.print(decided.list))
+    }
+
+    for office in offices { office.folder.check_unchanged() }
+    for folder in held_folders { folder.check_unchanged() }
+  }) catch error.Error(e) {
+    fail Refusal { message: e.operator_message() }
+  }
+
+  (outcomes, carried)
+}
+
+spec fn was_unchanged(folder: OfficeFolder) -> Bool {
+  any OfficeFolder.check_unchanged(checked) returned _ { identical(checked, folder) }
+}
+
+fn check_destination(out: Path, offices: [Office]) {
+  for office in offices {
+    if io.is_within(out, office.folder.path) {
+      fail refusal.about("{out}", "it's inside the folder of {office.label}")
+    }
+  }
+}
+
+fn folders_of(offices: [Office]) -> List<Path> { offices.map(office => office.folder.path) }
