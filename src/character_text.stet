@@ -180,7 +180,7 @@ pub fn print(set: CharacterSet) -> Text {
     }
 
     entry = print_entry(code, character)
-    proof joining_keeps_bitmaps(text, entry)
+    proof joining_preserves_bitmaps(text, entry)
     text.add(entry)
   }
 

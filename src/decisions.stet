@@ -127,7 +127,7 @@ fn number_marks(list: [Decision]) -> Map<Mark, Size> {
 // Returns none for a mark that no decision names.
 pub fn Decisions.group_of(self, mark: Mark) -> Group? { @groups.get(mark) }
 
-pub fn Decisions.keeps(self, mark: Mark) -> Bool {
+pub fn Decisions.has_keep_for(self, mark: Mark) -> Bool {
   claim result == @list.has(:keep(mark))
 
   @group_of(mark) is some(group) and @kept.get(group) == mark
@@ -296,7 +296,7 @@ pub spec fn Subject.allows(self, list: [Decision]) -> Bool {
     and has_one_keep_per_group(list)
     and has_one_bitmap_per_mark(list, @sets)
     and if @head is some(head) {
-      has_one_shape_per_group(list, head) and has_kept_shapes(list, @sets, head)
+      has_one_shape_per_group(list, head) and has_nothing_overruled(list, @sets, head)
     }
 }
 
@@ -335,7 +335,11 @@ spec fn has_one_shape_per_group(list: [Decision], head: CharacterSet) -> Bool {
   }
 }
 
-pub spec fn has_kept_shapes(list: [Decision], sets: [CharacterSet], set: CharacterSet) -> Bool {
+pub spec fn has_nothing_overruled(
+  list: [Decision],
+  sets: [CharacterSet],
+  set: CharacterSet,
+) -> Bool {
   every _, character in set.characters { not is_overruled(list, sets, character.shape) }
 }
 
@@ -344,21 +348,21 @@ pub spec fn is_overruled(list: [Decision], sets: [CharacterSet], shape: Shape) -
   opaque
 
   any kept: Shape {
-    kept != shape and is_kept_for(list, kept, shape) and is_drawn(sets, kept)
+    kept != shape and is_chosen_for(list, kept, shape) and is_drawn(sets, kept)
   }
 }
 
 // Whether a `keep` chooses `kept` for the group that `shape` is in.
-pub spec fn is_kept_for(list: [Decision], kept: Shape, shape: Shape) -> Bool {
+pub spec fn is_chosen_for(list: [Decision], kept: Shape, shape: Shape) -> Bool {
   list.has(:keep(marks.of(kept))) and joins(list, marks.of(shape), marks.of(kept))
 }
 
-pub proof fn joining_shares_keeps(decided: Decisions) {
+pub proof fn choice_covers_whole_group(decided: Decisions) {
   claim every kept: Shape {
     every a: Shape {
       every b: Shape {
-        if is_kept_for(decided.list, kept, a) and joins(decided.list, marks.of(a), marks.of(b)) {
-          is_kept_for(decided.list, kept, b)
+        if is_chosen_for(decided.list, kept, a) and joins(decided.list, marks.of(a), marks.of(b)) {
+          is_chosen_for(decided.list, kept, b)
         }
       }
     }

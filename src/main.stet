@@ -105,7 +105,7 @@ fn text_from(file: [u8]) -> Text {
 
 // Showing a character file, adding to its text and building that leaves every bitmap as it was.
 // - That the edited text builds at all is only tested.
-pub proof fn adding_keeps_bitmaps(file: [u8], added: Str, edited: Str) {
+pub proof fn adding_preserves_bitmaps(file: [u8], added: Str, edited: Str) {
   require character_text.has_no_dots_first(added.bytes.line_list())
 
   claim if character_file.decode(file) returns original
@@ -117,7 +117,7 @@ pub proof fn adding_keeps_bitmaps(file: [u8], added: Str, edited: Str) {
   }
 
   if character_file.decode(file) returns _ and text_from(file) returns shown {
-    character_text.joining_keeps_bitmaps(shown, added)
+    character_text.joining_preserves_bitmaps(shown, added)
   }
 }
 

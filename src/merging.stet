@@ -29,9 +29,11 @@ pub fn merge(head: CharacterSet, branches: [CharacterSet]) -> Merged {
   claim never panics except [name_for]
   claim terminates
   claim succeeds == (new_shapes(head, branches).size <= head.free_codes().size)
-  claim if succeeds { keeps_head(head, result.set) }
+  claim if succeeds { preserves_codes(head, result.set) }
   claim if succeeds {
-    every branch in branches { includes(result, branch) and keeps_readings(result, branch) }
+    every branch in branches {
+      includes(result, branch) and has_all_readings(result, branch)
+    }
   }
 
   claim if succeeds { adds_no_duplicate(head, result.set) }
@@ -46,12 +48,12 @@ pub fn merge(head: CharacterSet, branches: [CharacterSet]) -> Merged {
   for at, branch in branches {
     invariant identical(draft.head, head) and identical(draft.branches, branches)
     invariant draft.free_codes == head.free_codes()
-    invariant every done in branches[..at] { keeps_readings(draft.merged, done) }
+    invariant every done in branches[..at] { has_all_readings(draft.merged, done) }
 
     for old_code, character in branch.characters {
       invariant identical(draft.head, head) and identical(draft.branches, branches)
       invariant draft.free_codes == head.free_codes()
-      invariant every done in branches[..at] { keeps_readings(draft.merged, done) }
+      invariant every done in branches[..at] { has_all_readings(draft.merged, done) }
       invariant every code, done in branch.characters {
         _rest.has(code) or draft.merged.has_readings(code, done)
       }
@@ -89,7 +91,7 @@ type Draft {
   used_count: Size = 0,
   added: ProofOnly<List<Shape>> = proof_only([]),
 }
-  claim keeps_head(@head, @merged.set)
+  claim preserves_codes(@head, @merged.set)
   claim adds_no_duplicate(@head, @merged.set)
   claim adds_only_from(@head, @branches, @merged.set)
   claim @free_codes.all_distinct(code => code)
@@ -180,7 +182,7 @@ pub fn Merged.code_for(self, shape: Shape, old_code: Code) -> Code? {
 
 // `after` has the same ranges as `before`, and each of its codes, with that code's shape and
 // readings.
-pub spec fn keeps_head(before: CharacterSet, after: CharacterSet) -> Bool {
+pub spec fn preserves_codes(before: CharacterSet, after: CharacterSet) -> Bool {
   after.ranges == before.ranges and every code, character in before.characters {
     after.characters.get(code) is some(kept)
       and kept.shape == character.shape
@@ -188,7 +190,7 @@ pub spec fn keeps_head(before: CharacterSet, after: CharacterSet) -> Bool {
   }
 }
 
-spec fn keeps_readings(merged: Merged, office: CharacterSet) -> Bool {
+spec fn has_all_readings(merged: Merged, office: CharacterSet) -> Bool {
   every code, character in office.characters { merged.has_readings(code, character) }
 }
 

@@ -21,8 +21,11 @@ pub type Office {
 // The first folder is the head office's, which is never redrawn. The offices' own decisions come
 // before those in `given_files`.
 pub fn open_all(folders: [Path], given_files: [Path]) -> (List<Office>, Decisions) {
-  claim if succeeds { follow_decisions(result.0, result.1) }
-  claim if succeeds { follow_keeps(result.0, result.1) }
+  claim if succeeds {
+    head_is_not_redrawn(result.0) and are_redrawn_only_by_same(result.0, result.1)
+  }
+
+  claim if succeeds { every_keep_takes_effect(result.0, result.1) }
   claim if succeeds { result.0.all_distinct(office => office.label) }
 
   opened = folders.map(folder => office_folder.open(folder))
@@ -33,18 +36,19 @@ pub fn open_all(folders: [Path], given_files: [Path]) -> (List<Office>, Decision
   kept = KeptShapes.new(decided, sets)
   var offices = List<Office>()
   for at, set in sets {
-    invariant offices.size == at and (at == 0 or follow_decisions(offices, decided))
+    invariant offices.size == at and (at == 0 or head_is_not_redrawn(offices))
+    invariant are_redrawn_only_by_same(offices, decided)
     invariant every index, office in offices {
       identical(office.folder.set, sets[index])
         and office.label == labels[index]
-        and decisions.has_kept_shapes(decided.list, sets, office.redrawn)
+        and decisions.has_nothing_overruled(decided.list, sets, office.redrawn)
     }
 
     redrawn = if at == 0 { copy set } else { kept.redraw(set) }
     offices.push(Office { folder: opened[at], label: labels[at], redrawn })
   }
 
-  proof keeps_are_followed(offices, decided, sets)
+  proof nothing_overruled_is_enough(offices, decided, sets)
   (offices, decided)
 }
 
@@ -72,22 +76,23 @@ fn labels_for(sets: [CharacterSet]) -> List<Text> {
   labels
 }
 
-// Whether the head office is as it was, and only `same` decisions have changed a branch's shapes.
-pub spec fn follow_decisions(offices: [Office], decided: Decisions) -> Bool {
-  offices.size > 0
-    and identical(offices[0].redrawn, offices[0].folder.set)
-    and every office in offices {
-      replacing.follows(decided.list, office.folder.set, office.redrawn)
-    }
+pub spec fn head_is_not_redrawn(offices: [Office]) -> Bool {
+  offices.size > 0 and identical(offices[0].redrawn, offices[0].folder.set)
+}
+
+pub spec fn are_redrawn_only_by_same(offices: [Office], decided: Decisions) -> Bool {
+  every office in offices {
+    replacing.changes_only_by_same(decided.list, office.folder.set, office.redrawn)
+  }
 }
 
 // If any office has a `keep`'s shape, every office's characters in that group are merged with it.
-spec fn follow_keeps(offices: [Office], decided: Decisions) -> Bool {
+spec fn every_keep_takes_effect(offices: [Office], decided: Decisions) -> Bool {
   every source in offices {
     every _, kept in source.folder.set.characters {
       every office in offices {
         every code, character in office.folder.set.characters {
-          if decisions.is_kept_for(decided.list, kept.shape, character.shape) {
+          if decisions.is_chosen_for(decided.list, kept.shape, character.shape) {
             office.redrawn.shape_of(code) == kept.shape
           }
         }
@@ -96,28 +101,28 @@ spec fn follow_keeps(offices: [Office], decided: Decisions) -> Bool {
   }
 }
 
-proof fn keeps_are_followed(offices: [Office], decided: Decisions, sets: [CharacterSet]) {
-  require offices.size == sets.size, follow_decisions(offices, decided)
+proof fn nothing_overruled_is_enough(offices: [Office], decided: Decisions, sets: [CharacterSet]) {
+  require offices.size == sets.size, are_redrawn_only_by_same(offices, decided)
   require every index, office in offices {
     identical(office.folder.set, sets[index])
-      and decisions.has_kept_shapes(decided.list, sets, office.redrawn)
+      and decisions.has_nothing_overruled(decided.list, sets, office.redrawn)
   }
 
-  claim follow_keeps(offices, decided)
+  claim every_keep_takes_effect(offices, decided)
 
   prove every source in offices {
     every _, kept in source.folder.set.characters { decisions.is_drawn(sets, kept.shape) }
   }
 
-  decisions.joining_shares_keeps(decided)
+  decisions.choice_covers_whole_group(decided)
 }
 
 // Shapes that were decided different never get one code, in one office or in two.
 pub proof fn different_shapes_stay_apart(decided: Decisions, a: Office, b: Office, merged: Merged) {
   require merging.includes(merged, a.redrawn),
-    replacing.follows(decided.list, a.folder.set, a.redrawn)
+    replacing.changes_only_by_same(decided.list, a.folder.set, a.redrawn)
   require merging.includes(merged, b.redrawn),
-    replacing.follows(decided.list, b.folder.set, b.redrawn)
+    replacing.changes_only_by_same(decided.list, b.folder.set, b.redrawn)
 
   claim if Renumbering.new(a.redrawn, merged) returns first
       and Renumbering.new(b.redrawn, merged) returns second {

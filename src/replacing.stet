@@ -14,7 +14,9 @@ pub type KeptShapes {
     @decided.group_of(marks.of(shape)) == group and decisions.is_drawn(@sets, shape)
   }
   claim every set in @sets {
-    every _, character in set.characters { follows_keep(@decided, @by_group, character.shape) }
+    every _, character in set.characters {
+      wins_if_it_has_a_keep(@decided, @by_group, character.shape)
+    }
   }
 
 // Each group keeps the shape that its `keep` names, if these sets have it. Otherwise it keeps its
@@ -23,21 +25,21 @@ pub fn KeptShapes.new(decided: Decisions, sets: [CharacterSet]) -> KeptShapes {
   var by_group = Map<Group, Shape>()
   for at, set in sets {
     invariant every other in sets[..at] {
-      every _, done in other.characters { follows_keep(decided, by_group, done.shape) }
+      every _, done in other.characters { wins_if_it_has_a_keep(decided, by_group, done.shape) }
     }
 
     for _, character in set.characters {
       invariant every other in sets[..at] {
-        every _, done in other.characters { follows_keep(decided, by_group, done.shape) }
+        every _, done in other.characters { wins_if_it_has_a_keep(decided, by_group, done.shape) }
       }
 
       invariant every code, done in set.characters {
-        _rest.has(code) or follows_keep(decided, by_group, done.shape)
+        _rest.has(code) or wins_if_it_has_a_keep(decided, by_group, done.shape)
       }
 
       mark = marks.of(character.shape)
       group = decided.group_of(mark) else continue
-      if decided.keeps(mark) or not by_group.has(group) { by_group[group] = character.shape }
+      if decided.has_keep_for(mark) or not by_group.has(group) { by_group[group] = character.shape }
     }
   }
 
@@ -49,12 +51,12 @@ pub fn KeptShapes.redraw(self, set: CharacterSet) -> CharacterSet {
   proved require decisions.has_one_bitmap_per_mark(@decided.list, @sets)
   proved require every _, character in set.characters { decisions.is_drawn(@sets, character.shape) }
 
-  claim has_same_codes(set, result) and follows(@decided.list, set, result)
-  claim decisions.has_kept_shapes(@decided.list, @sets, result)
+  claim has_same_codes(set, result) and changes_only_by_same(@decided.list, set, result)
+  claim decisions.has_nothing_overruled(@decided.list, @sets, result)
 
   var redrawn = set
   for code, character in set.characters {
-    invariant has_same_codes(set, redrawn) and follows(@decided.list, set, redrawn)
+    invariant has_same_codes(set, redrawn) and changes_only_by_same(@decided.list, set, redrawn)
     invariant every other, done in redrawn.characters {
       if _rest.has(other) {
         set.shape_of(other) == done.shape
@@ -109,7 +111,11 @@ pub spec fn has_same_codes(set: CharacterSet, redrawn: CharacterSet) -> Bool {
 }
 
 // Whether each character keeps its readings, and has its shape or one that `same` joins to it.
-pub spec fn follows(list: [Decision], set: CharacterSet, redrawn: CharacterSet) -> Bool {
+pub spec fn changes_only_by_same(
+  list: [Decision],
+  set: CharacterSet,
+  redrawn: CharacterSet,
+) -> Bool {
   every code, before in set.characters {
     redrawn.characters.get(code) is some(after)
       and after.readings == before.readings
@@ -118,7 +124,11 @@ pub spec fn follows(list: [Decision], set: CharacterSet, redrawn: CharacterSet) 
 }
 
 // If a `keep` names this shape's mark, the shape that its group keeps has that mark.
-spec fn follows_keep(decided: Decisions, by_group: Map<Group, Shape>, shape: Shape) -> Bool {
+spec fn wins_if_it_has_a_keep(
+  decided: Decisions,
+  by_group: Map<Group, Shape>,
+  shape: Shape,
+) -> Bool {
   mark = marks.of(shape)
   if decided.list.has(:keep(mark)) and decided.group_of(mark) is some(group) {
     by_group.get(group) is some(kept) and marks.of(kept) == mark

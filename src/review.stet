@@ -27,29 +27,29 @@ pub fn print<E>(
   add("{pairs.size.with_noun("pair", "pairs")} of similar shapes to review\n")
   if not pairs.is_empty() { add("{legend}\n") }
 
-  labels = labels_of(set, outcomes)
+  captions = captions_of(set, outcomes)
   for pair in pairs {
     add("\n{pair.differing.with_noun("dot differs", "dots differ")}{alignment(all, pair)}\n")
-    add("  left:  {labels.value_at(pair.left)}\n  right: {labels.value_at(pair.right)}\n")
+    add("  left:  {captions.value_at(pair.left)}\n  right: {captions.value_at(pair.right)}\n")
     add("  undecided {all_marks[pair.left]} {all_marks[pair.right]}\n")
     add(side_by_side([all[pair.left].rows(), all[pair.right].rows(), overlay(all, pair)]))
   }
 }
 
-// Each label is like "E001 たか, osaka's E000", and they're in the order of the set's characters.
-fn labels_of(set: CharacterSet, outcomes: [Outcome]) -> Map<Code, Text> {
-  var labels = Map<Code, Text>()
+// Each caption is like "E001 たか, osaka's E000", and they're in the order of the set's characters.
+fn captions_of(set: CharacterSet, outcomes: [Outcome]) -> Map<Code, Text> {
+  var captions = Map<Code, Text>()
   for code, character in set.characters {
-    labels[code] = codes.hex(code) + character.readings.map(reading => " {reading}").join("")
+    captions[code] = codes.hex(code) + character.readings.map(reading => " {reading}").join("")
   }
 
   for outcome in outcomes {
     for code, new_code in outcome.new_codes {
-      labels[new_code].add(", {outcome.office}'s {codes.hex(code)}")
+      captions[new_code].add(", {outcome.office}'s {codes.hex(code)}")
     }
   }
 
-  labels
+  captions
 }
 
 fn alignment(all: [Shape], pair: Pair) -> Text {

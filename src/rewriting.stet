@@ -104,12 +104,14 @@ pub fn Renumbering.rewrite_file(self, path: Str, file: [u8]) -> (Text, List<u8>)
     documents.decode(file) returns original
       and documents.decode(result.1) returns rewritten
       and shows_same(@office, original, @merged, rewritten)
-      and if merging.keeps_head(@office, @merged) { rewritten.records == original.records }
+      and if merging.preserves_codes(@office, @merged) { rewritten.records == original.records }
   }
 
   claim if succeeds {
     path_reads_same(@office, old_path, @merged, system.raw_name_bytes(result.0))
-      and if merging.keeps_head(@office, @merged) { system.raw_name_bytes(result.0) == old_path }
+      and if merging.preserves_codes(@office, @merged) {
+        system.raw_name_bytes(result.0) == old_path
+      }
   }
 
   document = holding.read_own(@office, file)
@@ -123,7 +125,7 @@ fn Renumbering.rewrite(self, path: [u8], document: Document) -> (List<u8>, Docum
   claim succeeds == can_rewrite(@office, path, document)
   claim if succeeds { path_reads_same(@office, path, @merged, result.0) }
   claim if succeeds { shows_same(@office, document, @merged, result.1) }
-  claim if succeeds and merging.keeps_head(@office, @merged) {
+  claim if succeeds and merging.preserves_codes(@office, @merged) {
     result.0 == path and result.1.records == document.records
   }
 
@@ -142,7 +144,9 @@ fn Renumbering.rewrite(self, path: [u8], document: Document) -> (List<u8>, Docum
 fn Renumbering.rewrite_path(self, path: [u8]) -> List<u8>? {
   claim (result is not none) == can_draw_path(@office, path)
   claim if result is some(new_path) { path_reads_same(@office, path, @merged, new_path) }
-  claim if result is some(new_path) and merging.keeps_head(@office, @merged) { new_path == path }
+  claim if result is some(new_path) and merging.preserves_codes(@office, @merged) {
+    new_path == path
+  }
 
   var new_names = List<List<u8>>()
   names = path.split('/').list()
@@ -153,7 +157,7 @@ fn Renumbering.rewrite_path(self, path: [u8]) -> List<u8>? {
     }
 
     invariant every new_name in new_names { not new_name.has('/') }
-    invariant if merging.keeps_head(@office, @merged) { new_names == names[..at] }
+    invariant if merging.preserves_codes(@office, @merged) { new_names == names[..at] }
 
     new_names.push(try @rewrite_name(name))
   }
@@ -166,7 +170,9 @@ fn Renumbering.rewrite_name(self, name: [u8]) -> List<u8>? {
   claim (result is none) == (name.utf8() is some(text) and not can_draw(@office, text))
   claim if result is some(new_name) { name_reads_same(@office, name, @merged, new_name) }
   claim if result is some(new_name) and not name.has('/') { not new_name.has('/') }
-  claim if result is some(new_name) and merging.keeps_head(@office, @merged) { new_name == name }
+  claim if result is some(new_name) and merging.preserves_codes(@office, @merged) {
+    new_name == name
+  }
 
   text = name.utf8() else return name
   (try @rewrite_record(text)).into_bytes()
@@ -175,7 +181,7 @@ fn Renumbering.rewrite_name(self, name: [u8]) -> List<u8>? {
 fn Renumbering.rewrite_record(self, record: Str) -> Text? {
   claim (result is not none) == can_draw(@office, record)
   claim if result is some(text) { reads_same(@office, record, @merged, text) }
-  claim if result is some(text) and merging.keeps_head(@office, @merged) { text == record }
+  claim if result is some(text) and merging.preserves_codes(@office, @merged) { text == record }
   claim if result is some(text) and text.has('/') { record.has('/') }
 
   var rewritten = ""
@@ -184,7 +190,7 @@ fn Renumbering.rewrite_record(self, record: Str) -> Text? {
   for at, c in chars {
     invariant written.size == at and utf8_chars(rewritten) == written.map(each => Int(u32(each)))
     invariant every done in 0..at { looks_same(@office, chars[done], @merged, written[done]) }
-    invariant if merging.keeps_head(@office, @merged) { written == chars[..at] }
+    invariant if merging.preserves_codes(@office, @merged) { written == chars[..at] }
     invariant if rewritten.has('/') { chars.has('/') }
 
     after = try @rewrite_char(c)
@@ -208,7 +214,7 @@ proof fn slash_is_a_byte(text: [u8]) {
 fn Renumbering.rewrite_char(self, c: Char) -> Char? {
   claim (result is none) == (Code.of(c) is some(code) and not @office.characters.has(code))
   claim if result is some(after) { looks_same(@office, c, @merged, after) }
-  claim if result is some(after) and merging.keeps_head(@office, @merged) { after == c }
+  claim if result is some(after) and merging.preserves_codes(@office, @merged) { after == c }
 
   code = Code.of(c) else return c
   Char(try @new_codes.get(code))

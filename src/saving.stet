@@ -13,7 +13,7 @@ import ./layout
 import ./merging { Merged }
 import ./new_folder { add, saved_nothing_held }
 import ./office_folder { OfficeFolder }
-import ./offices { Office, check_names, follow_decisions }
+import ./offices { Office, are_redrawn_only_by_same, check_names, head_is_not_redrawn }
 import ./refusal { Refusal }
 import ./report { Carried, Outcome }
 import ./rewriting
@@ -28,8 +28,9 @@ pub fn save_merged(
   merged: Merged,
 ) -> (List<Outcome>, List<Carried>) {
   proved require every office in offices { merging.includes(merged, office.redrawn) }
-  proved require follow_decisions(offices, decided)
-    and merging.keeps_head(offices[0].folder.set, merged.set)
+  proved require are_redrawn_only_by_same(offices, decided)
+  proved require head_is_not_redrawn(offices)
+    and merging.preserves_codes(offices[0].folder.set, merged.set)
 
   // This follows each document from its office's file to the bytes that are saved. Drawn with the
   // merged characters, they look as that file does with its office's redrawn ones. Or else they're
