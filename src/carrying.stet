@@ -7,7 +7,7 @@ import ./layout
 import ./new_folder { add }
 import ./office_folder { OfficeFolder, list_files, stat_of }
 import ./offices { free_name }
-import ./report { Carried, Outcome }
+import ./reports { Carried, Outcome }
 
 // Opens each folder in the offices' held/ that isn't one of those offices. A held folder is read as
 // an office, so any that it holds itself are opened too, after the others.
@@ -46,7 +46,7 @@ pub fn add_held(
 
   var taken = Set<Text>(), carried = List<Carried>()
   for outcome in outcomes {
-    if not outcome.held.is_empty() { taken.add(outcome.office) }
+    if not outcome.held.is_empty() { taken.add(outcome.office.label) }
   }
 
   for held in held_folders {

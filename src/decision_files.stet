@@ -1,7 +1,7 @@
 // Reads a command's files of decisions, and settles which of their faults refuses it.
 import io
 import ./decision_text
-import ./decisions { Conflict, Decision, Decisions, Subject }
+import ./decisions { Conflict, Decision, Decisions, OfficeSets }
 import ./mistakes { Mistake }
 import ./refusal { Refusal }
 
@@ -13,10 +13,10 @@ type Place { source: Size, line_number: Int }
 
 type Fault = wrong_line(source: Size, Mistake) | unreadable(io.Error)
 
-pub fn read(paths: [Path], subject: Subject) -> Decisions {
-  claim if succeeds { subject.allows(result.list) }
+pub fn read(paths: [Path], sets: OfficeSets) -> Decisions {
+  claim if succeeds { sets.allow(result.list) }
 
-  decide(read_sources(paths), subject) catch fault {
+  decide(read_sources(paths), sets) catch fault {
     fail match fault {
       :wrong_line(source, mistake) => refusal.about("{paths[source]}", "{mistake}")
       :unreadable(failure) => Refusal { message: failure.unquoted() }
@@ -42,11 +42,11 @@ fn read_sources(paths: [Path]) -> List<Source> {
 
 // Fails with the first fault in the order of reading. The listing ends at a malformed line or an
 // unreadable file, so any conflict in it comes before that.
-fn decide(sources: [Source], subject: Subject) -> Decisions {
-  claim if succeeds { subject.allows(result.list) }
+fn decide(sources: [Source], sets: OfficeSets) -> Decisions {
+  claim if succeeds { sets.allow(result.list) }
 
   listing = Listing.of(sources)
-  decided = subject.accept(listing.decisions) catch _ { fail listing.first_conflict(subject) }
+  decided = sets.accept(listing.decisions) catch _ { fail listing.first_conflict(sets) }
   if listing.ended_by is some(fault) { fail fault }
   decided
 }
@@ -79,14 +79,14 @@ fn Listing.add(edit self, at: Size, source: Source) {
 }
 
 // No decision can mend an earlier conflict, so a binary search finds the first.
-fn Listing.first_conflict(self, subject: Subject) -> Fault {
-  first = @decisions.size.partition_point(at => conflict_in(@decisions[..=at], subject) is none)
-  conflict = conflict_in(@decisions[..=first], subject) else panic("the list has a conflict")
+fn Listing.first_conflict(self, sets: OfficeSets) -> Fault {
+  first = @decisions.size.partition_point(at => conflict_in(@decisions[..=at], sets) is none)
+  conflict = conflict_in(@decisions[..=first], sets) else panic("the list has a conflict")
   Place { source, line_number } = @places[first]
   Fault.wrong_line(source, Mistake { line_number, message: "{conflict}" })
 }
 
-fn conflict_in(list: [Decision], subject: Subject) -> Conflict? {
-  _ = subject.accept(list) catch conflict { return conflict }
+fn conflict_in(list: [Decision], sets: OfficeSets) -> Conflict? {
+  _ = sets.accept(list) catch conflict { return conflict }
   none
 }

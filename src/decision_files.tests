@@ -1,8 +1,11 @@
 import ./samples { Drawing, SampleDecision }
 
 // Reads the text as a command's only file of decisions, and fails with any Mistake in it.
-pub fn parsed(text: Str, subject: Subject = Subject { sets: [] }) -> List<Decision> {
-  decided = decide([:text(text)], subject) catch fault {
+pub fn parsed(
+  text: Str,
+  sets: OfficeSets = OfficeSets { all: [], purpose: :review },
+) -> List<Decision> {
+  decided = decide([:text(text)], sets) catch fault {
     :wrong_line(_, mistake) = fault else panic("a text can be read")
     fail mistake
   }
@@ -28,12 +31,12 @@ test "a mistake names the first line by which the decisions are wrong" (
     .join("")
 
   sets = [samples.set_of("head", top), samples.set_of("branch", branch)]
-  subject = Subject { sets, head: sets[0] }
+  to_merge = OfficeSets { all: samples.labeled(sets), purpose: :merge }
   var list = List<Decision>()
   for index, line in lines {
     if line is :decision(one) { list.append(samples.decided([one])) }
     if line is :malformed or samples.refuses_merge(list, sets) {
-      _ = parsed(text, subject) catch mistake {
+      _ = parsed(text, to_merge) catch mistake {
         expect mistake.line_number == index + 1
         return
       }
@@ -42,5 +45,5 @@ test "a mistake names the first line by which the decisions are wrong" (
     }
   }
 
-  expect parsed(text, subject) == list
+  expect parsed(text, to_merge) == list
 }

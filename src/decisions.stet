@@ -139,74 +139,80 @@ pub fn Decisions.settles(self, left_mark: Mark, right_mark: Mark) -> Bool {
   left == right or @apart.has((left, right)) or @apart.has((right, left))
 }
 
-// The characters that are being merged or reviewed. In a merge, one set is the head office's.
-pub data Subject {
-  sets: [CharacterSet],
-  labels: [Text] = [],  // what a conflict calls each set, if not just by its name
-  head: read CharacterSet? = none,
+// The sets of characters that a command's decisions have to fit.
+pub data OfficeSets { all: List<LabeledSet>, purpose: Purpose }
+
+// `label` is what a conflict calls the set.
+pub data LabeledSet { label: Str, set: read CharacterSet }
+
+pub type Purpose = merge | review
+
+// In a merge, the first set is the head office's. A review has no head office.
+fn OfficeSets.head(self) -> read CharacterSet? {
+  if @purpose is :merge { @all.first()?.set } else { none }
 }
 
-pub fn Subject.accept(self, list: [Decision]) -> Decisions {
-  claim succeeds == @allows(list)
+pub fn OfficeSets.accept(self, list: [Decision]) -> Decisions {
+  claim succeeds == @allow(list)
   claim if succeeds { result.list == list }
 
   decisions = Decisions.of(list)
-  found = decisions.check_marks(@sets, @labels)
-  if @head is some(head) {
+  found = decisions.check_marks(@all)
+  if @head() is some(head) {
     decisions.check_keeps(head, decisions.check_head(head), found)
   }
 
   decisions
 }
 
+// A bitmap, and where it was first found, such as "osaka's E000".
+data Sighting { shape: Shape, place: Text }
+
 // Fails if a decision's mark fits two different bitmaps, since nothing says which one was meant.
-// Returns the bitmap, and its first place, for each of their marks that the sets have.
-fn Decisions.check_marks(
-  self,
-  sets: [CharacterSet],
-  labels: [Text] = [],
-) -> Map<Mark, (Shape, Text)> {
+// Returns the first sighting of each of their marks that the sets have.
+fn Decisions.check_marks(self, sets: [LabeledSet]) -> Map<Mark, Sighting> {
   claim succeeds == has_one_bitmap_per_mark(@list, sets)
   claim if succeeds { @are_found_in(sets, result) }
 
-  var found = Map<Mark, (Shape, Text)>()
-  for at, set in sets {
-    for code, character in set.characters {
-      invariant every mark, first in found { marks.of(first.0) == mark and is_drawn(sets, first.0) }
-      invariant every other in sets[..at] {
-        every _, done in other.characters { @has_noted(found, done.shape) }
+  var found = Map<Mark, Sighting>()
+  for at, office in sets {
+    for code, character in office.set.characters {
+      invariant every mark, first in found {
+        marks.of(first.shape) == mark and is_drawn(sets, first.shape)
       }
 
-      invariant every other, done in set.characters {
+      invariant every other in sets[..at] {
+        every _, done in other.set.characters { @has_noted(found, done.shape) }
+      }
+
+      invariant every other, done in office.set.characters {
         _rest.has(other) or @has_noted(found, done.shape)
       }
 
       mark = marks.of(character.shape)
       if not @groups.has(mark) { continue }
 
-      place = "{labels.get(at) else set.name}'s {codes.hex(code)}"
-      (shape, first_place) = found.get_or_insert(mark, (character.shape, place))
-      if shape != character.shape { fail Conflict.shared_mark(mark, first_place, place) }
+      place = "{office.label}'s {codes.hex(code)}"
+      first = found.get_or_insert(mark, Sighting { shape: character.shape, place })
+      if first.shape != character.shape { fail Conflict.shared_mark(mark, first.place, place) }
     }
   }
 
   found
 }
 
-spec fn Decisions.are_found_in(
-  self,
-  sets: [CharacterSet],
-  found: Map<Mark, (Shape, Text)>,
-) -> Bool {
-  (every mark, first in found { marks.of(first.0) == mark and is_drawn(sets, first.0) })
+spec fn Decisions.are_found_in(self, sets: [LabeledSet], found: Map<Mark, Sighting>) -> Bool {
+  (every mark, first in found {
+    marks.of(first.shape) == mark and is_drawn(sets, first.shape)
+  })
     and every shape: Shape {
       if is_drawn(sets, shape) { @has_noted(found, shape) }
     }
 }
 
-spec fn Decisions.has_noted(self, found: Map<Mark, (Shape, Text)>, shape: Shape) -> Bool {
+spec fn Decisions.has_noted(self, found: Map<Mark, Sighting>, shape: Shape) -> Bool {
   if @groups.has(marks.of(shape)) {
-    found.get(marks.of(shape)) is some(first) and first.0 == shape
+    found.get(marks.of(shape)) is some(first) and first.shape == shape
   }
 }
 
@@ -254,18 +260,18 @@ fn Decisions.check_keeps(
   self,
   head: CharacterSet,
   head_codes: Map<Group, Code>,
-  found: Map<Mark, (Shape, Text)>,
+  found: Map<Mark, Sighting>,
 ) {
   claim succeeds == every group, mark in @kept {
     if head_codes.get(group) is some(code) and found.get(mark) is some(first) {
-      head.shape_of(code) == first.0
+      head.shape_of(code) == first.shape
     }
   }
 
   for group, mark in @kept {
     code = head_codes.get(group) else continue
-    (shape, place) = found.get(mark) else continue
-    if head.shape_of(code) != shape { fail Conflict.replaced_head(code, mark, place) }
+    chosen = found.get(mark) else continue
+    if head.shape_of(code) != chosen.shape { fail Conflict.replaced_head(code, mark, chosen.place) }
   }
 }
 
@@ -291,12 +297,13 @@ pub spec fn Decisions.calls_different(self, a: Shape, b: Shape) -> Bool {
   }
 }
 
-pub spec fn Subject.allows(self, list: [Decision]) -> Bool {
+// Whether the decisions have none of the five conflicts.
+pub spec fn OfficeSets.allow(self, list: [Decision]) -> Bool {
   not is_contradictory(list)
     and has_one_keep_per_group(list)
-    and has_one_bitmap_per_mark(list, @sets)
-    and if @head is some(head) {
-      has_one_shape_per_group(list, head) and has_nothing_overruled(list, @sets, head)
+    and has_one_bitmap_per_mark(list, @all)
+    and if @purpose is :merge and @all.first() is some(head) {
+      has_one_shape_per_group(list, head.set) and has_nothing_overruled(list, @all, head.set)
     }
 }
 
@@ -314,7 +321,7 @@ spec fn has_one_keep_per_group(list: [Decision]) -> Bool {
   }
 }
 
-pub spec fn has_one_bitmap_per_mark(list: [Decision], sets: [CharacterSet]) -> Bool {
+pub spec fn has_one_bitmap_per_mark(list: [Decision], sets: [LabeledSet]) -> Bool {
   every a: Shape {
     every b: Shape {
       if is_drawn(sets, a) and is_drawn(sets, b) and marks.of(a) == marks.of(b) {
@@ -335,16 +342,12 @@ spec fn has_one_shape_per_group(list: [Decision], head: CharacterSet) -> Bool {
   }
 }
 
-pub spec fn has_nothing_overruled(
-  list: [Decision],
-  sets: [CharacterSet],
-  set: CharacterSet,
-) -> Bool {
+pub spec fn has_nothing_overruled(list: [Decision], sets: [LabeledSet], set: CharacterSet) -> Bool {
   every _, character in set.characters { not is_overruled(list, sets, character.shape) }
 }
 
 // Whether a `keep` chooses another shape for this one's group, and the sets have that shape.
-pub spec fn is_overruled(list: [Decision], sets: [CharacterSet], shape: Shape) -> Bool {
+pub spec fn is_overruled(list: [Decision], sets: [LabeledSet], shape: Shape) -> Bool {
   opaque
 
   any kept: Shape {
@@ -369,9 +372,9 @@ pub proof fn choice_covers_whole_group(decided: Decisions) {
   }
 }
 
-pub spec fn is_drawn(sets: [CharacterSet], shape: Shape) -> Bool {
-  any set in sets {
-    any _, character in set.characters { character.shape == shape }
+pub spec fn is_drawn(sets: [LabeledSet], shape: Shape) -> Bool {
+  any office in sets {
+    any _, character in office.set.characters { character.shape == shape }
   }
 }
 

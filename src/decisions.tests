@@ -43,12 +43,12 @@ test "a `keep` may be repeated, and settles no pair" {
 
 test "a mark that fits two bitmaps is refused only if a decision names it" {
   (tokyo, osaka) = (office("tokyo", [twins[0]]), office("osaka", [twins[0], twins[1]]))
-  _ = Decisions.of([:same(a, b)]).check_marks([tokyo, osaka])
+  _ = Decisions.of([:same(a, b)]).check_marks(samples.labeled([tokyo, osaka]))
 
   decisions =
     Decisions.of([each(:same(a, twins_mark), :different(twins_mark, a), :keep(twins_mark))])
-  _ = decisions.check_marks([tokyo, tokyo])
-  expect decisions.check_marks([tokyo, osaka]) fails Conflict.shared_mark(
+  _ = decisions.check_marks(samples.labeled([tokyo, tokyo]))
+  expect decisions.check_marks(samples.labeled([tokyo, osaka])) fails Conflict.shared_mark(
     twins_mark,
     "tokyo's E000",
     "osaka's E001",

@@ -5,7 +5,7 @@ import ./character_file
 import ./character_text
 import ./codes { Code }
 import ./decision_files
-import ./decisions { Subject }
+import ./decisions { LabeledSet, OfficeSets }
 import ./document_text
 import ./documents
 import ./framing
@@ -14,8 +14,8 @@ import ./mistakes { Mistake }
 import ./new_folder
 import ./office_folder
 import ./offices
+import ./redrawing
 import ./refusal { Refusal }
-import ./report
 import ./review
 import ./saving
 import ./shapes { Shape }
@@ -121,29 +121,38 @@ pub proof fn adding_preserves_bitmaps(file: [u8], added: Str, edited: Str) {
   }
 }
 
-// The first folder is the head office's.
+// The first folder is the head office's. The offices' own decisions come before those in
+// `given_files`.
 fn merge(folders: [Path], given_files: [Path], out: Path, within: Percent) -> u8 {
   // It exits with 0 only if the new folder holds nothing back.
   claim if succeeds and result == 0 { new_folder.saved_nothing_held() }
 
-  (all, decided) = offices.open_all(folders, given_files)
-  merged = merging.merge(all[0].folder.set, all[1..].map(office => office.redrawn)) catch no_room {
+  // The order of these steps decides which refusal comes first.
+  all = offices.open_all(folders)
+  decided = decision_files.read(offices.own_decision_files(all) + given_files, offices.sets_of(all))
+  redrawn = redrawing.redraw_all(all, decided)
+  head = all[0].folder.set
+  merged = merging.merge(head, redrawn[1..].map(branch => branch.set)) catch no_room {
     fail Refusal { message: "{no_room}" }
   }
 
-  (outcomes, carried) = saving.save_merged(out, all, decided, merged)
+  offices.check_repeats(all)
+  offices.check_outside(all, out)
+  report = saving.save_merged(out, redrawn, decided, merged)
   {
     // The summary goes out first, since a large review takes a while.
-    io.with_stdout(add => add(report.summary(merged.set, outcomes, carried) + "\n"))
+    io.with_stdout(add => add(report.summary(merged.set) + "\n"))
 
     // The head office's characters come first, and it has already chosen to keep those apart.
-    first_new = all[0].folder.set.characters.size
-    io.with_stdout(add => review.print(merged.set, first_new, within, decided, outcomes, add))
+    first_new = head.characters.size
+    io.with_stdout(
+      add => review.print(merged.set, first_new, within, decided, report.outcomes, add)
+    )
   } catch e {
     return io.report(exit_output_lost, "gaiji: the merge was saved, but its output was lost: {e}")
   }
 
-  if report.holds_nothing(outcomes, carried) { 0 } else { exit_held_back }
+  if report.holds_nothing() { 0 } else { exit_held_back }
 }
 
 fn paths_of(files: [cli.File]) -> List<Path> { files.map(file => file.path()) }
@@ -165,9 +174,10 @@ fn run(command: Command) -> u8 {
       return merge(folders, paths_of(options.decisions), options.out.path(), options.within)
     }
     :review(file, options) => {
-      sets = [office_folder.read_characters(file.path())]
-      decided = decision_files.read(paths_of(options.decisions), Subject { sets })
-      io.with_stdout(add => review.print(sets[0], 0, options.within, decided, [], add))
+      set = office_folder.read_characters(file.path())
+      sets = OfficeSets { all: [LabeledSet { label: set.name, set }], purpose: :review }
+      decided = decision_files.read(paths_of(options.decisions), sets)
+      io.with_stdout(add => review.print(set, 0, options.within, decided, [], add))
     }
   }
 

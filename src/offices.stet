@@ -1,151 +1,53 @@
-// Opens the offices that a merge is given.
+// The offices on a merge's command line, and what each one goes by.
 import io
-import ./characters { CharacterSet }
-import ./decision_files
-import ./decisions { Decisions, Subject }
+import ./decisions { LabeledSet, OfficeSets }
 import ./layout
-import ./merging { Merged }
+import ./merging
 import ./office_folder { OfficeFolder }
 import ./refusal { Refusal }
-import ./replacing { KeptShapes }
-import ./rewriting { Renumbering }
 
-pub type Office {
-  // what it goes by in the new folder, since offices may share their set's name
-  pub readonly label: Text,
-  pub readonly folder: OfficeFolder,
-  pub readonly redrawn: CharacterSet,  // as it's merged, with the shapes that decisions keep
-}
-  claim replacing.has_same_codes(@folder.set, @redrawn)
+// An office goes by its label in the new folder, and in all that's printed. That's the name of its
+// characters, with a number if an earlier office has the same name.
+pub type Office { pub readonly label: Text, pub readonly folder: OfficeFolder }
 
-// The first folder is the head office's, which is never redrawn. The offices' own decisions come
-// before those in `given_files`.
-pub fn open_all(folders: [Path], given_files: [Path]) -> (List<Office>, Decisions) {
+// The first path is the head office's.
+pub fn open_all(paths: [Path]) -> List<Office> {
   claim if succeeds {
-    head_is_not_redrawn(result.0) and are_redrawn_only_by_same(result.0, result.1)
+    result.size == paths.size and result.all_distinct(office => office.label)
   }
 
-  claim if succeeds { every_keep_takes_effect(result.0, result.1) }
-  claim if succeeds { result.0.all_distinct(office => office.label) }
-
-  opened = folders.map(folder => office_folder.open(folder))
-  sets = opened.map(folder => folder.set)
-  labels = labels_for(sets)
-  paths = own_decision_files(folders) + given_files
-  decided = decision_files.read(paths, Subject { sets, labels, head: sets[0] })
-  kept = KeptShapes.new(decided, sets)
-  var offices = List<Office>()
-  for at, set in sets {
-    invariant offices.size == at and (at == 0 or head_is_not_redrawn(offices))
-    invariant are_redrawn_only_by_same(offices, decided)
-    invariant every index, office in offices {
-      identical(office.folder.set, sets[index])
-        and office.label == labels[index]
-        and decisions.has_nothing_overruled(decided.list, sets, office.redrawn)
-    }
-
-    redrawn = if at == 0 { copy set } else { kept.redraw(set) }
-    offices.push(Office { folder: opened[at], label: labels[at], redrawn })
-  }
-
-  proof nothing_overruled_is_enough(offices, decided, sets)
-  (offices, decided)
+  with_labels(paths.map(path => office_folder.open(path)))
 }
 
-fn own_decision_files(folders: [Path]) -> List<Path> {
-  var paths = List<Path>()
-  for folder in folders {
-    path = layout.decisions_in(folder)
-    if io.exists(path) { paths.push(path) }
-  }
+// Numbers every repeat of a name, even one that `check_repeats` goes on to refuse. A number never
+// makes another office's name.
+fn with_labels(take folders: List<OfficeFolder>) -> List<Office> {
+  claim result.size == folders.size and result.all_distinct(office => office.label)
 
-  paths
-}
+  var offices = List<Office>(), taken = Set.of(folders.map(folder => Text(folder.set.name)))
+  for folder in take folders {
+    invariant offices.all_distinct(office => office.label)
+    invariant every office in offices { taken.has(office.label) }
 
-// The first office with a name goes by it. The others get numbers, and never another office's name.
-fn labels_for(sets: [CharacterSet]) -> List<Text> {
-  claim result.size == sets.size and result.all_distinct(label => label)
-
-  var labels = List<Text>(), taken = Set.of(sets.map(set => Text(set.name)))
-  for set in sets {
-    label = if labels.has(set.name) { free_name(set.name, taken) } else { Text(set.name) }
+    name = folder.set.name
+    is_repeat = offices.any(office => office.label == name)
+    label = if is_repeat { free_name(name, taken) } else { Text(name) }
     taken.add(label)
-    labels.push(label)
+    offices.push(Office { label, folder })
   }
 
-  labels
+  offices
 }
 
-pub spec fn head_is_not_redrawn(offices: [Office]) -> Bool {
-  offices.size > 0 and identical(offices[0].redrawn, offices[0].folder.set)
-}
-
-pub spec fn are_redrawn_only_by_same(offices: [Office], decided: Decisions) -> Bool {
-  every office in offices {
-    replacing.changes_only_by_same(decided.list, office.folder.set, office.redrawn)
-  }
-}
-
-// If any office has a `keep`'s shape, every office's characters in that group are merged with it.
-spec fn every_keep_takes_effect(offices: [Office], decided: Decisions) -> Bool {
-  every source in offices {
-    every _, kept in source.folder.set.characters {
-      every office in offices {
-        every code, character in office.folder.set.characters {
-          if decisions.is_chosen_for(decided.list, kept.shape, character.shape) {
-            office.redrawn.shape_of(code) == kept.shape
-          }
-        }
-      }
-    }
-  }
-}
-
-proof fn nothing_overruled_is_enough(offices: [Office], decided: Decisions, sets: [CharacterSet]) {
-  require offices.size == sets.size, are_redrawn_only_by_same(offices, decided)
-  require every index, office in offices {
-    identical(office.folder.set, sets[index])
-      and decisions.has_nothing_overruled(decided.list, sets, office.redrawn)
-  }
-
-  claim every_keep_takes_effect(offices, decided)
-
-  prove every source in offices {
-    every _, kept in source.folder.set.characters { decisions.is_drawn(sets, kept.shape) }
-  }
-
-  decisions.choice_covers_whole_group(decided)
-}
-
-// Shapes that were decided different never get one code, in one office or in two.
-pub proof fn different_shapes_stay_apart(decided: Decisions, a: Office, b: Office, merged: Merged) {
-  require merging.includes(merged, a.redrawn),
-    replacing.changes_only_by_same(decided.list, a.folder.set, a.redrawn)
-  require merging.includes(merged, b.redrawn),
-    replacing.changes_only_by_same(decided.list, b.folder.set, b.redrawn)
-
-  claim if Renumbering.new(a.redrawn, merged) returns first
-      and Renumbering.new(b.redrawn, merged) returns second {
-    every left_code, left in a.folder.set.characters {
-      every right_code, right in b.folder.set.characters {
-        if decided.calls_different(left.shape, right.shape) {
-          first.new_codes.get(left_code) != second.new_codes.get(right_code)
-        }
-      }
-    }
-  }
-}
-
-// A document's only tie to its office's characters is their name. A merged name may be shared,
-// since every office that takes up those characters has it.
-pub fn check_names(offices: [Office]) {
-  var names = Set<Text>()
+// A document's only tie to its office's characters is their name, so only a merged name may be
+// repeated: every office that takes up those characters has it. `open_all` can't refuse the others,
+// since wrong decisions and a lack of free codes are reported first.
+pub fn check_repeats(offices: [Office]) {
   for office in offices {
-    if names.has(office.folder.set.name) and not merging.is_merged_name(office.folder.set.name) {
-      fail Refusal { message: "two offices are named {office.folder.set.name}" }
+    name = office.folder.set.name
+    if office.label != name and not merging.is_merged_name(name) {
+      fail Refusal { message: "two offices are named {name}" }
     }
-
-    names.add(office.folder.set.name)
   }
 }
 
@@ -160,4 +62,32 @@ pub fn free_name(office: Str, taken: Set<Text>) -> Text {
   }
 
   name
+}
+
+pub fn check_outside(offices: [Office], out: Path) {
+  for office in offices {
+    if io.is_within(out, office.folder.path) {
+      fail refusal.about("{out}", "it's inside the folder of {office.label}")
+    }
+  }
+}
+
+pub fn sets_of(offices: [Office]) -> OfficeSets {
+  var all = List<LabeledSet>()
+  for office in offices {
+    all.push(LabeledSet { label: office.label, set: office.folder.set })
+  }
+
+  OfficeSets { all, purpose: :merge }
+}
+
+// Returns the decisions.txt of each office that has one.
+pub fn own_decision_files(offices: [Office]) -> List<Path> {
+  var paths = List<Path>()
+  for office in offices {
+    path = layout.decisions_in(office.folder.path)
+    if io.exists(path) { paths.push(path) }
+  }
+
+  paths
 }

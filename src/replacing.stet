@@ -1,39 +1,41 @@
 // Replaces a branch's shapes with the ones that `same` decisions keep.
 import ./characters { CharacterSet }
 import ./codes { Code }
-import ./decisions { Decision, Decisions, Group }
+import ./decisions { Decision, Decisions, Group, LabeledSet }
 import ./marks
 import ./shapes { Shape }
 
 pub type KeptShapes {
   pub readonly decided: read Decisions,
-  pub readonly sets: [CharacterSet],
+  pub readonly sets: [LabeledSet],
   by_group: Map<Group, Shape>,
 }
   claim every group, shape in @by_group {
     @decided.group_of(marks.of(shape)) == group and decisions.is_drawn(@sets, shape)
   }
-  claim every set in @sets {
-    every _, character in set.characters {
+  claim every office in @sets {
+    every _, character in office.set.characters {
       wins_if_it_has_a_keep(@decided, @by_group, character.shape)
     }
   }
 
 // Each group keeps the shape that its `keep` names, if these sets have it. Otherwise it keeps its
 // first in them, so the head office's has to come first.
-pub fn KeptShapes.new(decided: Decisions, sets: [CharacterSet]) -> KeptShapes {
+pub fn KeptShapes.new(decided: Decisions, sets: [LabeledSet]) -> KeptShapes {
   var by_group = Map<Group, Shape>()
-  for at, set in sets {
+  for at, office in sets {
     invariant every other in sets[..at] {
-      every _, done in other.characters { wins_if_it_has_a_keep(decided, by_group, done.shape) }
+      every _, done in other.set.characters { wins_if_it_has_a_keep(decided, by_group, done.shape) }
     }
 
-    for _, character in set.characters {
+    for _, character in office.set.characters {
       invariant every other in sets[..at] {
-        every _, done in other.characters { wins_if_it_has_a_keep(decided, by_group, done.shape) }
+        every _, done in other.set.characters {
+          wins_if_it_has_a_keep(decided, by_group, done.shape)
+        }
       }
 
-      invariant every code, done in set.characters {
+      invariant every code, done in office.set.characters {
         _rest.has(code) or wins_if_it_has_a_keep(decided, by_group, done.shape)
       }
 

@@ -3,7 +3,7 @@ import ./characters { CharacterSet }
 import ./codes { Code }
 import ./decisions { Decisions }
 import ./marks
-import ./report { Outcome }
+import ./reports { Outcome }
 import ./shapes { Shape }
 import ./similarity { Pair, Percent }
 
@@ -45,7 +45,7 @@ fn captions_of(set: CharacterSet, outcomes: [Outcome]) -> Map<Code, Text> {
 
   for outcome in outcomes {
     for code, new_code in outcome.new_codes {
-      captions[new_code].add(", {outcome.office}'s {codes.hex(code)}")
+      captions[new_code].add(", {outcome.office.label}'s {codes.hex(code)}")
     }
   }
 

@@ -1,10 +1,17 @@
 import ./character_text
-import ./decisions { Subject }
+import ./decisions { OfficeSets }
 
 fn reviewed(entries: Str, within: Percent) -> Text {
   var output = List<u8>()
   set = character_text.parse("characters o\nrange E000-E0FF\n{entries}")
-  print(set, 0, within, Subject { sets: [] }.accept([]), [], piece => output.extend(piece))
+  print(
+    set,
+    0,
+    within,
+    OfficeSets { all: [], purpose: :review }.accept([]),
+    [],
+    piece => output.extend(piece),
+  )
   output.utf8_lossy()
 }
 

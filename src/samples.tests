@@ -1,7 +1,7 @@
 // Small sets of characters for the tests.
 import ./characters { Character, CharacterSet, Name, Reading }
 import ./codes { Code, Range }
-import ./decisions { Decision }
+import ./decisions { Decision, LabeledSet }
 import ./marks { Mark }
 import ./shapes { Shape }
 
@@ -47,6 +47,11 @@ pub fn set_of(name: Name, drawings: [Drawing]) -> CharacterSet {
   }
 
   set
+}
+
+// Each set goes by its name.
+pub fn labeled(sets: [CharacterSet]) -> List<LabeledSet> {
+  List.filled_by(sets.size, at => LabeledSet { label: sets[at].name, set: sets[at] })
 }
 
 // What a reader sees: the text, with each private code replaced by its picture.

@@ -13,9 +13,9 @@ import ./layout
 import ./merging { Merged }
 import ./new_folder { add, saved_nothing_held }
 import ./office_folder { OfficeFolder }
-import ./offices { Office, are_redrawn_only_by_same, check_names, head_is_not_redrawn }
+import ./redrawing { RedrawnOffice, are_redrawn_only_by_same, head_is_not_redrawn }
 import ./refusal { Refusal }
-import ./report { Carried, Outcome }
+import ./reports { Report }
 import ./rewriting
 import ./saving_offices { add_document, add_documents, add_offices, open_documents }
 
@@ -23,26 +23,26 @@ import ./saving_offices { add_document, add_documents, add_offices, open_documen
 // office is the head office.
 pub fn save_merged(
   out: Path,
-  offices: [Office],
+  offices: [RedrawnOffice],
   decided: Decisions,
   merged: Merged,
-) -> (List<Outcome>, List<Carried>) {
-  proved require every office in offices { merging.includes(merged, office.redrawn) }
+) -> Report {
+  proved require every redrawn in offices { merging.includes(merged, redrawn.set) }
   proved require are_redrawn_only_by_same(offices, decided)
   proved require head_is_not_redrawn(offices)
-    and merging.preserves_codes(offices[0].folder.set, merged.set)
+    and merging.preserves_codes(offices[0].original(), merged.set)
 
   // This follows each document from its office's file to the bytes that are saved. Drawn with the
   // merged characters, they look as that file does with its office's redrawn ones. Or else they're
   // the same bytes.
   claim before add_document(_, _, saved) {
-    last open_documents(office) returned _
+    last open_documents(redrawn) returned _
       and last io.Folder.read(_, name) returned file
       and if documents.decode(file) returns original
-          and holding.can_rewrite(office.folder.set, system.raw_name_bytes(name), original) {
+          and holding.can_rewrite(redrawn.original(), system.raw_name_bytes(name), original) {
             documents.decode(saved) returns rewritten
-              and rewriting.shows_same(office.redrawn, original, merged.set, rewritten)
-              and if identical(office, offices[0]) { rewritten.records == original.records }
+              and rewriting.shows_same(redrawn.set, original, merged.set, rewritten)
+              and if identical(redrawn, offices[0]) { rewritten.records == original.records }
           } else {
             saved == file
           }
@@ -56,11 +56,15 @@ pub fn save_merged(
 
   // Each office has one turn.
   claim if succeeds { add_documents.calls.size == offices.size }
-  claim before add_documents(_, office, _, destination) {
+  claim before add_documents(_, redrawn, _, destination) {
     offices.get(add_documents.calls.size) is some(next)
-      and identical(office, next)
+      and identical(redrawn, next)
       and destination
-        == if add_documents.calls.size == 0 { "documents" } else { "documents/{office.label}" }
+        == if add_documents.calls.size == 0 {
+          "documents"
+        } else {
+          "documents/{redrawn.office.label}"
+        }
   }
 
   // So does each held folder that's found.
@@ -78,18 +82,17 @@ pub fn save_merged(
   claim before io.Folder.read(_, _) { OfficeFolder.check_unchanged never called }
   claim if succeeds {
     last open_held returned found
-      and (every office in offices { was_unchanged(office.folder) })
+      and (every redrawn in offices { was_unchanged(redrawn.office.folder) })
       and every folder in found { was_unchanged(folder) }
   }
 
-  claim if succeeds and report.holds_nothing(result.0, result.1) { saved_nothing_held() }
+  claim if succeeds and result.holds_nothing() { saved_nothing_held() }
 
-  check_names(offices)
-  check_destination(out, offices)
-  held_folders = open_held(folders_of(offices))
-  office_folder.check_overlap(folders_of(offices) + held_folders.map(folder => folder.path))
+  paths = offices.map(redrawn => redrawn.office.folder.path)
+  held_folders = open_held(paths)
+  office_folder.check_overlap(paths + held_folders.map(folder => folder.path))
 
-  var outcomes = List<Outcome>(), carried = List<Carried>()
+  var report = Report {}
   no_limits = system.TreeOptions {
     max_total_bytes: Size.largest(),
     max_entries: Size.largest(),
@@ -101,33 +104,23 @@ pub fn save_merged(
   file_trees.save_tree_with(out, no_limits, tree => {
     add(edit tree, layout.characters_name, character_file.encode(merged.set))
     tree.add_folder(layout.documents_name)
-    outcomes = add_offices(edit tree, offices, merged)
-    carried = add_held(edit tree, held_folders, outcomes)
-    add(edit tree, layout.code_table_name, report.code_table(outcomes))
-    add(edit tree, layout.report_name, report.summary(merged.set, outcomes, carried))
+    report.outcomes = add_offices(edit tree, offices, merged)
+    report.carried = add_held(edit tree, held_folders, report.outcomes)
+    add(edit tree, layout.code_table_name, report.code_table())
+    add(edit tree, layout.report_name, report.summary(merged.set))
     if not decided.list.is_empty() {
       add(edit tree, layout.decisions_name, decision_text.print(decided.list))
     }
 
-    for office in offices { office.folder.check_unchanged() }
+    for redrawn in offices { redrawn.office.folder.check_unchanged() }
     for folder in held_folders { folder.check_unchanged() }
   }) catch error.Error(e) {
     fail Refusal { message: e.operator_message() }
   }
 
-  (outcomes, carried)
+  report
 }
 
 spec fn was_unchanged(folder: OfficeFolder) -> Bool {
   any OfficeFolder.check_unchanged(checked) returned _ { identical(checked, folder) }
 }
-
-fn check_destination(out: Path, offices: [Office]) {
-  for office in offices {
-    if io.is_within(out, office.folder.path) {
-      fail refusal.about("{out}", "it's inside the folder of {office.label}")
-    }
-  }
-}
-
-fn folders_of(offices: [Office]) -> List<Path> { offices.map(office => office.folder.path) }

@@ -12,28 +12,32 @@ import ./layout
 import ./merging { Merged }
 import ./new_folder { add, saved_nothing_held }
 import ./office_folder { list_files }
-import ./offices { Office }
+import ./redrawing { RedrawnOffice }
 import ./refusal { Refusal }
 import ./replacing
-import ./report { Outcome }
+import ./reports { Outcome }
 import ./rewriting { Renumbering }
 
-pub fn add_offices(edit tree: TreeWriter, offices: [Office], merged: Merged) -> List<Outcome> {
-  proved require every office in offices { merging.includes(merged, office.redrawn) }
+pub fn add_offices(
+  edit tree: TreeWriter,
+  offices: [RedrawnOffice],
+  merged: Merged,
+) -> List<Outcome> {
+  proved require every redrawn in offices { merging.includes(merged, redrawn.set) }
 
   claim if succeeds and result.all(outcome => outcome.held.is_empty()) { saved_nothing_held() }
 
   var outcomes = List<Outcome>()
-  for index, office in offices {
+  for index, redrawn in offices {
     invariant if outcomes.all(outcome => outcome.held.is_empty()) { saved_nothing_held() }
 
     destination = if index == 0 {
       Text(layout.documents_name)
     } else {
-      layout.branch_documents(office.label)
+      layout.branch_documents(redrawn.office.label)
     }
 
-    outcomes.push(add_documents(edit tree, office, merged, destination))
+    outcomes.push(add_documents(edit tree, redrawn, merged, destination))
   }
 
   outcomes
@@ -43,15 +47,15 @@ pub fn add_offices(edit tree: TreeWriter, offices: [Office], merged: Merged) -> 
 // merged as a branch once the missing shapes have been drawn.
 pub fn add_documents(
   edit tree: TreeWriter,
-  office: Office,
+  redrawn: RedrawnOffice,
   merged: Merged,
   destination: Str,
 ) -> Outcome {
-  proved require merging.includes(merged, office.redrawn)
+  proved require merging.includes(merged, redrawn.set)
 
   // Each file that's listed is saved once, under a name that looks as its own did. If it's held
   // back, that's the very same name.
-  claim before open_documents(opened) { identical(opened, office) }
+  claim before open_documents(opened) { identical(opened, redrawn) }
   claim if succeeds {
     last list_files returned names and add_document.calls.size == names.size
   }
@@ -61,17 +65,17 @@ pub fn add_documents(
       and names.get(add_document.calls.size) is some(name)
       and last io.Folder.read(_, name) returned file
       and if documents.decode(file) returns original
-          and holding.can_rewrite(office.folder.set, system.raw_name_bytes(name), original) {
+          and holding.can_rewrite(redrawn.original(), system.raw_name_bytes(name), original) {
             last Renumbering.rewrite_file returned (new_name, _)
               and path == "{destination}/{new_name}"
               and rewriting.path_reads_same(
-                office.redrawn,
+                redrawn.set,
                 system.raw_name_bytes(name),
                 merged.set,
                 system.raw_name_bytes(new_name),
               )
           } else {
-            path == "held/{office.label}/documents/{name}"
+            path == "held/{redrawn.office.label}/documents/{name}"
           }
   }
 
@@ -81,15 +85,16 @@ pub fn add_documents(
 
   // Each replaced character is saved, and is handed to the report.
   claim if succeeds {
-    last add_replaced(_, whose) returned _ and identical(whose, office)
+    last add_replaced(_, whose) returned _ and identical(whose, redrawn)
   }
 
-  claim if succeeds { lists_replaced(office, result.replaced) }
+  claim if succeeds { lists_replaced(redrawn, result.replaced) }
 
-  renumbering = Renumbering.new(office.redrawn, merged)
-  var outcome = Outcome { office: office.label, new_codes: renumbering.new_codes }
-  outcome.replaced = add_replaced(edit tree, office)
-  folder = open_documents(office)
+  label = redrawn.office.label
+  renumbering = Renumbering.new(redrawn.set, merged)
+  var outcome = Outcome { office: redrawn.office, new_codes: renumbering.new_codes }
+  outcome.replaced = add_replaced(edit tree, redrawn)
+  folder = open_documents(redrawn)
   for name in list_files(folder) {
     invariant if outcome.held.is_empty() and destination.starts_with("documents") {
       saved_nothing_held()
@@ -97,7 +102,7 @@ pub fn add_documents(
 
     file = folder.read(name)
     (new_name, rewritten) = renumbering.rewrite_file(name, file) catch hold {
-      add_document(edit tree, layout.held_document(office.label, name), file)
+      add_document(edit tree, layout.held_document(label, name), file)
       outcome.held.push((name, hold))
       continue
     }
@@ -108,39 +113,45 @@ pub fn add_documents(
   }
 
   if not outcome.held.is_empty() {
-    add(edit tree, layout.held_characters(office.label), character_file.encode(office.folder.set))
+    add(edit tree, layout.held_characters(label), character_file.encode(redrawn.original()))
   }
 
   outcome
 }
 
 // Saves an office's replaced characters, and returns their codes, each with no uses yet.
-fn add_replaced(edit tree: TreeWriter, office: Office) -> Map<Code, Int> {
-  claim if succeeds { lists_replaced(office, result) }
+fn add_replaced(edit tree: TreeWriter, redrawn: RedrawnOffice) -> Map<Code, Int> {
+  claim if succeeds { lists_replaced(redrawn, result) }
   claim if succeeds and not result.is_empty() {
     last add(_, path, saved) returned _
-      and path == "replaced/{office.label}.gjc"
-      and saved == character_file.encode(replacing.replaced(office.folder.set, office.redrawn))
+      and path == "replaced/{redrawn.office.label}.gjc"
+      and saved == character_file.encode(replacing.replaced(redrawn.original(), redrawn.set))
   }
 
   claim saved_nothing_held()
 
-  replaced = replacing.replaced(office.folder.set, office.redrawn)
+  replaced = replacing.replaced(redrawn.original(), redrawn.set)
   if not replaced.characters.is_empty() {
-    add(edit tree, layout.replaced_characters(office.label), character_file.encode(replaced))
+    add(
+      edit tree,
+      layout.replaced_characters(redrawn.office.label),
+      character_file.encode(replaced),
+    )
   }
 
   Map.of(replaced.characters.keys(), code => (code, 0))
 }
 
-spec fn lists_replaced(office: Office, uses: Map<Code, Int>) -> Bool {
+spec fn lists_replaced(redrawn: RedrawnOffice, uses: Map<Code, Int>) -> Bool {
   every code: Code {
-    uses.has(code) == replacing.is_replaced(office.folder.set, office.redrawn, code)
+    uses.has(code) == replacing.is_replaced(redrawn.original(), redrawn.set, code)
   }
 }
 
 // The claims tell from this call whose documents are being read.
-pub fn open_documents(office: Office) -> io.Folder { office.folder.open_documents() }
+pub fn open_documents(redrawn: RedrawnOffice) -> io.Folder {
+  redrawn.office.folder.open_documents()
+}
 
 pub fn add_document(edit tree: TreeWriter, name: Str, contents: [u8]) {
   add(edit tree, name, contents) catch error.Error { code: "exists", .. } {

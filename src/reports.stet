@@ -4,9 +4,10 @@ import ./characters { CharacterSet }
 import ./codes { Code }
 import ./holding { Hold }
 import ./layout
+import ./offices { Office }
 
 pub data Outcome {
-  office: Text,  // what it goes by in this merge
+  office: read Office,
   new_codes: Map<Code, Code>,
   rewritten: Int = 0,
   replaced: Map<Code, Int> = Map(),  // each replaced character's uses in the rewritten documents
@@ -19,16 +20,18 @@ pub data Carried {
   held: List<(Text, Hold?)> = [],  // by each document's path, with none if it could be released
 }
 
-pub fn holds_nothing(outcomes: [Outcome], carried: [Carried]) -> Bool {
-  carried.is_empty() and outcomes.all(outcome => outcome.held.is_empty())
+pub data Report { outcomes: List<Outcome> = [], carried: List<Carried> = [] }
+
+pub fn Report.holds_nothing(self) -> Bool {
+  @carried.is_empty() and @outcomes.all(outcome => outcome.held.is_empty())
 }
 
-pub fn summary(merged: CharacterSet, outcomes: [Outcome], carried: [Carried]) -> Text {
+pub fn Report.summary(self, merged: CharacterSet) -> Text {
   var text = "{merged.name}: {count_characters(merged.characters.size)}\n"
-  for outcome in outcomes {
+  for outcome in @outcomes {
     renumbered = outcome.new_codes.count((code, new_code) => code != new_code)
     text.add(
-      "{outcome.office}: {count_characters(outcome.new_codes.size)}, {renumbered} renumbered; "
+      "{outcome.office.label}: {count_characters(outcome.new_codes.size)}, {renumbered} renumbered; "
     )
     text.add("{count_documents(outcome.rewritten)} rewritten, {outcome.held.size} held back\n")
     for code, count in outcome.replaced {
@@ -38,7 +41,7 @@ pub fn summary(merged: CharacterSet, outcomes: [Outcome], carried: [Carried]) ->
     for (path, hold) in outcome.held { text.add(held_line(path, "{hold}")) }
   }
 
-  for folder in carried {
+  for folder in @carried {
     text.add(
       "{layout.held_folder(folder.name)}: {count_documents(folder.held.size)} carried over\n"
     )
@@ -69,11 +72,11 @@ fn count_documents(count: Int) -> Text { count.with_noun("document", "documents"
 
 fn count_characters(count: Int) -> Text { count.with_noun("character", "characters") }
 
-pub fn code_table(outcomes: [Outcome]) -> Text {
+pub fn Report.code_table(self) -> Text {
   var text = "office\told\tnew\n"
-  for outcome in outcomes {
+  for outcome in @outcomes {
     for code, new_code in outcome.new_codes {
-      text.add("{outcome.office}\t{codes.hex(code)}\t{codes.hex(new_code)}\n")
+      text.add("{outcome.office.label}\t{codes.hex(code)}\t{codes.hex(new_code)}\n")
     }
   }
 
