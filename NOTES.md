@@ -1,6 +1,8 @@
 # Notes
 
 ## What must always hold
+A comment above a claim gives its rule's number, so `grep -n "Rule 3" src/*.stet` finds the third's.
+
 1. **A name keeps its shape.** Every name in a rewritten document, or in its path, looks just as it
    did in the office that wrote it, except where `same` decisions join its old shape to its new one.
    Each such replacement is reported, and its old bitmap is saved.

@@ -60,7 +60,7 @@ pub fn add_held(
 
 // Copies a folder that an earlier merge held back, unless it has no documents left.
 pub fn carry_over(edit tree: TreeWriter, held: OfficeFolder, new_name: Str) -> Carried? {
-  // Each file that's listed is saved once, unchanged and under its own name, and then the
+  // Rule 5: each file that's listed is saved once, unchanged and under its own name, and then the
   // characters.
   claim before OfficeFolder.open_documents(opened) { identical(opened, held) }
   claim if succeeds {

@@ -153,6 +153,7 @@ fn OfficeSets.head(self) -> read CharacterSet? {
 }
 
 pub fn OfficeSets.accept(self, list: [Decision]) -> Decisions {
+  // Rule 2, Rule 3 and Rule 10: decisions that would break one of them are refused.
   claim succeeds == @allow(list)
   claim if succeeds { result.list == list }
 

@@ -68,7 +68,7 @@ pub fn is_intact(file: [u8]) -> Bool {
   end >= 4 and file.be32(end) == crc.crc32(0, file[..end])
 }
 
-// Changing any one byte of a good file makes it a bad one.
+// Rule 6: changing any one byte of a good file makes it a bad one.
 pub proof fn damage_shows(good: [u8], changed: [u8], at: Size) {
   require at < good.size, changed.size == good.size, changed[at] != good[at]
   require changed == good.with_item_at(at, changed[at])

@@ -72,6 +72,7 @@ fn file_from(text: Str) -> List<u8> {
     result == character_file.encode(character_text.parse(text))
   }
 
+  // Rule 8: each code gets the bitmap that the text draws for it.
   claim if succeeds and character_file.decode(result) returns set {
     every code: Code {
       every shape: Shape {
@@ -88,6 +89,7 @@ fn file_from(text: Str) -> List<u8> {
 }
 
 fn text_from(file: [u8]) -> Text {
+  // Rule 8: the text draws every bitmap.
   claim if character_file.decode(file) returns set {
     succeeds and character_text.ends_line(result) and every code, character in set.characters {
       character_text.draws(result, code, character.shape)
@@ -103,7 +105,7 @@ fn text_from(file: [u8]) -> Text {
   }
 }
 
-// Showing a character file, adding to its text and building that leaves every bitmap as it was.
+// Rule 8: showing a character file, adding to its text and building that changes no bitmap.
 // - That the edited text builds at all is only tested.
 pub proof fn adding_preserves_bitmaps(file: [u8], added: Str, edited: Str) {
   require character_text.has_no_dots_first(added.bytes.line_list())
@@ -124,7 +126,7 @@ pub proof fn adding_preserves_bitmaps(file: [u8], added: Str, edited: Str) {
 // The first folder is the head office's. The offices' own decisions come before those in
 // `given_files`.
 fn merge(folders: [Path], given_files: [Path], out: Path, within: Percent) -> u8 {
-  // It exits with 0 only if the new folder holds nothing back.
+  // Rule 9: it exits with 0 only if the new folder holds nothing back.
   claim if succeeds and result == 0 { new_folder.saved_nothing_held() }
 
   // The order of these steps decides which refusal comes first.

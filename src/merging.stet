@@ -29,7 +29,11 @@ pub fn merge(head: CharacterSet, branches: [CharacterSet]) -> Merged {
   claim never panics except [name_for]
   claim terminates
   claim succeeds == (new_shapes(head, branches).size <= head.free_codes().size)
+
+  // Rule 3: the head office's codes keep their shapes.
   claim if succeeds { preserves_codes(head, result.set) }
+
+  // Rule 5: no character is lost.
   claim if succeeds {
     every branch in branches {
       includes(result, branch) and has_all_readings(result, branch)

@@ -6,6 +6,8 @@ pub fn add(edit tree: TreeWriter, name: Str, contents: [u8]) {
   tree.add_file(name, fill: write => write(contents))
 }
 
+// ## What the claims mean
+
 pub spec fn saved_nothing_held() -> Bool {
   every add(_, path, _) returned _ { not path.starts_with("held/") }
 }

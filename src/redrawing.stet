@@ -19,8 +19,14 @@ pub fn redraw_all(all: [Office], decided: Decisions) -> List<RedrawnOffice> {
 
   claim result.size == all.size
     and every at, redrawn in result { identical(redrawn.office, all[at]) }
-  claim head_is_not_redrawn(result)
+
+  // Rule 1 and Rule 2: only a `same` decision changes a shape.
   claim are_redrawn_only_by_same(result, decided)
+
+  // Rule 3: no decision changes the head office.
+  claim head_is_not_redrawn(result)
+
+  // Rule 10: a group comes out with its `keep`'s shape.
   claim every_keep_takes_effect(result, decided)
 
   sets = sets_of(all).all
@@ -63,7 +69,7 @@ proof fn nothing_overruled_is_enough(
   decisions.choice_covers_whole_group(decided)
 }
 
-// Shapes that were decided different never get one code, in one office or in two.
+// Rule 2: shapes that were decided different never get one code, in one office or in two.
 pub proof fn different_shapes_stay_apart(
   decided: Decisions,
   a: RedrawnOffice,

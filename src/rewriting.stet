@@ -8,6 +8,7 @@ import ./holding { Hold, can_draw, can_draw_path, can_rewrite }
 import ./merging { Merged }
 
 // The merged code for each of one office's codes.
+// - Rule 2: a new code has its character's very shape, so only identical shapes share one.
 pub type Renumbering {
   pub readonly office: read CharacterSet,
   pub readonly merged: read CharacterSet,

@@ -32,9 +32,10 @@ pub fn save_merged(
   proved require head_is_not_redrawn(offices)
     and merging.preserves_codes(offices[0].original(), merged.set)
 
-  // This follows each document from its office's file to the bytes that are saved. Drawn with the
-  // merged characters, they look as that file does with its office's redrawn ones. Or else they're
-  // the same bytes.
+  // This follows each document from its office's file to the bytes that are saved.
+  // - Rule 1: drawn with the merged characters, they look as that file does with the redrawn ones.
+  // - Rule 3: the head office's records don't change.
+  // - Rule 4: a document that can't be rewritten keeps its bytes.
   claim before add_document(_, _, saved) {
     last open_documents(redrawn) returned _
       and last io.Folder.read(_, name) returned file
@@ -54,7 +55,7 @@ pub fn save_merged(
     }
   }
 
-  // Each office has one turn.
+  // Rule 5: each office has one turn.
   claim if succeeds { add_documents.calls.size == offices.size }
   claim before add_documents(_, redrawn, _, destination) {
     offices.get(add_documents.calls.size) is some(next)
@@ -67,7 +68,7 @@ pub fn save_merged(
         }
   }
 
-  // So does each held folder that's found.
+  // Rule 5: each held folder that's found has one turn.
   claim if succeeds {
     last open_held returned found and carry_over.calls.size == found.size
   }
@@ -78,7 +79,7 @@ pub fn save_merged(
       and identical(folder, next)
   }
 
-  // After the last document is read, every office's characters are found to be as they first were.
+  // Rule 1: after the last document is read, every office's characters are as they first were.
   claim before io.Folder.read(_, _) { OfficeFolder.check_unchanged never called }
   claim if succeeds {
     last open_held returned found
@@ -86,6 +87,7 @@ pub fn save_merged(
       and every folder in found { was_unchanged(folder) }
   }
 
+  // Rule 9: the report says that nothing is held only if that's so.
   claim if succeeds and result.holds_nothing() { saved_nothing_held() }
 
   paths = offices.map(redrawn => redrawn.office.folder.path)

@@ -53,8 +53,8 @@ pub fn add_documents(
 ) -> Outcome {
   proved require merging.includes(merged, redrawn.set)
 
-  // Each file that's listed is saved once, under a name that looks as its own did. If it's held
-  // back, that's the very same name.
+  // Rule 5: each file that's listed is saved once.
+  // Rule 1: its name looks as its own did. If it's held back, that's the very same name.
   claim before open_documents(opened) { identical(opened, redrawn) }
   claim if succeeds {
     last list_files returned names and add_document.calls.size == names.size
@@ -83,7 +83,7 @@ pub fn add_documents(
     saved_nothing_held()
   }
 
-  // Each replaced character is saved, and is handed to the report.
+  // Rule 1: each replaced character is saved, and is handed to the report.
   claim if succeeds {
     last add_replaced(_, whose) returned _ and identical(whose, redrawn)
   }
