@@ -2,37 +2,21 @@
 # Reviewing bitmaps of many sizes mustn't take far longer than if they all had the largest size. It
 # compares the CPU times of the two, so it doesn't depend on how fast or busy the machine is.
 import math
-import os
 import random
-import resource
-import subprocess
-from pathlib import Path
 
-PROGRAM = os.environ["PROGRAM"]
+from formats import Shape, characters_text
+from program import build, gaiji
+
 MAX_RATIO = 15
 rng = random.Random(1)
 
 
-def build(sizes):
-    lines = ["characters o", "range F0000-FFFFD"]
-    for code, (width, height) in enumerate(sizes, 0xF0000):
-        lines.append(f"code {code:X}")
-        lines += ["".join(rng.choices("#.", k=width)) for _ in range(height)]
-    Path("source.txt").write_text("\n".join(lines))
-    subprocess.run([PROGRAM, "build", "source.txt", "-o", "set.gjc"], check=True)
-
-
 def review_seconds(sizes, max_seconds):
-    build(sizes)
-    before = resource.getrusage(resource.RUSAGE_CHILDREN).ru_utime
-    run = subprocess.run(
-        [PROGRAM, "review", "set.gjc"],
-        capture_output=True,
-        preexec_fn=lambda: resource.setrlimit(resource.RLIMIT_CPU, (max_seconds, max_seconds)),
-    )
-    assert run.returncode == 0, f"the review ended with {run.returncode}, and had {max_seconds} s of CPU"
-    assert run.stdout == b"0 pairs of similar shapes to review\n"
-    return resource.getrusage(resource.RUSAGE_CHILDREN).ru_utime - before
+    shapes = {code: Shape.random(rng, *size) for code, size in enumerate(sizes, 0xF0000)}
+    build(characters_text("o", [(0xF0000, 0xFFFFD)], shapes), "set.gjc")
+    run = gaiji("review set.gjc", max_cpu_seconds=max_seconds)
+    assert run.stdout == "0 pairs of similar shapes to review\n"
+    return run.user_seconds
 
 
 def check(count, widths, heights):
