@@ -25,21 +25,25 @@ pub fn each_decision(text: Str, visit: fn(Int, take Decision)) {
 }
 
 // Returns none for a line that's skipped, and fails with the form that a malformed one should have.
-fn parse_line(line: Str) -> Decision? {
-  all = words.split(line)
-  keyword = try all.first()
-  if keyword.starts_with("//") { return none }
+fn parse_line(whole_line: Str) -> Decision? {
+  line = words.skip_spaces(whole_line)
+  if line.is_empty() or line.starts_with("//") { return none }
 
-  form = Form.from_name(keyword) else fail Form.same
-  named = all[1..].map(word => Mark.of(word) else fail form)
-  if named.size != form.mark_count { fail form }
+  all = words.split(line)
+  form = Form.from_name(all[0]) else fail Form.same
+  if all.size != 1 + form.mark_count { fail form }
   match form {
-    :same => Decision.same(named[0], named[1])
-    :different => Decision.different(named[0], named[1])
-    :keep => Decision.keep(named[0])
-    :undecided => none
+    :same => Decision.same(form.mark_in(all[1]), form.mark_in(all[2]))
+    :different => Decision.different(form.mark_in(all[1]), form.mark_in(all[2]))
+    :keep => Decision.keep(form.mark_in(all[1]))
+    :undecided => {
+      for word in all[1..] { _ = form.mark_in(word) }
+      none
+    }
   }
 }
+
+fn Form.mark_in(self, word: Str) -> Mark { Mark.of(word) else fail self }
 
 // Leaves out repeats, in either order of the marks.
 pub fn print(list: [Decision]) -> Text {
