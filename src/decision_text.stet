@@ -37,7 +37,7 @@ fn parse_line(whole_line: Str) -> Decision? {
     :different => Decision.different(form.mark_in(all[1]), form.mark_in(all[2]))
     :keep => Decision.keep(form.mark_in(all[1]))
     :undecided => {
-      for word in all[1..] { _ = form.mark_in(word) }
+      if Mark.of(all[1]) is none or Mark.of(all[2]) is none { fail form }
       none
     }
   }
