@@ -48,9 +48,16 @@ A comment above a claim gives its rule's number, so `grep -n "Rule 3" src/*.stet
   path's first.
 - Every office's documents, the head office's too, are checked against that office's own characters. A
   branch never borrows a shape that the head office has drawn for the missing code.
-- The report escapes a file name's control characters, and any bytes that aren't UTF-8, as `\x{8d}`.
+- A name in a path that isn't valid UTF-8 has no codes, and stays as it is.
+- A held document keeps its old path. The summary writes that path's codes like `{E000}`, and escapes its
+  control characters, and any bytes that aren't UTF-8, as `\x{8d}`.
 
 ### Carried folders
+- The summary gives each carried folder a line like `held/osaka: 1 document carried over`, and then each
+  document's reason. Once nothing is missing, that's `it's ready to be released`.
+- A held folder with no documents left is dropped.
+- If held/osaka is taken, a carried folder becomes held/osaka-2, held/osaka-3 and so on. Those still have
+  osaka's name inside, so they're released one merge at a time, unless that's a merged name.
 - A carried folder's own held/ is carried too. A plain file in held/ is ignored.
 - A merge's own held folders are named first. Carried ones follow in the order of the command line,
   and then of their old folders' names, by bytes. Those that a carried folder held come last.
@@ -58,16 +65,21 @@ A comment above a claim gives its rule's number, so `grep -n "Rule 3" src/*.stet
   `keep` has no effect until that folder is released.
 
 ### Offices that share a name
+- Each one's documents are read with its own characters, whether or not it has drawn more shapes since.
+  A held folder that's released may share the name too.
+- The first on the command line goes by the name, and the others by NAME-2, NAME-3 and so on. That applies
+  in the summary, the review, refusals, codes.tsv, documents/, held/ and replaced/. The name inside a held
+  or replaced file stays as it was.
 - An office's number skips only the other offices' names. So a later merge's NAME-2 shares
   documents/NAME-2 with an earlier one's, though it may be another branch.
-- A refusal calls an office by its number too, as NAME-2.
 
 ### What refuses a merge
 - The merged folder has to be new, and outside every office's. Only its owner can read it, since it
   has customers' names.
+- One folder can't be given twice, by whatever path.
 - These refuse a merge, whether they're in an office or in a carried folder, even one with no documents
   left:
-  - a characters.gjc that's missing or damaged, or is gone by the end of the merge
+  - a characters.gjc that's missing or damaged, or has changed or gone by the end of the merge
   - a documents folder that's missing, or has a link, a pipe, an unreadable file or a name like
     `.partial-tree-of-x` in it
   - lying inside the documents folder of another, since its documents would be saved twice

@@ -1,11 +1,16 @@
 # gaiji
 
-Merges branch offices' custom Japanese characters (*gaiji*) into the head office's, and rewrites
-their documents so that every customer's name keeps its shape. Characters merge only if their
-bitmaps are identical, or a reviewer has decided that they're the same. Shapes that are merely alike
-are printed side by side for review. A document that uses a code with no known shape is held back.
+Some Japanese names are written with characters that no standard set has. Each office of a brokerage
+has drawn its own (*gaiji*) and given them private codes, so one code now means different shapes in
+different offices. This program merges the branches' characters into the head office's, and rewrites
+their documents so that every customer's name keeps its shape.
 
-`stet build` writes the program to tmp/main. Put it on your PATH as `gaiji`.
+One stroke can tell two names apart. So characters merge only if their bitmaps are identical, or if a
+reviewer has decided that they're the same. Shapes that are merely alike are printed side by side for
+review. The head office's codes never change. A document that uses a code with no known shape is held
+back, and is never given a substitute.
+
+Run `stet build` to write the program to tmp/main, and put that on your PATH as `gaiji`.
 
     gaiji build SOURCE -o FILE             make a character file or a document from its text
     gaiji show FILE                        print either as text that build can read
@@ -14,51 +19,124 @@ are printed side by side for review. A document that uses a code with no known s
 
 `merge` and `review` also take `--within PERCENT` and `--decisions FILE`.
 
-It exits with 0 if all was done, 1 if a merge held documents back or carried any over, 2 if the
+The program exits with 0 if all was done, 1 if a merge held documents back or carried any over, 2 if the
 command was refused or failed, and 3 if a merge was saved but couldn't be printed.
 
-## An example
+## A merge from start to end
 
-An office is a folder that has the file characters.gjc and the folder documents.
+Run these commands in an empty folder that has a copy of example/. Tokyo is the head office, and Osaka
+is a branch.
 
-    mkdir -p tokyo/documents osaka/documents
-    gaiji build example/tokyo.txt -o tokyo/characters.gjc
-    gaiji build example/osaka.txt -o osaka/characters.gjc
-    gaiji build example/account.txt -o osaka/documents/account.gjd
-    gaiji build example/letter.txt -o osaka/documents/letter.gjd
-    gaiji merge tokyo osaka -o merged
-    gaiji show merged/documents/osaka/account.gjd
+**1. Make the offices.** An office is a folder that has the file characters.gjc and the folder documents.
+Both kinds of file are binary, and `build` makes them from text. Braces hold a private code.
 
-The merge prints this:
+```console
+$ mkdir -p tokyo/documents osaka/documents
+$ gaiji build example/tokyo.txt -o tokyo/characters.gjc
+$ gaiji build example/osaka.txt -o osaka/characters.gjc
+$ gaiji build example/account.txt -o osaka/documents/account.gjd
+$ gaiji build example/letter.txt -o osaka/documents/letter.gjd
+$ gaiji show osaka/documents/account.gjd
+document osaka
+口座 1001
+{E001}橋 太郎
+{E000}田 花子
+```
 
-    merged-0d93b93450c3: 4 characters
-    tokyo: 2 characters, 0 renumbered; 0 documents rewritten, 0 held back
-    osaka: 3 characters, 3 renumbered; 1 document rewritten, 1 held back
-      held back letter.gjd: no shape is known for E0A0
+**2. Make a trial merge.** It prints a summary, and then each pair of similar shapes. It exits with 1,
+because the letter uses a code that Osaka never drew.
 
-    1 pair of similar shapes to review
-    The third picture lays one over the other: + is ink in both, and L or R in just one.
+```console
+$ gaiji merge tokyo osaka -o trial > review.txt
+$ echo $?
+1
+$ cat review.txt
+merged-0d93b93450c3: 4 characters
+tokyo: 2 characters, 0 renumbered; 0 documents rewritten, 0 held back
+osaka: 3 characters, 3 renumbered; 1 document rewritten, 1 held back
+  held back letter.gjd: no shape is known for E0A0
 
-    6 dots differ
-      left:  E001 つち, tokyo's E001
-      right: E003 つち ど, osaka's E002
-      undecided 34e0a5131bbe 705e5eb8db4c
-      ................  ................  ................
-      .......#........  .......#...#....  .......+...R....
-      .......#........  .......#....#...  .......+....R...
-      .......#........  .......#.....#..  .......+.....R..
-      .......#........  .......#........  .......+........
-      .......#........  .......#........  .......+........
-      ..###########...  ..###########...  ..+++++++++++...
-      .......#........  .......#........  .......+........
-      .......#........  .......#........  .......+........
-      .......#...#....  .......#........  .......+...L....
-      .......#....#...  .......#........  .......+....L...
-      .......#.....#..  .......#........  .......+.....L..
-      .......#........  .......#........  .......+........
-      .......#........  .......#........  .......+........
-      ###############.  ###############.  +++++++++++++++.
-      ................  ................  ................
+1 pair of similar shapes to review
+The third picture lays one over the other: + is ink in both, and L or R in just one.
+
+6 dots differ
+  left:  E001 つち, tokyo's E001
+  right: E003 つち ど, osaka's E002
+  undecided 34e0a5131bbe 705e5eb8db4c
+  ................  ................  ................
+  .......#........  .......#...#....  .......+...R....
+  .......#........  .......#....#...  .......+....R...
+  .......#........  .......#.....#..  .......+.....R..
+  .......#........  .......#........  .......+........
+  .......#........  .......#........  .......+........
+  ..###########...  ..###########...  ..+++++++++++...
+  .......#........  .......#........  .......+........
+  .......#........  .......#........  .......+........
+  .......#...#....  .......#........  .......+...L....
+  .......#....#...  .......#........  .......+....L...
+  .......#.....#..  .......#........  .......+.....L..
+  .......#........  .......#........  .......+........
+  .......#........  .......#........  .......+........
+  ###############.  ###############.  +++++++++++++++.
+  ................  ................  ................
+```
+
+**3. Decide about each pair.** Copy the `undecided` lines into a file, and change each `undecided` to
+`same` or `different`. Here, say that the two drawings of 土 are the same.
+
+```console
+$ grep '^  undecided' review.txt | sed 's/undecided/same/' > seen.txt
+$ cat seen.txt
+  same 34e0a5131bbe 705e5eb8db4c
+```
+
+**4. Merge by those decisions.** Start from the offices' folders again, since both shapes already have
+codes in the trial. Osaka's 土 is now replaced by Tokyo's, and the summary says how often that code occurs
+in the records and paths of Osaka's rewritten documents.
+
+```console
+$ gaiji merge tokyo osaka -o merged --decisions seen.txt
+merged-3e51d72c4feb: 3 characters
+tokyo: 2 characters, 0 renumbered; 0 documents rewritten, 0 held back
+osaka: 3 characters, 3 renumbered; 1 document rewritten, 1 held back
+  E002 replaced by E001: 0 uses
+  held back letter.gjd: no shape is known for E0A0
+
+0 pairs of similar shapes to review
+$ gaiji show merged/documents/osaka/account.gjd
+document merged-3e51d72c4feb
+口座 1001
+{E000}橋 太郎
+{E002}田 花子
+```
+
+The account has new codes for the same shapes. Its 高 was identical to Tokyo's, so it took Tokyo's E000.
+Its 吉 was new, so it took the first free code, E002.
+
+**5. Release the held letter.** It's in merged/held/osaka, with Osaka's own characters. Draw the missing
+shape there, and then merge that folder as a branch of the merged one. This merge holds nothing back, so
+it exits with 0.
+
+```console
+$ gaiji show merged/held/osaka/characters.gjc > drawn.txt
+$ printf 'code E0A0 なべ\n#.#\n.#.\n###\n' >> drawn.txt
+$ gaiji build drawn.txt -o merged/held/osaka/characters.gjc
+$ gaiji merge merged merged/held/osaka -o final
+merged-86e1fb1abcb4: 4 characters
+merged-3e51d72c4feb: 3 characters, 0 renumbered; 1 document rewritten, 0 held back
+osaka: 4 characters, 4 renumbered; 1 document rewritten, 0 held back
+  E002 replaced by E001: 1 use
+
+0 pairs of similar shapes to review
+$ echo $?
+0
+$ gaiji show final/documents/osaka/letter.gjd
+document merged-86e1fb1abcb4
+{E001}井 一郎 様
+渡{E003} 次郎 様
+```
+
+## The new folder, and later merges
 
 | In the new folder | What it is |
 |-|-|
@@ -70,38 +148,23 @@ The merge prints this:
 | decisions.txt | Each decision that was read, once, if there were any |
 | replaced/OFFICE.gjc | That office's replaced characters as they were, if it had any |
 
-A private code in the name of a file or a folder below documents/ counts as one in a record does: it's
-renumbered, or holds the document back. A held document keeps its old path, whose codes the summary
-writes like `{E000}`. A name that isn't valid UTF-8 has no codes, and stays as it is.
+The new folder is an office too, so use it as the head of any later merge. A held folder that you don't
+name on that command line is *carried over* unchanged, even if its shapes have been drawn.
 
-Leave the offices alone during a merge. If the characters.gjc of one that's merged or carried over has
-changed by the time that all documents are read, the merge is refused, and names that file. Other
-changes, such as a document that's added, may go unnoticed.
+A private code in the name of a file or a folder below documents/ counts as one in a record does. It's
+renumbered, or else it holds the document back.
 
-The new folder is an office too, so use it as the head of any later merge. To release held
-documents, draw the missing shapes in their characters.gjc (`show`, edit, `build`), and merge again:
+Two offices can't have the same name, unless it's a merged one, which is `merged-` and 12 hex digits.
+Offices that take up the merged characters share that name, and you can merge them like any others.
+NOTES.md has the finer rules about names, held folders and refusals.
 
-    gaiji merge merged merged/held/osaka -o merged-again
+Take care over two things:
 
-A held folder that you don't name is carried over, unchanged, even if its shapes have been drawn. So
-`gaiji merge merged -o again` exits with 1, and its summary ends like this:
-
-    held/osaka: 1 document carried over
-      held back letter.gjd: no shape is known for E0A0
-
-Once nothing is missing, the reason is `it's ready to be released`. If held/osaka is taken, the folder
-becomes held/osaka-2, held/osaka-3 and so on. Those still have osaka's name inside, so release them
-one merge at a time, unless that's a merged name. A held folder with no documents left is dropped.
-
-Offices that take up the merged characters share their name, `merged-` and 12 hex digits, and so may
-a held folder. Merge those like any others, whether or not they've drawn more shapes since. Each one's
-documents are read with its own characters. The first on the command line goes by that name, and the
-others by NAME-2, NAME-3 and so on, skipping any that another of the offices has. That applies in the
-summary, the review, codes.tsv, documents/, held/ and replaced/, while the name inside a held or replaced
-file stays as it was. Any other shared name is refused, as is one folder given twice, by whatever path.
-
-Never move a document from one office to another, even if they have one name. Its codes may mean other
-shapes there, and a merge can't tell.
+- **Leave the offices alone during a merge.** If the characters.gjc of one that's merged or carried over
+  has changed by the time that all documents are read, the merge is refused, and names that file. Other
+  changes, such as a document that's added, may go unnoticed.
+- **Never move a document from one office to another,** even if they have one name. Its codes may mean
+  other shapes there, and a merge can't tell.
 
 ## Reviewing and deciding
 
@@ -112,26 +175,9 @@ the limit for `merge` or `review`. Similar shapes keep separate codes until you 
 A pair's `undecided` line has its two shapes' *marks*. A mark is the first 12 lowercase hex digits of
 the SHA-256 of a shape's width, height and dots, as a character file stores them.
 
-1. Make a trial merge, and copy those lines into a file.
-
-       gaiji merge tokyo osaka -o trial > review.txt
-       grep '^  undecided' review.txt > seen.txt
-
-2. Look at each pair in review.txt, and change its `undecided` in seen.txt to `same` or `different`.
-   Extra white space, blank lines, lines that start with `//`, and lines that have just `undecided` and
-   two marks are skipped. A line ends with LF, CRLF or a lone CR.
-
-       same 34e0a5131bbe 705e5eb8db4c
-
-3. Merge again from the offices' folders. The trial's folder won't do as the head, since both shapes
-   already have codes there.
-
-       gaiji merge tokyo osaka -o decided --decisions seen.txt
-
-The summary now has this line below osaka's. It gives osaka's code, the merged code, and how often the
-code occurs in the records and paths of osaka's rewritten documents.
-
-      E002 replaced by E001: 0 uses
+A file of decisions has lines of `same` or `different` with two marks, and `keep` with one. Extra white
+space, blank lines, lines that start with `//`, and lines that have just `undecided` and two marks are
+skipped. A line ends with LF, CRLF or a lone CR.
 
 Marks that `same` joins, directly or through others, form a group, even by way of a mark that no office
 has. A group keeps the head office's shape, or else its first in the order of the branches and of their
@@ -147,11 +193,11 @@ A `keep` joins no marks, and settles no pair in a review. It has no effect on a 
 has its shape, but is still saved in decisions.txt. It can't replace a shape of the head office's.
 
 A merge reads the decisions.txt of each office on its command line that has one, in that order, and
-then any `--decisions` files. A carried folder's isn't read. So later merges and releases that name
-`decided`, as the head or as a branch, go by the same decisions. They don't carry its replaced/ over,
-so keep that for the old bitmaps. If a saved `keep`'s shape first arrives when the merged head already
-has another of its group, that merge is refused. Then take the `keep` out of each decisions.txt that has
-it, or merge again from all the offices' folders.
+then each `--decisions` file in turn. A carried folder's isn't read. So later merges and releases that
+name a merged folder, as the head or as a branch, go by the same decisions. They don't carry its
+replaced/ over, so keep that for the old bitmaps. If a saved `keep`'s shape first arrives when the merged
+head already has another of its group, that merge is refused. Then take the `keep` out of each
+decisions.txt that has it, or merge again from all the offices' folders.
 
 A command is refused if its decisions can't be read. It's also refused, naming the first line by which
 they're wrong, if:
@@ -165,12 +211,14 @@ they're wrong, if:
 
 ## The text that `build` reads
 
-Codes are Unicode's private ones: E000-F8FF, F0000-FFFFD and 100000-10FFFD. A character file's text
-has its name, the ranges that the office may use, and then each code with any readings and its
-bitmap, of up to 255 by 255 dots. Blank lines, and lines that start with `//`, are skipped, but can't
-come between a bitmap's rows. A comment needs its own line, so a `code` line with `//` anywhere in it is
-refused. A file that already has `//` in a reading is still shown and merged, but take that out of
-`show`'s text before you build it.
+Codes are Unicode's private ones: E000-F8FF, F0000-FFFFD and 100000-10FFFD. Every other character
+is standard, and means the same in every office.
+
+A character file's text has its name, the ranges that the office may use, and then each code with any
+readings and its bitmap, of up to 255 by 255 dots. Blank lines, and lines that start with `//`, are
+skipped, but can't come between a bitmap's rows. A comment needs its own line, so a `code` line with `//`
+anywhere in it is refused. A file that already has `//` in a reading is still shown and merged, but take
+that out of `show`'s text before you build it.
 
     characters osaka
     range E000-E0FF
