@@ -249,98 +249,132 @@ a varint, and then UTF-8. A *list* is its count as a varint, and then its items.
 | Dots | A bit each, row by row from the highest bit. Only the last byte is padded, with zeros |
 | Checksum | The CRC-32 of all that comes before it, in 4 bytes |
 
-## What's proved, and what's tested
+## Limits and speed
 
-These are proved for every input on which the work finishes.
+- An office is refused if its documents folder or its characters.gjc is a link out of its folder. The
+  message suggests editing package.stet, but just put the real folder or file there instead.
+- A merge doesn't copy empty folders or modification times, nor stray files that lie outside documents/.
+  It says nothing of them, so look before you delete the old folders.
+- Many blank bitmaps flood `review`, since it prints every pair of them. To hide them, add a `same` with
+  the blank's mark twice, which is what their `undecided` lines have.
+- A mistyped `keep` has no effect, and nothing says so. Check the summary's `replaced by` lines.
+- Large bitmaps of many sizes are slow to review. 2,000 that have 96 to 128 dots a side take about 7
+  seconds, and under one second if they're all 128 by 128.
+- Each document is held in memory while it's rewritten.
 
-**Decisions**
+These times were measured on four cores, and a busy machine may take half as long again. Merging 7,000
+shapes of 24 by 24 dots takes about half a second, and 20,000 decisions add less than a tenth of a second
+to that. Merging 2,000 shapes that have 44 to 64 dots a side takes about a second. Using all 137,468
+private codes at 24 by 24 takes three to four minutes, since the review compares every pair.
 
-These rules cover the decisions that a command has read.
+## What's proved
+
+The compiler proves these for every input on which the work finishes. A rule's number is its number in
+NOTES.md, and the comments above its claims in src/ give the same number.
+
+**Decisions.** These cover the decisions that a command has read.
 
 - Well-formed decisions are accepted exactly when they have none of the five conflicts that
   "Reviewing and deciding" lists.
 - Before a merge, each branch is *redrawn* with the kept shapes. That changes a shape only into one that
-  `same` decisions join to it, and changes no code or reading. The head office isn't redrawn.
+  `same` decisions join to it, and changes no code or reading (rules 1 and 2). The head office isn't
+  redrawn (rule 3).
 - If any office in the merge has a `keep`'s shape, every office's characters in that group have that
-  shape once the branches are redrawn. Held folders keep their own bitmaps.
-- Shapes that were decided `different`, or whose groups were, never get the same code.
+  shape once the branches are redrawn (rule 10). Held folders keep their own bitmaps.
+- Shapes that were decided `different`, or whose groups were, never get the same code (rule 2).
 - If any of an office's characters are replaced, just those are saved as they were, with its name and
-  ranges, in replaced/OFFICE.gjc.
+  ranges, in replaced/OFFICE.gjc (rule 1).
 
-Only tested:
+**Merging characters.** These are about the branches once they're redrawn.
 
-- that every office's decisions.txt and each `--decisions` file is read, that each line is taken for the
-  decision that it states, and that none is skipped wrongly
-- working out marks, and the line that a refusal names
-- that a group's shapes do get one code, and which shape it keeps when no `keep` applies
-- the `replaced by` lines and their counts, saving decisions.txt, and which pairs a review leaves out
-
-**Merging characters,** once the branches are redrawn
-
-- It succeeds exactly when the head office's ranges have a free code for each new shape, and the
-  new shapes take the lowest of those codes.
-- It keeps the head office's ranges, and each of its codes with its shape and readings.
-- It includes every branch's shapes, and each character's readings are at the code that it's given.
+- The characters are merged exactly when the head office's ranges have a free code for each new shape,
+  and the new shapes take the lowest of those codes. Otherwise the whole merge is refused.
+- The result keeps the head office's ranges, and each of its codes with its shape and readings (rule 3).
+- It includes every branch's shapes, and each character's readings are at the code that it's given
+  (rule 5).
 - It adds only shapes that a branch drew, and no second code for a shape that's already there.
-- Two bitmaps count as identical exactly when they have the same size and the same dots.
+- Two bitmaps count as identical exactly when they have the same size and the same dots (rule 2).
 
-Only tested: which of the new shapes gets which code, that no other readings are added, the order
-of readings, the counts in a refusal, and making the merged name.
-
-**Documents**
+**Documents.** These proofs start at the bytes that were read, and stop at the path and the bytes that are
+handed over to be written.
 
 - Each file that's listed in an office's documents folder is saved once, among that office's
-  rewritten or held documents.
+  rewritten or held documents (rule 5).
 - It's rewritten exactly when it can be read as a document, names its office's characters, and that
   office has a shape for every private code in its records and its path. Otherwise it keeps its path,
-  and the bytes that are saved are those that were read.
+  and the bytes that are saved are those that were read (rule 4).
 - The bytes of a rewritten one read back as a document with as many records. Drawn with the merged
   characters that are saved beside it, each has the standard characters and the custom shapes that
   it had in its own office, in the same order, except where `same` decisions join an old shape to its
-  new one. The head office's records don't change at all.
+  new one (rule 1). The head office's records don't change at all (rule 3).
 - The same goes for each name in a rewritten one's path. One that isn't UTF-8 keeps its bytes.
 - Each held folder that's found for carrying over has each of its listed documents saved once, with
-  the same bytes and the same path below documents/.
+  the same bytes and the same path below documents/ (rule 5).
 - No two offices on the command line go by one name in the new folder.
 - A merge succeeds only if, after its last document was read, each merged or carried office's
   characters.gjc was read again, and had the bytes that the merge had kept of it.
-- A merge exits with 0 only if it saved no file under held/.
+- A merge exits with 0 only if it saved no file under held/ (rule 9).
 
-The proof starts at the bytes that were read, and stops at the path and the bytes that are handed
-over to be written. Only tested:
-
-- that every office on the command line is merged, with its own characters and all of its files
-- which name each office goes by, and refusing other shared names, or a folder that's given twice
-- that the bytes kept of a characters.gjc are those that its shapes were read from
-- finding the held folders, giving each its own name, and saving the right characters beside their documents
-- when saving is refused, and writing the files
-- that a merged folder is whole or missing after a kill, a power cut, a failing disk or two merges at once
-
-The tests also take random offices through chains of merges, in which missing shapes are drawn and held
-documents are released, and replace an office at each of a merge's file operations.
-
-**Files and their text**
+**Files and their text.**
 
 - Documents and character files decode to what was encoded. If one byte of either is changed, it's
-  refused.
+  refused (rule 6).
 - `show` draws every bitmap dot for dot, at every size up to 255 by 255.
 - If you edit `show`'s text and it builds, a character keeps its bitmap so long as you left its `code`
-  line and rows alone. Any line right below those rows has to be empty, or an unindented comment,
-  `code` line or `range` line.
+  line and rows alone (rule 8). Any line right below those rows has to be empty, or an unindented
+  comment, `code` line or `range` line.
 
-Only tested: that such a text does build if no reading has `//`, keeps its name, ranges and readings,
-and gains no other codes; that rows with no `code` line, and comments on one, are refused; a document's
-text; reading, printing and saving in `show` and `build`; and other kinds of damage, such as a file
-that's cut short. The layouts above are only tested too, by separate Python scripts, for a large merge
-and for bitmaps of every width and height.
+One more rule is checked as the program runs. It can change only the path after `-o`, by way of a
+temporary file or folder beside it.
 
-**The rest** is only tested: which codes count as private, the reports, codes.tsv, the other exit
-codes, that a merge which holds nothing back does exit with 0, and finding and printing similar shapes.
+## What's only tested
 
-Checked at run time: the program can change only the path after `-o`, by way of a temporary file
-or folder beside it.
+Everything else is only tested. These are the parts that matter most.
 
-On four cores, merging 7,000 shapes of 24 by 24 dots takes under a second, and so does merging 2,000
-that have 44 to 64 dots a side. Using all 137,468 private codes takes about 90 seconds, since the
-review compares every pair. 20,000 decisions add less than a tenth of a second. Each document is held
-in memory while it's rewritten.
+- **Finding and reading the offices.** Tests show that every office on the command line is merged, with
+  its own characters and all of its files, and that the bytes kept of a characters.gjc are those that its
+  shapes were read from. They also check which name each office goes by, and that a name which can't be
+  shared, or a folder that's given twice, is refused.
+- **Reading decisions.** Tests show that every office's decisions.txt and each `--decisions` file is read,
+  that each line is taken for the decision that it states, and that none is skipped wrongly. They check
+  each shape's mark, the line that a refusal names, and the decisions.txt that's saved.
+- **The choices that a merge makes.** Tests show that a group's shapes do get one code, and which shape it
+  keeps when no `keep` applies. They check which new shape gets which code, the merged name, the order of
+  readings, and that no other readings are added.
+- **Carrying over.** Tests show that the held folders are found, that each gets its own name, and that the
+  right characters are saved beside their documents.
+- **Saving.** Tests show when saving is refused, and that the files are written. They show that a merged
+  folder is whole or missing after a kill, a power cut, a failing disk or two merges at once (rule 7).
+- **What's printed.** Tests check the summary with its reasons and its `replaced by` counts, codes.tsv,
+  the counts in a refusal, and which refusal comes first. They check which similar pairs a review finds,
+  leaves out and prints. They also check the exit codes, including that a merge which holds nothing back
+  does exit with 0.
+- **`show` and `build`.** Tests show that `show`'s text does build if no reading has `//`, and that it
+  keeps its name, ranges and readings and gains no other codes. They show that rows with no `code` line,
+  and comments on a `code` line, are refused. They check a document's text, and how both commands read,
+  print and save.
+- **The files.** Tests check which codes count as private, and that other kinds of damage are refused, such
+  as a file that's cut short. Separate Python scripts check the binary layouts, for a large merge and for
+  bitmaps of every width and height.
+
+The tests also take random offices through chains of merges, in which missing shapes are drawn and held
+documents are released. One replaces an office at each of a merge's file operations.
+
+## Finding your way in the code
+
+Start with `merge` in src/main.stet, which calls these steps in order.
+
+| Module in src/ | What it does |
+|-|-|
+| offices, office_folder | They open the offices, and settle what each one goes by. |
+| decision_files, decisions | They read the decisions, group the marks and find any conflict. |
+| redrawing, replacing | They give each branch the shapes that its groups keep. |
+| merging | It merges the characters. |
+| saving, saving_offices, carrying | They write the new folder, whose paths are in layout. |
+| rewriting, holding | They rewrite a document, or say why it's held back. |
+| reports, review, similarity | They print the summary, and find and print similar shapes. |
+
+A module's own tests are beside it. src/rules/ has the tests of whole merges and reviews, with a file for
+each group of rules, and src/testing/ has their fixtures and slow models. The scripts in test/ run the
+built program, and one of them runs the example above. To check everything, run `stet prove --thorough`
+and then `stet test --thorough --scripts`.
