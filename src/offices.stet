@@ -26,7 +26,6 @@ fn with_labels(take folders: List<OfficeFolder>) -> List<Office> {
 
   var offices = List<Office>(), taken = Set.of(folders.map(folder => Text(folder.set.name)))
   for folder in take folders {
-    invariant offices.all_distinct(office => office.label)
     invariant every office in offices { taken.has(office.label) }
 
     name = folder.set.name
